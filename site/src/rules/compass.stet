@@ -1,0 +1,83 @@
+// The sixteen points of the compass, and the ranges of wind direction that a forecast states.
+import json { Json }
+
+pub table Compass | label: Str {
+  n               | "N"
+  nne             | "NNE"
+  ne              | "NE"
+  ene             | "ENE"
+  e               | "E"
+  ese             | "ESE"
+  se              | "SE"
+  sse             | "SSE"
+  s               | "S"
+  ssw             | "SSW"
+  sw              | "SW"
+  wsw             | "WSW"
+  w               | "W"
+  wnw             | "WNW"
+  nw              | "NW"
+  nnw             | "NNW"
+}
+
+pub Compass is Json
+
+pub const compass_points = 16
+
+// Beyond this many points apart, it isn't clear which way round two ends are meant.
+const widest_range = 6
+
+pub fn Compass.degrees(self) -> F64 { F64(Int(self)) * 22.5 }
+
+pub fn Compass.turned(self, points: Int) -> Compass {
+  Compass.all[(Int(self) + points).floor_mod(compass_points)]
+}
+
+// How many points clockwise `other` is.
+fn Compass.points_to(self, other: Compass) -> Int {
+  (Int(other) - Int(self)).floor_mod(compass_points)
+}
+
+// The wind may come from `first`, from `width` points clockwise of it, or from anywhere between.
+pub data WindRange { first: Compass, width: Int } where 0 <= width <= compass_points
+pub WindRange is Json
+
+pub const variable_wind = WindRange { first: :n, width: compass_points }
+
+pub fn WindRange.is_variable(self) -> Bool { @width == compass_points }
+
+pub fn WindRange.last(self) -> Compass { @first.turned(@width) }
+
+pub fn WindRange.includes(self, point: Compass) -> Bool {
+  // The second case is a range that has carried on past north.
+  spec end = Int(@first) + @width
+  claim result == (Int(@first) <= Int(point) <= end or Int(point) + 16 <= end)
+
+  @first.points_to(point) <= @width
+}
+
+pub fn WindRange.label(self) -> Text {
+  if @is_variable() { return "VAR" }
+  if @width == 0 { @first.label } else { "{@first.label}-{@last().label}" }
+}
+
+// The range between two points, the short way round, whichever of them is given first.
+fn between(one: Compass, other: Compass) -> WindRange? {
+  claim if result is some(range) { range.includes(one) and range.includes(other) }
+
+  if one.points_to(other) <= widest_range {
+    WindRange { first: one, width: one.points_to(other) }
+  } else if other.points_to(one) <= widest_range {
+    WindRange { first: other, width: other.points_to(one) }
+  } else {
+    none
+  }
+}
+
+// Reads "SW", "S-SW", "S to W", or "VAR" for a wind from anywhere.
+pub fn read_wind_range(typed: Str) -> WindRange? {
+  text = typed.lower_ascii().replace("–", "-").replace(" to ", "-")
+  if text.trim() is "var" | "vrb" | "variable" { return variable_wind }
+  (one, other) = text.cut('-')
+  between(try Compass.from_name(one.trim()), try Compass.from_name((other else one).trim()))
+}
