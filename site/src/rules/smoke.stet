@@ -1,0 +1,96 @@
+// Where a field's smoke may go, and which of its edges lie downwind.
+//
+// The circle is cut into 48 thin slices, numbered clockwise from north. A wind range picks a run of
+// them, and each slice is swept along every edge of the field. So a home can't slip between two
+// sampled directions, and smoke starts from the whole field and not from its middle.
+import ./compass { WindRange, compass_points }
+import ./geometry { Outline, Point, Segment, Vector, stretches_of }
+
+pub const slice_count = 48
+
+// The number of a slice. It carries on past 47, so that a run of them can cross north.
+pub type SliceNumber = Int where 0 <= it < 3 * slice_count
+
+const slices_per_point = slice_count / compass_points
+
+// Smoke fans out by 30 degrees on each side of the wind, which is four slices.
+pub const spread_degrees = 30
+const spread_slices = 4
+
+// A ray stands for one yard of travel, in ten-thousandths of a yard. It's a little long, so that
+// the straight end of a slice never falls short of the circle.
+pub const ray_scale = 10_000
+const ray_length = 10_025.0
+
+const rays: List<Vector> = List.filled_by(slice_count, step => {
+  angle = (F64(step) * 360.0 / F64(slice_count)).to_radians()
+  east = (angle.sin() * ray_length).round().to_int() else panic("a sine is finite")
+  north = (angle.cos() * ray_length).round().to_int() else panic("a cosine is finite")
+  Vector { x: east, y: -north }
+})
+
+// Slice n lies between ray n and ray n + 1.
+pub fn ray(step: Int) -> Vector { rays[step.floor_mod(slice_count)] }
+
+// The rays that a wind blows along, which point away from where it comes from.
+fn first_heading(wind: WindRange) -> Int { Int(wind.first) * slices_per_point + slice_count / 2 }
+
+fn last_heading(wind: WindRange) -> Int { first_heading(wind) + wind.width * slices_per_point }
+
+// The slices that smoke may fill, in clockwise order.
+pub fn smoky_slices(wind: WindRange) -> List<SliceNumber> {
+  first = first_heading(wind) - spread_slices
+  List.filled_by(wind.width * slices_per_point + 2 * spread_slices, i => first + i)
+}
+
+// One slice of smoke, rising from anywhere along one edge and traveling `reach` yards.
+pub data Drift { edge: Segment, slice: SliceNumber, reach: Int }
+
+pub fn along(axis: Vector, point: Point) -> Int { axis.x * point.x + axis.y * point.y }
+
+// Whether all of the stretch lies farther along the axis than any of the smoke does.
+pub fn Drift.stops_short(self, stretch: Segment, axis: Vector) -> Bool {
+  start = max(along(axis, @edge.from), along(axis, @edge.to))
+  travel = max(0, max(axis.dot(ray(@slice)), axis.dot(ray(@slice + 1))))
+  gap = min(along(axis, stretch.from), along(axis, stretch.to)) - start
+  gap * ray_scale > travel * @reach
+}
+
+// Two convex shapes that don't meet can be parted by a line that's parallel to one of their sides.
+pub fn Drift.axes(self, stretch: Segment) -> List<Vector> {
+  (one, other) = (ray(@slice), ray(@slice + 1))
+  end = Vector { x: other.x - one.x, y: other.y - one.y }
+  [end.left(), one.left(), other.left(), @edge.run().left(), stretch.run().left()]
+}
+
+pub fn Drift.misses(self, stretch: Segment) -> Bool {
+  @axes(stretch).any(axis => @stops_short(stretch, axis) or @stops_short(stretch, axis.reversed()))
+}
+
+// Whether smoke from the field may reach a place, which is one point or a line through several.
+pub fn smoke_reaches(field: Outline, wind: WindRange, reach: Int, place: [Point]) -> Bool {
+  claim result
+    == (place.any(point => field.encloses(point)) or any slice in smoky_slices(wind) {
+      any edge in field.edges() {
+        any stretch in stretches_of(place) { not Drift { edge, slice, reach }.misses(stretch) }
+      }
+    })
+
+  if place.any(point => field.encloses(point)) { return true }
+  (edges, stretches) = (field.edges(), stretches_of(place))
+  smoky_slices(wind).any(slice => edges.any(edge => {
+    stretches.any(stretch => not Drift { edge, slice, reach }.misses(stretch))
+  }))
+}
+
+// An edge is downwind if any wind in the range blows out of the field across it, however slightly.
+pub fn is_downwind(edge: Segment, wind: WindRange) -> Bool {
+  claim result
+    == any step in first_heading(wind)..=last_heading(wind) { edge.outward().dot(ray(step)) > 0 }
+
+  for step in first_heading(wind)..=last_heading(wind) {
+    if edge.outward().dot(ray(step)) > 0 { return true }
+  }
+
+  false
+}

@@ -1,0 +1,105 @@
+// Proofs that the smoke check leaves no gaps. Nothing here runs.
+import ./compass { WindRange }
+import ./geometry { Segment, Vector }
+import ./smoke { Drift, SliceNumber, along, ray, ray_scale, smoky_slices }
+
+// No direction is skipped. Take any wind in the stated range, and let its smoke stray by up to 30
+// degrees: the bearing that it travels on is in a slice that's checked. Angles are in hundredths
+// of a degree here, so a compass point is 2,250 and a slice is 750.
+pub proof fn every_direction_is_checked(wind: WindRange, comes_from: Int, stray: Int) {
+  require Int(wind.first) * 2250 <= comes_from <= (Int(wind.first) + wind.width) * 2250
+  require -3000 <= stray <= 3000
+
+  spec bearing = comes_from + 18_000 + stray
+  claim any slice in smoky_slices(wind) { slice * 750 <= bearing <= (slice + 1) * 750 }
+
+  spec slices = smoky_slices(wind)
+  spec found = slices[min(bearing / 750 - slices[0], slices.size - 1)]
+  prove found * 750 <= bearing <= (found + 1) * 750
+}
+
+// One puff of smoke. Every length is cut into `parts`, which can be as fine as you like. The puff
+// rises `source` parts of the way along an edge, travels `first` parts of a yard along one ray of
+// its slice and `second` along the other, and is looked for `target` parts along a stretch.
+pub data Puff { parts: Int, source: Int, target: Int, first: Int, second: Int }
+  where parts > 0 and 0 <= source <= parts and 0 <= target <= parts and first >= 0 and second >= 0
+
+spec fn blend(from: Int, to: Int, share: Int, parts: Int) -> Int {
+  from * (parts - share) + to * share
+}
+
+// How far it is from where the puff rises to where it's looked for, measured along an axis.
+spec fn gap(puff: Puff, edge: Segment, stretch: Segment, axis: Vector) -> Int {
+  blend(along(axis, stretch.from), along(axis, stretch.to), puff.target, puff.parts)
+    - blend(along(axis, edge.from), along(axis, edge.to), puff.source, puff.parts)
+}
+
+// How far the puff travels, measured along an axis.
+spec fn travel(puff: Puff, slice: SliceNumber, axis: Vector) -> Int {
+  puff.first * axis.dot(ray(slice)) + puff.second * axis.dot(ray(slice + 1))
+}
+
+spec fn arrives(puff: Puff, drift: Drift, stretch: Segment, axis: Vector) -> Bool {
+  gap(puff, drift.edge, stretch, axis) * ray_scale == travel(puff, drift.slice, axis)
+}
+
+const east = Vector { x: 1, y: 0 }
+const south = Vector { x: 0, y: 1 }
+
+// A miss is a real miss: no puff that stays within its reach lands anywhere on the stretch.
+pub proof fn a_miss_leaves_no_smoke(drift: Drift, stretch: Segment, puff: Puff) {
+  require drift.misses(stretch) and puff.first + puff.second <= drift.reach * puff.parts
+  claim not (arrives(puff, drift, stretch, east) and arrives(puff, drift, stretch, south))
+
+  if arrives(puff, drift, stretch, east) and arrives(puff, drift, stretch, south) {
+    prove every axis: Vector { not drift.stops_short(stretch, axis) } by {
+      measures_add_up(drift, stretch, puff, axis)
+      falls_short(drift, stretch, puff, axis)
+    }
+  }
+}
+
+proof fn measures_add_up(drift: Drift, stretch: Segment, puff: Puff, axis: Vector) {
+  require arrives(puff, drift, stretch, east) and arrives(puff, drift, stretch, south)
+  claim arrives(puff, drift, stretch, axis)
+
+  spec edge = drift.edge
+  prove gap(puff, edge, stretch, axis)
+    == axis.x * gap(puff, edge, stretch, east) + axis.y * gap(puff, edge, stretch, south)
+  prove travel(puff, drift.slice, axis)
+    == axis.x * travel(puff, drift.slice, east) + axis.y * travel(puff, drift.slice, south)
+}
+
+proof fn falls_short(drift: Drift, stretch: Segment, puff: Puff, axis: Vector) {
+  require puff.first + puff.second <= drift.reach * puff.parts
+  claim if drift.stops_short(stretch, axis) {
+    gap(puff, drift.edge, stretch, axis) * ray_scale > travel(puff, drift.slice, axis)
+  }
+
+  spec (one, other) = (axis.dot(ray(drift.slice)), axis.dot(ray(drift.slice + 1)))
+  spec (a, b) = (along(axis, drift.edge.from), along(axis, drift.edge.to))
+  spec (c, d) = (along(axis, stretch.from), along(axis, stretch.to))
+  blend_is_between(a, b, puff.source, puff.parts)
+  blend_is_between(c, d, puff.target, puff.parts)
+  travel_is_bounded(puff, one, other, drift.reach)
+  scaling_keeps_order(
+    max(0, max(one, other)) * drift.reach,
+    (min(c, d) - max(a, b)) * ray_scale,
+    puff.parts,
+  )
+}
+
+proof fn blend_is_between(from: Int, to: Int, share: Int, parts: Int) {
+  require 0 <= share <= parts
+  claim min(from, to) * parts <= blend(from, to, share, parts) <= max(from, to) * parts
+}
+
+proof fn travel_is_bounded(puff: Puff, one: Int, other: Int, reach: Int) {
+  require puff.first + puff.second <= reach * puff.parts
+  claim puff.first * one + puff.second * other <= max(0, max(one, other)) * reach * puff.parts
+}
+
+proof fn scaling_keeps_order(low: Int, high: Int, factor: Int) {
+  require factor > 0
+  claim if low < high { low * factor < high * factor }
+}
