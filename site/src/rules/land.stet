@@ -1,0 +1,22 @@
+// What an association keeps from one day to the next: its fields, the places that smoke has to stay
+// off, and its members.
+import json { Json }
+import ./geometry { Outline, Point }
+import ./plan { Plan }
+
+pub data Field { key id: Int, name: Text, outline: Outline, plan: Plan = Plan {} }
+
+pub table PlaceKind | label: Str {
+  home              | "Home"
+  school            | "School"
+  road              | "Road"
+}
+
+// A building is one point, and a road is a line through several.
+pub data Place { key id: Int, name: Text, kind: PlaceKind, points: List<Point> }
+  where points.size >= 1
+
+pub data Member { key id: Int, name: Text }
+
+pub data Land { fields: List<Field> = [], places: List<Place> = [], members: List<Member> = [] }
+pub Land is Json

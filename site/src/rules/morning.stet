@@ -1,0 +1,134 @@
+// The answers to one morning's interview. Nothing here has a default: what wasn't said is none.
+import json { Json }
+import time { Date }
+import ./compass { WindRange }
+import ./geometry { Segment }
+
+// An hour of the day, by when it begins, so 14 is from 2 to 3 PM.
+pub type Hour = Int where 0 <= it <= 24
+
+pub table Measure | label: Str    | unit: Str | low: Int | high: Int {
+  temperature     | "Temperature" | "°F"      | -40      | 130
+  humidity        | "Humidity"    | "%"       | 0        | 100
+  wind            | "Wind"        | "mph"     | 0        | 99
+  gusts           | "Gusts"       | "mph"     | 0        | 99
+}
+
+// The forecast for one hour.
+pub data Reading {
+  temperature: Int? = none,
+  humidity: Int? = none,
+  wind: Int? = none,
+  gusts: Int? = none,
+  direction: WindRange? = none,
+}
+
+pub fn Reading.get(self, measure: Measure) -> Int? {
+  match measure {
+    :temperature => @temperature
+    :humidity => @humidity
+    :wind => @wind
+    :gusts => @gusts
+  }
+}
+
+pub fn Reading.set(edit self, measure: Measure, number: Int?) {
+  match measure {
+    :temperature => @temperature = number
+    :humidity => @humidity = number
+    :wind => @wind = number
+    :gusts => @gusts = number
+  }
+}
+
+// One of the two must be a slip, and there's no telling which.
+pub fn Reading.has_gusts_below_wind(self) -> Bool {
+  @wind is some(wind) and @gusts is some(gusts) and gusts < wind
+}
+
+pub fn Reading.is_complete(self) -> Bool {
+  has_numbers = Measure.all.all(measure => @get(measure) is not none)
+  has_numbers and @direction is not none and not @has_gusts_below_wind()
+}
+
+// A run of whole hours. It's over as `until` begins.
+pub data Span { from: Hour, until: Hour } where from < until
+
+pub fn Span.has(self, hour: Int) -> Bool { @from <= hour < @until }
+
+// Moving one end past the other pushes that one along.
+pub fn Span.starting(self, hour: Int) -> Span { Span { from: hour, until: max(@until, hour + 1) } }
+
+pub fn Span.ending(self, hour: Int) -> Span { Span { from: min(@from, hour - 1), until: hour } }
+
+pub type Reply = away | coming(Span)
+
+pub data Morning {
+  date: Date,
+  hours: Span = Span { from: 9, until: 18 },
+  forecast: Map<Int, Reading> = Map(),
+  // These are by member's id, and by field's id.
+  replies: Map<Int, Reply> = Map(),
+  gallons: Map<Int, Int> = Map(),
+  // A width belongs to an edge as it was drawn, so moving that edge asks the question again.
+  break_feet: Map<(Int, Segment), Int> = Map(),
+}
+
+pub Morning is Json
+
+// Answers are only good on the day that they were given.
+pub fn Morning.on(self, today: Date) -> Morning {
+  claim result.date == today
+  claim if @date == today {
+    result == self
+  } else {
+    result.forecast.is_empty()
+      and result.replies.is_empty()
+      and result.gallons.is_empty()
+      and result.break_feet.is_empty()
+  }
+
+  if @date == today { self } else { Morning { date: today, hours: @hours } }
+}
+
+pub fn Morning.reading(self, hour: Int) -> Reading { @forecast.get(hour) else Reading {} }
+
+pub fn Morning.is_coming(self, member_id: Int, hour: Int) -> Bool {
+  @replies.get(member_id) is some(:coming(span)) and span.has(hour)
+}
+
+// Gives an answer, or takes it back.
+pub fn set_answer<K: Key + Copy + Owned, V: Copy + Owned>(
+  edit answers: Map<K, V>,
+  key: K,
+  answer: V?,
+) {
+  if answer is some(given) { answers[key] = given } else { _ = answers.swap_remove(key) }
+}
+
+test "yesterday's answers are dropped, but not the hours to ask about" {
+  yesterday = Date { year: 2027, month: 4, day: 5 }
+  today = Date { ..yesterday, day: 6 }
+  var morning = Morning { date: yesterday, hours: Span { from: 7, until: 12 } }
+  morning.gallons[1] = 300
+  expect morning.on(yesterday).gallons.get(1) == 300
+  expect morning.on(today) == Morning { date: today, hours: Span { from: 7, until: 12 } }
+}
+
+test "an hour's forecast is complete with all five answers, if they agree" {
+  reading = Reading {
+    temperature: 60,
+    humidity: 40,
+    wind: 8,
+    gusts: 8,
+    direction: WindRange { first: :s, width: 0 },
+  }
+
+  expect reading.is_complete()
+  expect not Reading { ..reading, gusts: 7 }.is_complete()
+  expect not Reading { ..reading, humidity: none }.is_complete()
+  expect not Reading { ..reading, direction: none }.is_complete()
+}
+
+expect Span { from: 9, until: 12 }.starting(14) == Span { from: 14, until: 15 }
+expect Span { from: 9, until: 12 }.ending(8) == Span { from: 7, until: 8 }
