@@ -1,7 +1,5 @@
-import ./compass { Compass, read_wind_range, variable_wind }
-import ./helpers { ell, points, square }
-
-fn wind(typed: Str) -> WindRange { read_wind_range(typed) else panic("that isn't a wind") }
+import ./compass { variable_wind }
+import ./helpers { ell, points, square, wind }
 
 fn reaches(typed: Str, place: [(Int, Int)]) -> Bool {
   smoke_reaches(square(), wind(typed), 880, points(place))

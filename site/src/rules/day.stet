@@ -1,0 +1,80 @@
+// Everything that a field is judged against, and what's still to be asked about it.
+import ./land { Field, Member, Place }
+import ./morning { Hour, Morning }
+
+// Minutes since midnight.
+pub type Minute = Int where 0 <= it < 24 * 60
+
+pub data Day { morning: Morning, now: Minute, places: List<Place>, members: List<Member> }
+
+// An hour that has begun is too late to light in, so it's no longer asked about.
+pub fn Day.first_hour(self) -> Hour { min(max(@morning.hours.from, (@now + 59) / 60), @end_hour()) }
+
+pub fn Day.end_hour(self) -> Hour { @morning.hours.until }
+
+pub fn Day.hours(self) -> List<Int> {
+  List.filled_by(@end_hour() - @first_hour(), i => @first_hour() + i)
+}
+
+pub fn Day.crew_at(self, hour: Int) -> Int {
+  @members.count(member => @morning.is_coming(member.id, hour))
+}
+
+pub fn Day.undecided(self) -> List<Member> {
+  @members.filter(member => not @morning.replies.has(member.id))
+}
+
+// The interview's three rounds of questions, in order.
+pub type Round = forecast | crew | site
+
+// A question that hasn't been answered. An edge is known by its place in the outline.
+pub type Gap =
+  | forecast(hour: Int)
+  | nobody_listed
+  | reply(name: Text)
+  | water
+  | firebreak(edge: Int)
+
+pub table round_of(gap: Gap) -> Round {
+  :forecast(_)                => :forecast
+  :nobody_listed or :reply(_) => :crew
+  :water or :firebreak(_)     => :site
+}
+
+pub fn Day.forecast_gaps(self) -> List<Gap> {
+  claim result.is_empty()
+    == every hour in @first_hour()..@end_hour() { @morning.reading(hour).is_complete() }
+
+  var gaps = List<Gap>()
+  for hour in @first_hour()..@end_hour() {
+    if not @morning.reading(hour).is_complete() { gaps.push(:forecast(hour)) }
+  }
+
+  gaps
+}
+
+pub fn Day.crew_gaps(self) -> List<Gap> {
+  claim result.is_empty()
+    == (not @members.is_empty() and every member in @members { @morning.replies.has(member.id) })
+
+  if @members.is_empty() { return [:nobody_listed] }
+  @undecided().map(member => Gap.reply(member.name))
+}
+
+pub fn Day.site_gaps(self, field: Field) -> List<Gap> {
+  claim result.is_empty()
+    == (@morning.gallons.has(field.id)
+      and every edge in field.outline.edges() { @morning.break_feet.has((field.id, edge)) })
+
+  var gaps = List<Gap>()
+  if not @morning.gallons.has(field.id) { gaps.push(:water) }
+  for i, edge in field.outline.edges() {
+    if not @morning.break_feet.has((field.id, edge)) { gaps.push(:firebreak(i)) }
+  }
+
+  gaps
+}
+
+pub fn Day.gaps(self, field: Field) -> List<Gap> {
+  @forecast_gaps() + @crew_gaps() + @site_gaps(field)
+}
