@@ -11,7 +11,9 @@ const square_yards_per_acre = 4840
 
 pub data Point { x: Int, y: Int } where 0 <= x <= sketch_width and 0 <= y <= sketch_height
 pub data Segment { from: Point, to: Point }
-pub data Vector { x: Int, y: Int }
+
+// The bounds are far more than the sketch needs, and show that no product of these can overflow.
+pub data Vector { x: Int, y: Int } where -30_000 <= x <= 30_000 and -30_000 <= y <= 30_000
 
 pub Point is Json
 pub Segment is Json

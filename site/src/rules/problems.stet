@@ -5,6 +5,7 @@ import ./day { Day, Round }
 import ./land { Field }
 import ./morning { Reading }
 import ./plan { Plan, Term }
+import ./promise
 import ./smoke { is_downwind, smoke_reaches }
 
 pub type Problem =
@@ -37,6 +38,10 @@ fn over(plan: Plan, term: Term, answer: Int?) -> List<Problem> {
 }
 
 pub fn weather_problems(plan: Plan, reading: Reading) -> List<Problem> {
+  claim if promise.is_whole(plan) and reading.is_complete() {
+    result.is_empty() == promise.weather_is_allowed(plan, reading)
+  }
+
   var problems = under(plan, :min_temperature, reading.temperature)
   problems += over(plan, :max_temperature, reading.temperature)
   problems += under(plan, :min_humidity, reading.humidity)
@@ -48,12 +53,20 @@ pub fn weather_problems(plan: Plan, reading: Reading) -> List<Problem> {
 }
 
 pub fn direction_problems(plan: Plan, reading: Reading) -> List<Problem> {
+  claim if reading.is_complete() {
+    result.is_empty() == promise.winds_are_approved(plan, reading)
+  }
+
   wind = reading.direction else return []
   refused = Compass.all.filter(point => wind.includes(point) and not plan.winds.has(point))
   refused.map(point => Problem.wind_from(point))
 }
 
 pub fn smoke_problems(day: Day, field: Field, hour: Int) -> List<Problem> {
+  claim if promise.can_be_judged(day, field, hour) {
+    result.is_empty() == promise.smoke_stays_clear(day, field, hour)
+  }
+
   wind = day.morning.reading(hour).direction else return []
   reach = field.plan.limit(:smoke_reach) else return []
   smoky = day.places.filter(place => smoke_reaches(field.outline, wind, reach, place.points))
@@ -67,6 +80,10 @@ pub fn crew_problems(day: Day, plan: Plan, hour: Int) -> List<Problem> {
 }
 
 pub fn break_problems(day: Day, field: Field, hour: Int) -> List<Problem> {
+  claim if promise.can_be_judged(day, field, hour) {
+    result.is_empty() == promise.breaks_are_wide_enough(day, field, hour)
+  }
+
   wind = day.morning.reading(hour).direction
   var problems = List<Problem>()
   for i, edge in field.outline.edges() {
@@ -89,6 +106,10 @@ pub fn governing_break(plan: Plan, lies_downwind: Bool) -> Term {
 }
 
 pub fn problems_at(day: Day, field: Field, hour: Int) -> List<Problem> {
+  claim if promise.can_be_judged(day, field, hour) {
+    result.is_empty() == promise.hour_meets_plan(day, field, hour)
+  }
+
   reading = day.morning.reading(hour)
   var problems = weather_problems(field.plan, reading)
   problems += direction_problems(field.plan, reading)

@@ -22,7 +22,9 @@ const spread_slices = 4
 pub const ray_scale = 10_000
 const ray_length = 10_025.0
 
-const rays: List<Vector> = List.filled_by(slice_count, step => {
+pub type Ray = Vector where -10_025 <= it.x <= 10_025 and -10_025 <= it.y <= 10_025
+
+const rays: List<Ray> = List.filled_by(slice_count, step => {
   angle = (F64(step) * 360.0 / F64(slice_count)).to_radians()
   east = (angle.sin() * ray_length).round().to_int() else panic("a sine is finite")
   north = (angle.cos() * ray_length).round().to_int() else panic("a cosine is finite")
@@ -30,7 +32,7 @@ const rays: List<Vector> = List.filled_by(slice_count, step => {
 })
 
 // Slice n lies between ray n and ray n + 1.
-pub fn ray(step: Int) -> Vector { rays[step.floor_mod(slice_count)] }
+pub fn ray(step: Int) -> Ray { rays[step.floor_mod(slice_count)] }
 
 // The rays that a wind blows along, which point away from where it comes from.
 fn first_heading(wind: WindRange) -> Int { Int(wind.first) * slices_per_point + slice_count / 2 }
@@ -43,8 +45,11 @@ pub fn smoky_slices(wind: WindRange) -> List<SliceNumber> {
   List.filled_by(wind.width * slices_per_point + 2 * spread_slices, i => first + i)
 }
 
+// How far smoke is followed, in yards.
+pub type Reach = Int where 0 <= it <= 8800
+
 // One slice of smoke, rising from anywhere along one edge and traveling `reach` yards.
-pub data Drift { edge: Segment, slice: SliceNumber, reach: Int }
+pub data Drift { edge: Segment, slice: SliceNumber, reach: Reach }
 
 pub fn along(axis: Vector, point: Point) -> Int { axis.x * point.x + axis.y * point.y }
 
@@ -68,7 +73,7 @@ pub fn Drift.misses(self, stretch: Segment) -> Bool {
 }
 
 // Whether smoke from the field may reach a place, which is one point or a line through several.
-pub fn smoke_reaches(field: Outline, wind: WindRange, reach: Int, place: [Point]) -> Bool {
+pub fn smoke_reaches(field: Outline, wind: WindRange, reach: Reach, place: [Point]) -> Bool {
   claim result
     == (place.any(point => field.encloses(point)) or any slice in smoky_slices(wind) {
       any edge in field.edges() {

@@ -1,0 +1,99 @@
+// What it means for a window to be on offer, written out from the brief. None of this runs: it's
+// what `verdict.judge` is proved against, so it's kept apart from the code that does the judging.
+import ./compass { Compass }
+import ./day { Day }
+import ./land { Field }
+import ./morning { Reading }
+import ./plan { Plan, Term }
+import ./smoke { is_downwind, smoke_reaches }
+
+spec fn at_least(answer: Int?, plan: Plan, term: Term) -> Bool {
+  answer is some(found) and plan.limit(term) is some(limit) and found >= limit
+}
+
+spec fn at_most(answer: Int?, plan: Plan, term: Term) -> Bool {
+  answer is some(found) and plan.limit(term) is some(limit) and found <= limit
+}
+
+pub spec fn is_whole(plan: Plan) -> Bool {
+  (every term in Term.all { plan.limit(term) is not none }) and not plan.winds.is_empty()
+}
+
+pub spec fn plan_is_in_force(day: Day, plan: Plan) -> Bool {
+  is_whole(plan) and plan.approved_until is some(last_day) and day.morning.date <= last_day
+}
+
+pub spec fn all_is_answered(day: Day, field: Field) -> Bool {
+  answers = day.morning
+  (every hour in day.first_hour()..day.end_hour() { answers.reading(hour).is_complete() })
+    and not day.members.is_empty()
+    and (every member in day.members { answers.replies.has(member.id) })
+    and answers.gallons.has(field.id)
+    and (every edge in field.outline.edges() { answers.break_feet.has((field.id, edge)) })
+}
+
+pub spec fn can_be_judged(day: Day, field: Field, hour: Int) -> Bool {
+  is_whole(field.plan) and all_is_answered(day, field) and day.first_hour() <= hour < day.end_hour()
+}
+
+pub spec fn weather_is_allowed(plan: Plan, reading: Reading) -> Bool {
+  at_least(reading.temperature, plan, :min_temperature)
+    and at_most(reading.temperature, plan, :max_temperature)
+    and at_least(reading.humidity, plan, :min_humidity)
+    and at_most(reading.humidity, plan, :max_humidity)
+    and at_least(reading.wind, plan, :min_wind)
+    and at_most(reading.wind, plan, :max_wind)
+    and at_most(reading.gusts, plan, :max_gusts)
+}
+
+pub spec fn winds_are_approved(plan: Plan, reading: Reading) -> Bool {
+  reading.direction is some(wind)
+    and every point in Compass.all { not wind.includes(point) or plan.winds.has(point) }
+}
+
+pub spec fn smoke_stays_clear(day: Day, field: Field, hour: Int) -> Bool {
+  day.morning.reading(hour).direction is some(wind)
+    and field.plan.limit(:smoke_reach) is some(reach)
+    and every place in day.places { not smoke_reaches(field.outline, wind, reach, place.points) }
+}
+
+pub spec fn breaks_are_wide_enough(day: Day, field: Field, hour: Int) -> Bool {
+  day.morning.reading(hour).direction is some(wind) and every edge in field.outline.edges() {
+    feet = day.morning.break_feet.get((field.id, edge))
+    at_least(feet, field.plan, :any_break)
+      and (not is_downwind(edge, wind) or at_least(feet, field.plan, :downwind_break))
+  }
+}
+
+pub spec fn hour_meets_plan(day: Day, field: Field, hour: Int) -> Bool {
+  weather_is_allowed(field.plan, day.morning.reading(hour))
+    and winds_are_approved(field.plan, day.morning.reading(hour))
+    and smoke_stays_clear(day, field, hour)
+    and at_least(day.crew_at(hour), field.plan, :crew)
+    and at_least(day.morning.gallons.get(field.id), field.plan, :water)
+    and breaks_are_wide_enough(day, field, hour)
+}
+
+// The field may be lit at the hour `start`: that hasn't passed, nothing is unanswered, and every
+// hour to the end of cleanup is in the forecast and meets the plan.
+pub spec fn may_light(day: Day, field: Field, start: Int) -> Bool {
+  plan_is_in_force(day, field.plan)
+    and all_is_answered(day, field)
+    and field.plan.limit(:burn_hours) is some(burn)
+    and field.plan.limit(:cleanup_hours) is some(cleanup)
+    and start * 60 >= day.now
+    and day.morning.hours.from <= start
+    and start + burn + cleanup <= day.morning.hours.until
+    and every hour in start..start + burn + cleanup { hour_meets_plan(day, field, hour) }
+}
+
+// From lighting until the last hour of cleanup, which is never skipped, someone is at the fire and
+// smoke is off every place on the sketch.
+pub spec fn does_no_harm(day: Day, field: Field, start: Int) -> Bool {
+  field.plan.limit(:burn_hours) is some(burn)
+    and field.plan.hours_needed() is some(length)
+    and length > burn
+    and every hour in start..start + length {
+      day.crew_at(hour) >= 1 and smoke_stays_clear(day, field, hour)
+    }
+}

@@ -1,0 +1,145 @@
+// Whether a field can burn today, and when.
+import ./day { Day, Gap, Round }
+import ./land { Field }
+import ./plan { Flaw }
+import ./problems { Problem, problems_at, round_of }
+import ./promise { can_be_judged, does_no_harm, hour_meets_plan, may_light }
+
+pub data Check { key hour: Int, problems: List<Problem> }
+
+pub type Outcome =
+  // The hours at which the field may be lit.
+  | windows(starts: List<Int>)
+  // Nothing known rules it out, but it's blocked until these are answered.
+  | waiting(List<Gap>)
+  // No answer that's still to come could help. These are the hours of the run that came closest.
+  | ruled_out(closest: List<Check>)
+  | too_few_hours(needed: Int)
+  | unusable_plan(List<Flaw>)
+
+pub data Verdict { field: Field, checks: List<Check>, outcome: Outcome }
+
+pub fn Verdict.starts(self) -> List<Int> {
+  if @outcome is :windows(starts) { starts } else { [] }
+}
+
+// There's a check for each hour, and once all is answered, it's clear just if that hour meets the
+// plan.
+spec fn are_checks_of(day: Day, field: Field, checks: [Check]) -> Bool {
+  first = day.first_hour()
+  checks.size == day.end_hour() - first and every hour in first..day.end_hour() {
+    check = checks[hour - first]
+    check.hour == hour
+      and if can_be_judged(day, field, hour) {
+        check.problems.is_empty() == hour_meets_plan(day, field, hour)
+      }
+  }
+}
+
+fn check_hours(day: Day, field: Field) -> List<Check> {
+  claim are_checks_of(day, field, result)
+
+  day.hours().map(hour => Check { hour, problems: problems_at(day, field, hour) })
+}
+
+spec fn is_clear_from(day: Day, checks: [Check], start: Int, length: Int) -> Bool {
+  first = day.first_hour()
+  first <= start
+    and start + length <= first + checks.size
+    and every hour in start..start + length { checks[hour - first].problems.is_empty() }
+}
+
+// Each hour that begins a run of `length` hours with no known problem.
+fn clear_starts(day: Day, checks: [Check], length: Int) -> List<Int> {
+  require 1 <= length <= checks.size
+  claim every start: Int {
+    result.has(start) == is_clear_from(day, checks, start, length)
+  }
+
+  var starts = List<Int>()
+  for offset in 0..checks.size - length + 1 {
+    invariant every start: Int {
+      starts.has(start)
+        == (start < day.first_hour() + offset and is_clear_from(day, checks, start, length))
+    }
+
+    if checks[offset..offset + length].all(check => check.problems.is_empty()) {
+      starts.push(day.first_hour() + offset)
+    }
+  }
+
+  starts
+}
+
+fn hours_lost(run: [Check], round: Round) -> Int {
+  run.count(check => check.problems.any(problem => round_of(problem) == round))
+}
+
+// Weather can't be mended and a firebreak can, so the closest run is the one with the best weather,
+// and then the best crew.
+fn cost(run: [Check]) -> (Int, Int, Int) {
+  (hours_lost(run, :forecast), hours_lost(run, :crew), hours_lost(run, :site))
+}
+
+// The position of the run that comes closest to being a window.
+fn closest_run(checks: [Check], length: Int) -> Int {
+  require 1 <= length <= checks.size
+
+  firsts = List.filled_by(checks.size - length + 1, first => first)
+  firsts.min_by(first => cost(checks[first..first + length])) else panic("there's a run")
+}
+
+fn decide(day: Day, field: Field, checks: [Check]) -> Outcome {
+  proved require are_checks_of(day, field, checks)
+  claim every start: Int {
+    (result is :windows(starts) and starts.has(start)) == may_light(day, field, start)
+  }
+
+  claim if result is :ruled_out(run) { run.any(check => not check.problems.is_empty()) }
+
+  flaws = field.plan.flaws(day.morning.date)
+  if not flaws.is_empty() { return :unusable_plan(flaws) }
+
+  length = field.plan.hours_needed() else panic("a plan with no flaws has its hours")
+  if checks.size < length { return :too_few_hours(length) }
+
+  starts = clear_starts(day, checks, length)
+  if starts.is_empty() {
+    best = closest_run(checks, length)
+    prove not starts.has(day.first_hour() + best)
+    return :ruled_out(checks[best..best + length].list())
+  }
+
+  gaps = day.gaps(field)
+  if gaps.is_empty() { :windows(starts) } else { :waiting(gaps) }
+}
+
+pub fn judge(day: Day, field: Field) -> Verdict {
+  // A window is offered if it meets the plan, and only then.
+  claim every start: Int { result.starts().has(start) == may_light(day, field, start) }
+
+  // Whatever the plan says, no fire is offered that would be left alone or put smoke on a place.
+  claim every start in result.starts() { does_no_harm(day, field, start) }
+
+  // A field is never turned down without a reason.
+  claim match result.outcome {
+    :windows(starts) => not starts.is_empty()
+    :waiting(gaps) => not gaps.is_empty()
+    :ruled_out(run) => run.any(check => not check.problems.is_empty())
+    :too_few_hours(needed) => needed > day.end_hour() - day.first_hour()
+    :unusable_plan(flaws) => not flaws.is_empty()
+  }
+
+  checks = check_hours(day, field)
+  Verdict { field, outcome: decide(day, field, checks), checks }
+}
+
+// Whether the field is still worth asking about once this round of questions is over. A later
+// round's answers never change that, so its questions don't vanish while they're being answered.
+pub fn Verdict.survives(self, round: Round) -> Bool {
+  match @outcome {
+    :windows(_) | :waiting(_) => true
+    :too_few_hours(_) | :unusable_plan(_) => false
+    :ruled_out(run) => Round.all[..=Int(round)].all(asked => hours_lost(run, asked) == 0)
+  }
+}

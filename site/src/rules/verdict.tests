@@ -1,0 +1,66 @@
+import ./helpers { change_hour, fine_day, forty, outline, today, wind }
+import ./morning { Span }
+
+fn outcome(day: Day) -> Outcome { judge(day, forty()).outcome }
+
+fn closest_hours(day: Day) -> List<Int> {
+  :ruled_out(run) = outcome(day) else return []
+  run.map(check => check.hour)
+}
+
+test "a fine day offers each start that leaves time to clean up" {
+  expect outcome(fine_day()) == :windows([9, 10, 11, 12])
+}
+
+test "one bad hour takes away every window that it's in, even as cleanup" {
+  var day = fine_day()
+  change_hour(edit day, 11, it => it.gusts = 25)
+  expect outcome(day) == :windows([12])
+}
+
+test "an hour that has begun isn't offered" {
+  expect outcome(Day { ..fine_day(), now: 10 * 60 + 1 }) == :windows([11, 12])
+  expect outcome(Day { ..fine_day(), now: 12 * 60 + 1 }) == :too_few_hours(3)
+}
+
+test "a blank blocks the field, even in an hour that some windows don't need" {
+  var day = fine_day()
+  change_hour(edit day, 14, it => it.gusts = none)
+  expect outcome(day) == :waiting([:forecast(14)])
+}
+
+test "an empty crew list is a question that hasn't been answered" {
+  expect outcome(Day { ..fine_day(), members: [] }) == :waiting([:nobody_listed])
+}
+
+test "moving a corner asks again about the two edges that meet there" {
+  moved = Field {
+    ..forty(),
+    outline: outline([(1990, 2000), (2440, 2000), (2440, 2440), (2000, 2440)]),
+  }
+
+  expect judge(fine_day(), moved).outcome == :waiting([:firebreak(0), :firebreak(3)])
+}
+
+test "a plan that has run out blocks a perfect day" {
+  var day = fine_day()
+  day.morning.date = today.plus_days(1) else panic("there's a tomorrow")
+  expect outcome(day) == :unusable_plan([:expired(today)])
+}
+
+test "the closest run has the best weather, though its crew is short for longer" {
+  var day = fine_day()
+  change_hour(edit day, 11, it => it.humidity = 20)
+  day.morning.replies[3] = :coming(Span { from: 9, until: 12 })
+  expect closest_hours(day) == [12, 13, 14]
+  expect judge(day, forty()).survives(:forecast) and not judge(day, forty()).survives(:crew)
+}
+
+test "a field that the forecast rules out isn't asked about, and one that's short of water is" {
+  var day = fine_day()
+  day.morning.gallons[1] = 2
+  expect judge(day, forty()).survives(:crew) and not judge(day, forty()).survives(:site)
+
+  for hour in [11, 14] { change_hour(edit day, hour, it => it.direction = wind("SW")) }
+  expect not judge(day, forty()).survives(:forecast)
+}
