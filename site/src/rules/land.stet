@@ -20,3 +20,12 @@ pub data Member { key id: Int, name: Text }
 
 pub data Land { fields: List<Field> = [], places: List<Place> = [], members: List<Member> = [] }
 pub Land is Json
+
+// A name can be rubbed out, and a sentence still needs something to call the thing.
+pub fn Field.title(self) -> Text {
+  if @name.is_blank() { "Unnamed field" } else { @name }
+}
+
+pub fn Place.title(self) -> Text {
+  if @name.is_blank() { "Unnamed {@kind.name}" } else { @name }
+}

@@ -14,16 +14,21 @@ pub table Measure | label: Str    | unit: Str | low: Int | high: Int {
   gusts           | "Gusts"       | "mph"     | 0        | 99
 }
 
+// The widest of those ranges. A saved forecast that's outside it isn't loaded.
+pub type Figure = Int where -40 <= it <= 130
+
 // The forecast for one hour.
 pub data Reading {
-  temperature: Int? = none,
-  humidity: Int? = none,
-  wind: Int? = none,
-  gusts: Int? = none,
+  temperature: Figure? = none,
+  humidity: Figure? = none,
+  wind: Figure? = none,
+  gusts: Figure? = none,
   direction: WindRange? = none,
 }
 
-pub fn Reading.get(self, measure: Measure) -> Int? {
+pub Reading is Json
+
+pub fn Reading.get(self, measure: Measure) -> Figure? {
   match measure {
     :temperature => @temperature
     :humidity => @humidity
@@ -32,7 +37,7 @@ pub fn Reading.get(self, measure: Measure) -> Int? {
   }
 }
 
-pub fn Reading.set(edit self, measure: Measure, number: Int?) {
+pub fn Reading.set(edit self, measure: Measure, number: Figure?) {
   match measure {
     :temperature => @temperature = number
     :humidity => @humidity = number
@@ -132,3 +137,8 @@ test "an hour's forecast is complete with all five answers, if they agree" {
 
 expect Span { from: 9, until: 12 }.starting(14) == Span { from: 14, until: 15 }
 expect Span { from: 9, until: 12 }.ending(8) == Span { from: 7, until: 8 }
+
+test "a saved forecast with an impossible figure isn't read" {
+  expect json.try_decode<Reading>(`{"wind": 12}`) == Reading { wind: 12 }
+  expect json.try_decode<Reading>(`{"wind": -9223372036854775803}`) is none
+}

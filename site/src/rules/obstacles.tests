@@ -1,0 +1,83 @@
+import ./helpers { change_hour, fine_day, forty, square, wind }
+import ./morning { Reading, Span }
+import ./day { Minute }
+import ./verdict { judge }
+
+fn said(day: Day, field: Field = forty()) -> List<Text> {
+  obstacles(day, judge(day, field)).map(it => "{it.what} {it.when}".trim())
+}
+
+// There's just one run of hours to choose from: burn from 9 to 11, and clean up until noon.
+fn short_day() -> Day {
+  var day = fine_day()
+  day.morning.hours = Span { from: 9, until: 12 }
+  day
+}
+
+expect said(short_day()).is_empty()
+
+test "a problem that lasts is said once, with its worst figure" {
+  var day = short_day()
+  for (hour, humidity) in [(9, 28), (10, 22), (11, 25)] {
+    change_hour(edit day, hour, it => it.humidity = humidity)
+  }
+
+  expect said(day) == ["Humidity falls to 22%, and the plan needs at least 30%. 9 AM to 12 PM"]
+}
+
+test "a problem that only comes in cleanup says so" {
+  var day = short_day()
+  change_hour(edit day, 10, it => it.wind = 4)
+  change_hour(edit day, 11, it => it.gusts = 26)
+  expect said(day) == [
+    "The wind is as light as 4 mph, and the plan needs at least 5 mph. 10 AM to 11 AM",
+    "Gusts reach 26 mph, and the plan allows up to 20 mph. 11 AM to 12 PM, during cleanup",
+  ]
+}
+
+test "the weather comes first, then the crew, then the site" {
+  var day = short_day()
+  day.morning.gallons[1] = 150
+  day.morning.break_feet[(1, square().edges()[2])] = 0
+  day.morning.replies[3] = :away
+  change_hour(edit day, 10, it => it.direction = wind("S-W"))
+  expect said(day) == [
+    "The wind may come from WSW or W, which the plan doesn't approve. 10 AM to 11 AM",
+    "Smoke may reach Olson home. 10 AM to 11 AM",
+    "The crew is at most 1 person, and the plan needs 2 people. 9 AM to 12 PM",
+    "There's only 150 gal of water, and the plan needs 200 gal.",
+    "Edge C (south) isn't mowed. The plan needs 10 ft.",
+    "Edge B (east) lies downwind and is mowed 10 ft wide. The plan needs 30 ft. 10 AM to 11 AM",
+  ]
+}
+
+test "each missing answer is named" {
+  var day = short_day()
+  day.morning = day.morning.on(day.morning.date.plus_days(-1) else panic("there was a yesterday"))
+  expect said(day) == [
+    "The forecast isn't complete for 9 AM to 12 PM.",
+    "There's no reply from Ada and Ben.",
+    "The water on hand hasn't been given.",
+    "The firebreak hasn't been given for edges A (north), B (east), C (south) and D (west).",
+  ]
+}
+
+test "a plan that isn't whole says what it lacks" {
+  var field = forty()
+  field.plan.set_limit(:cleanup_hours, none)
+  expect said(short_day(), field: field) == ["The plan doesn't give the time to clean up."]
+  expect said(short_day(), field: Field { ..field, plan: Plan {} }) == [
+    "The plan has 14 numbers left blank.",
+    "The plan approves no wind direction.",
+    "The plan has no approval date.",
+  ]
+}
+
+expect said(Day { ..short_day(), now: 10 * 60 + 5 })
+  == ["Burning and cleanup take 3 hours, and the forecast has 1 hour left."]
+
+test "a field has either a window or an obstacle" (readings: List<Reading>, now: Minute) {
+  var today = Day { ..fine_day(), now }
+  for i, reading in readings { today.morning.forecast[9 + i * 5 % 6] = reading }
+  expect said(today).is_empty() != judge(today, forty()).starts().is_empty()
+}
