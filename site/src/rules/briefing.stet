@@ -1,0 +1,73 @@
+// The morning's answer, as the burn leader reads it.
+import ./day { Day }
+import ./land { Field }
+import ./smoke { is_downwind }
+import ./verdict { Outcome, Verdict }
+import ./words { edge_name, hour_name, listed, span_name }
+
+pub const not_a_permit = "This is advice, not a permit."
+pub const before_lighting = "Before you light, get any permit that's required, check for a burn ban, call dispatch, and measure the weather at the field."
+
+// In the order in which they're listed.
+pub table Standing | label: Str {
+  candidate        | "Candidate"
+  waiting          | "Needs an answer"
+  rejected         | "Not today"
+}
+
+pub table standing(outcome: Outcome) -> Standing {
+  :windows(_) => :candidate
+  :waiting(_) => :waiting
+  else        => :rejected
+}
+
+pub fn headline(verdicts: [Verdict]) -> Text {
+  candidates = verdicts.filter(it => standing(it.outcome) == :candidate).map(it => it.field.title())
+  if candidates is [only] { return "{only} has a candidate window" }
+  if not candidates.is_empty() { return "{candidates.size} fields have a candidate window" }
+  if verdicts.any(it => standing(it.outcome) == :waiting) {
+    "No window yet"
+  } else {
+    "No window today"
+  }
+}
+
+// Lighting is at `start`, and cleanup runs from `cleanup` until `end`.
+pub data Window { key start: Int, cleanup: Int, end: Int }
+
+pub fn windows(verdict: Verdict) -> List<Window> {
+  claim if verdict.field.plan.hours_needed() is some(length) {
+    result.size == verdict.starts().size and every i, window in result {
+      window.start == verdict.starts()[i] and window.end == window.start + length
+    }
+  }
+
+  burn = verdict.field.plan.limit(:burn_hours) else return []
+  cleanup = verdict.field.plan.limit(:cleanup_hours) else return []
+  verdict.starts()
+    .map(start => Window { start, cleanup: start + burn, end: start + burn + cleanup })
+}
+
+pub fn Window.title(self) -> Text { span_name(@start, @end) }
+
+// The edges that lie downwind at any time from the hour `from` until the hour `until`.
+pub fn downwind_edges(day: Day, field: Field, from: Int, until: Int) -> List<Int> {
+  winds = List
+    .filled_by(until - from, i => from + i)
+    .filter_map(hour => day.morning.reading(hour).direction)
+  var found = List<Int>()
+  for i, edge in field.outline.edges() {
+    if winds.any(wind => is_downwind(edge, wind)) { found.push(i) }
+  }
+
+  found
+}
+
+pub fn edge_names(field: Field, edges: [Int]) -> Text {
+  listed(edges.map(edge => edge_name(field.outline, edge)))
+}
+
+pub fn Window.details(self, day: Day, field: Field) -> Text {
+  edges = edge_names(field, downwind_edges(day, field, @start, @end))
+  "Clean up from {hour_name(@cleanup)}. Downwind: {edges}."
+}

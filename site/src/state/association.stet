@@ -1,0 +1,26 @@
+// The association that's open, which is saved in the browser, and today's verdict on its fields.
+import json { Json }
+import storage
+import ../rules/book { Book }
+import ../rules/day { Day }
+import ../rules/example
+import ../rules/verdict { judge }
+
+data Saved { example: Book }
+Saved is Json
+
+live store = storage.slot("burn-association", Saved { example: example.book() })
+live book = @store.value.example
+
+pub live today = example.date
+pub live land = @book.land
+pub live morning = @book.morning.on(@today)
+
+pub live day = Day {
+  morning: @morning,
+  now: example.minute,
+  places: @land.places,
+  members: @land.members,
+}
+
+pub live verdicts = @land.fields.map(field => judge(@day, field))
