@@ -14,6 +14,10 @@
   --stop: light-dark(#a32a22, #f58f84);
   --stop-wash: light-dark(#f6dfd8, #41231f);
   --smoke: light-dark(#4c5a74, #b9c6e0);
+  --grass: light-dark(#ece0b8, #2d2a1c);
+  --ink: light-dark(#3d3420, #e6dcc0);
+  --road: light-dark(#6b6252, #a59d8a);
+  --map-text: 82px;
 }
 
 [data-standing="candidate"] { --standing: var(--go); }
@@ -33,6 +37,9 @@ body { background: var(--paper); }
 .pane { display: flex; flex-direction: column; gap: .85rem; min-width: 0; }
 .pane h2 { margin: 0; font-size: 1.45rem; }
 .pane hgroup p { margin: .25rem 0 0; font-size: .9rem; }
+
+.map { overflow: hidden; border: 1px solid var(--border); border-radius: var(--radius); background: var(--grass); user-select: none; }
+.map .sketch { display: block; width: 100%; height: auto; }
 
 .colophon { padding-top: .75rem; border-top: 1px solid var(--border); color: var(--muted-foreground); font-size: .8125rem; }
 

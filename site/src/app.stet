@@ -2,6 +2,7 @@
 import icons { Icon }
 import ./rules/briefing
 import ./views/answer { Answer }
+import ./views/smoke_map { SmokeCaption, SmokeMap }
 
 view Page() {
   <div class="page">
@@ -10,6 +11,10 @@ view Page() {
     </header>
     <main class="workbench">
       <section class="pane"><Answer/></section>
+      <section class="pane outlook" aria-label="Smoke">
+        <SmokeMap/>
+        <SmokeCaption/>
+      </section>
     </main>
     <footer class="colophon">
       "{briefing.not_a_permit} The decision to light is the burn leader's. Everything you enter stays in this browser."

@@ -26,3 +26,19 @@ test "the example's fields each get their own answer, best first" {
   expect tab.is_visible("3 PM to 4 PM, during cleanup")
   expect tab.is_visible("This is advice, not a permit.")
 }
+
+test "the sketch shows the smoke of the field that's chosen" {
+  tab = open_tab("/")
+  expect tab.texts(css(".caption > *"))
+    == ["Bluestem Eighty, 11 AM to 12 PM", "Wind from S. Downwind: A (north) and B (east)."]
+  expect tab.texts(css(".edge.downwind")) == ["A", "B"]
+  expect tab.count(css(".in-smoke")) == 0
+
+  // The corner at 480, 2500 sends smoke 882 yards due north.
+  expect tab.attribute(css(".plume"), "d")?.contains("480 1618") == true
+
+  tab.click(css(`polygon[data-field="2"]`))
+  expect tab.texts(css(".in-smoke")) == ["Prairie View School"]
+  expect tab.texts(css(".caption .problem")) == ["Smoke may reach Prairie View School."]
+  expect tab.attribute(css(".plume"), "d")?.contains("3250 518") == true
+}

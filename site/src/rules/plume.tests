@@ -1,0 +1,30 @@
+import ./helpers { ell, square, wind }
+import ./smoke { smoke_reaches }
+
+fn covers(pieces: [List<Spot>], spot: Spot) -> Bool {
+  pieces.any(piece => {
+    var is_inside = true
+    for i, corner in piece {
+      if turns_clockwise(piece[(i + 1) % piece.size], corner, spot) { is_inside = false }
+    }
+
+    is_inside
+  })
+}
+
+// The drawing is rounded to whole yards, so it's compared with the check a few yards to each side.
+test "the smoke that's drawn is the smoke that's checked" (range: WindRange, east: u8, south: u8) {
+  (x, y) = (1005 + Int(east) * 10, 605 + Int(south) * 10)
+  if ell().encloses(Point { x, y }) { return }
+  around = [(-3, -3), (3, -3), (3, 3), (-3, 3)].map(((dx, dy)) => Point { x: x + dx, y: y + dy })
+  checked = around.map(point => smoke_reaches(ell(), range, 900, [point]))
+  expect checked.has(covers(plume(ell(), range, 900), (x, y)))
+}
+
+test "smoke that runs off the sketch is noticed" {
+  expect leaves_sketch(plume(square(), wind("N"), 1100))
+  expect not leaves_sketch(plume(square(), wind("N"), 1000))
+  expect not leaves_sketch(plume(square(), wind("S"), 1100))
+}
+
+expect path_of([[(0, 0), (5, 0), (0, -5)]]) == "M0 0L5 0L0 -5Z"
