@@ -25,6 +25,7 @@
 [data-standing="rejected"] { --standing: var(--stop); }
 
 body { background: var(--paper); }
+h2, h3 { font-family: var(--font-heading); }
 
 .page { display: flex; flex-direction: column; gap: 1rem; max-width: 92rem; min-height: 100dvh; margin: 0 auto; padding: .9rem 1.5rem; }
 

@@ -2,6 +2,7 @@
 import icons { Icon }
 import ./rules/briefing
 import ./views/answer { Answer }
+import ./views/day_strip { DayStrip }
 import ./views/smoke_map { SmokeCaption, SmokeMap }
 
 view Page() {
@@ -13,6 +14,7 @@ view Page() {
       <section class="pane"><Answer/></section>
       <section class="pane outlook" aria-label="Smoke">
         <SmokeMap/>
+        <DayStrip/>
         <SmokeCaption/>
       </section>
     </main>

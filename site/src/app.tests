@@ -1,4 +1,4 @@
-import test_tabs { css, open_tab }
+import test_tabs { css, open_tab, wait }
 
 with test_tabs
 
@@ -41,4 +41,42 @@ test "the sketch shows the smoke of the field that's chosen" {
   expect tab.texts(css(".in-smoke")) == ["Prairie View School"]
   expect tab.texts(css(".caption .problem")) == ["Smoke may reach Prairie View School."]
   expect tab.attribute(css(".plume"), "d")?.contains("3250 518") == true
+}
+
+test "the strip marks each hour, and a square shows that hour's smoke" {
+  tab = open_tab("/")
+  for (hour, label) in [
+    ("9 AM", "Humidity"), ("10 AM", "In a window"), ("1 PM", "In a window"), ("2 PM", "Smoke"),
+    ("3 PM", "Humidity"), ("5 PM", "Wind direction"),
+  ] {
+    expect tab.is_visible("Bluestem Eighty at {hour}: {label}")
+  }
+
+  expect tab.count(css(`button[data-mark="in_window"]`)) == 4
+  expect tab.is_visible("Larkspur Hill at 11 AM: Not known yet")
+  expect tab.is_visible("Creek Bottom at 11 AM: Too short a spell")
+  expect tab.is_visible("Hansen Ridge at 11 AM: Firebreak")
+
+  tab.click("Bluestem Eighty at 2 PM: Smoke")
+  expect tab.texts(css(".in-smoke")) == ["Olson home"]
+  expect tab.attribute(css(".sweep"), "style")?.contains("45") == true
+}
+
+test "smoke that leaves the sketch is pointed out" {
+  tab = open_tab("/")
+  tab.click("Show Larkspur Hill")
+  expect tab.count(css(".beyond")) == 0
+  tab.click("Show 1 PM")
+  expect tab.is_visible("The smoke runs off the sketch, and nothing out there is checked.")
+}
+
+test "playing the day steps through its hours, until one is chosen" {
+  tab = open_tab("/")
+  tab.click("Play the day")
+  wait(1.5s)
+  expect tab.texts(css(".caption h3")) == ["Bluestem Eighty, 10 AM to 11 AM"]
+  tab.click("Show 4 PM")
+  wait(10s)
+  expect tab.texts(css(".caption h3")) == ["Bluestem Eighty, 4 PM to 5 PM"]
+  expect tab.is_visible("Play the day")
 }

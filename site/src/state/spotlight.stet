@@ -12,4 +12,23 @@ pub live hour = association.day.hours().min_by(it => (it - @chosen_hour).abs())
 
 pub fn show_field(id: Int) { @chosen_field = id }
 
-pub fn show_hour(wanted: Int) { @chosen_hour = wanted }
+pub fn show_hour(wanted: Int) {
+  play.stop()
+  @chosen_hour = wanted
+}
+
+// Steps through the day once, from its first hour.
+action play() {
+  restart if running
+
+  for each_hour in association.day.hours() {
+    @chosen_hour = each_hour
+    await sleep(1.4s)
+  }
+}
+
+pub live is_playing = play.running
+
+pub fn toggle_play() {
+  if play.running { play.stop() } else { play() }
+}

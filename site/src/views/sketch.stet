@@ -50,7 +50,7 @@ pub view PlaceMark(place: Place, is_in_smoke: Bool = false) {
       <g transform="translate({@anchor.x} {@anchor.y})">
         <circle class="halo" r="125"/>
         if place.kind == :school {
-          <path class="building" d="M-90 55v-75h50l40-45v-55l50 17l-50 17v21l40 45h50v75z"/>
+          <path class="building" d="M-90 55v-75h45l37-38v-62l70 20l-56 18v24l39 38h45v75z"/>
         } else {
           <path class="building" d="M-48 52v-56h-18l66-62l66 62h-18v56z"/>
         }
@@ -58,7 +58,7 @@ pub view PlaceMark(place: Place, is_in_smoke: Bool = false) {
     }
     <text
       x={label_x(@anchor.x, place.title())}
-      y={(@anchor.y + if place.kind == :road { -65 } else { 165 }).clamp(90, sketch_height - 30)}
+      y={(@anchor.y + if place.kind == :road { -65 } else { 190 }).clamp(90, sketch_height - 30)}
     >
       {place.title()}
     </text>

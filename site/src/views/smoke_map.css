@@ -1,4 +1,4 @@
-.plume { fill: var(--smoke); fill-opacity: .3; }
+.plume { fill: var(--smoke); fill-opacity: .3; pointer-events: none; }
 .field { fill: color-mix(in srgb, var(--standing) 27%, var(--grass)); stroke: var(--standing); stroke-linejoin: round; stroke-width: 10; cursor: pointer; transition: fill .25s; }
 .field:hover { fill: color-mix(in srgb, var(--standing) 42%, var(--grass)); }
 

@@ -47,11 +47,11 @@ pub view SmokeMap() {
         aria-labelledby="smoke-caption"
       >
         <Ground/>
+        for verdict in association.verdicts key verdict.field.id { <FieldShape verdict={verdict}/> }
         <path class="plume" d={path_of(@smoke)}/>
         if spotlight.verdict is some(shown) and @wind is some(range) and @reach is some(yards) {
           <Sweep from={shown.field.outline.center()} range={range} yards={yards}/>
         }
-        for verdict in association.verdicts key verdict.field.id { <FieldShape verdict={verdict}/> }
         for place in association.land.places {
           <PlaceMark
             place={place}

@@ -1,0 +1,39 @@
+// One mark for each hour of a field's day.
+import ./briefing { windows }
+import ./problems { Problem }
+import ./verdict { Check, Verdict }
+
+pub table Mark | label: Str {
+  in_window    | "In a window"
+  no_window    | "Too short a spell"
+  unknown      | "Not known yet"
+  temperature  | "Temperature"
+  humidity     | "Humidity"
+  wind         | "Wind speed"
+  direction    | "Wind direction"
+  smoke        | "Smoke"
+  crew         | "Crew"
+  water        | "Water"
+  firebreak    | "Firebreak"
+}
+
+table mark_of(problem: Problem) -> Mark {
+  :outside(:min_temperature, _) or :outside(:max_temperature, _) => :temperature
+  :outside(:min_humidity, _) or :outside(:max_humidity, _) => :humidity
+  :outside(:crew, _)     => :crew
+  :outside(:water, _)    => :water
+  :outside(_, _)         => :wind
+  :wind_from(_)          => :direction
+  :smoke_on(_)           => :smoke
+  :narrow_break(_, _, _) => :firebreak
+}
+
+pub fn Mark.is_problem(self) -> Bool { self is not :in_window | :no_window | :unknown }
+
+// An hour with several problems shows its first.
+pub fn mark(verdict: Verdict, check: Check) -> Mark {
+  if check.problems.first() is some(problem) { return mark_of(problem) }
+  if verdict.outcome is :unusable_plan(_) | :waiting(_) { return :unknown }
+  is_offered = windows(verdict).any(window => window.start <= check.hour < window.end)
+  if is_offered { :in_window } else { :no_window }
+}

@@ -1,0 +1,109 @@
+// Every field's day at a glance, an hour to a square. It also picks what the sketch shows.
+import icons { Icon }
+import ../rules/briefing { standing }
+import ../rules/timeline { Mark, mark }
+import ../rules/verdict { Check, Verdict }
+import ../rules/words { hour_name }
+import ../state/association
+import ../state/spotlight
+
+pub view DayStrip() {
+  live hours = association.day.hours()
+
+  if spotlight.hour is some(shown) and not association.verdicts.is_empty() {
+    <div class="strip" style.--hours={@hours.size}>
+      <button class="small play" on.click={spotlight.toggle_play()}>
+        if spotlight.is_playing {
+          <Icon name={icons.square}/>"Stop"
+        } else {
+          <Icon name={icons.play}/>"Play the day"
+        }
+      </button>
+      for hour in @hours {
+        <button
+          class="plain hour"
+          aria-label="Show {hour_name(hour)}"
+          aria-pressed={hour == shown}
+          on.click={spotlight.show_hour(hour)}
+        >
+          {hour_name(hour)}
+        </button>
+      }
+      for verdict in association.verdicts key verdict.field.id { <FieldRow verdict={verdict}/> }
+    </div>
+    <Legend/>
+  }
+}
+
+view FieldRow(verdict: Verdict) {
+  live is_shown = spotlight.verdict?.field.id == verdict.field.id
+
+  <button
+    class="plain name"
+    data-standing={standing(verdict.outcome).name}
+    aria-label="Show {verdict.field.title()}"
+    aria-pressed={@is_shown}
+    on.click={spotlight.show_field(verdict.field.id)}
+  >
+    {verdict.field.title()}
+  </button>
+  for check in verdict.checks {
+    <Square verdict={verdict} check={check} is_shown={@is_shown and spotlight.hour == check.hour}/>
+  }
+}
+
+// The keyboard reaches a square by its row's and its column's buttons, so Tab skips these.
+view Square(verdict: Verdict, check: Check, is_shown: Bool) {
+  live kind = mark(verdict, check)
+
+  fn show() {
+    spotlight.show_field(verdict.field.id)
+    spotlight.show_hour(check.hour)
+  }
+
+  <button
+    class="plain square"
+    class.problem={@kind.is_problem()}
+    tabindex="-1"
+    data-field={verdict.field.id}
+    data-mark={@kind.name}
+    aria-label="{verdict.field.title()} at {hour_name(check.hour)}: {@kind.label}"
+    aria-pressed={is_shown}
+    on.click={show()}
+  >
+    <MarkIcon kind={@kind}/>
+  </button>
+}
+
+// It only lists the marks that are on the strip.
+view Legend() {
+  live used =
+    association.verdicts.flat_map(verdict => verdict.checks.map(check => mark(verdict, check)))
+
+  <ul class="legend" aria-label="Key">
+    for kind in Mark.all if @used.has(kind) {
+      <li>
+        <span class="square" class.problem={kind.is_problem()} data-mark={kind.name}>
+          <MarkIcon kind={kind}/>
+        </span>
+        {kind.label}
+      </li>
+    }
+  </ul>
+}
+
+view MarkIcon(kind: Mark) {
+  match kind {
+    :in_window => <Icon name={icons.flame}/>
+    :no_window => <Icon name={icons.minus}/>
+    :unknown => "?"
+    :temperature => <Icon name={icons.thermometer}/>
+    :humidity => <Icon name={icons.percent}/>
+    :wind => <Icon name={icons.wind}/>
+    :direction => <Icon name={icons.compass}/>
+    :smoke => <Icon name={icons.cloud}/>
+    :crew => <Icon name={icons.users}/>
+    :water => <Icon name={icons.droplet}/>
+    :firebreak => <Icon name={icons.tractor}/>
+  }
+}
