@@ -39,6 +39,8 @@ h2, h3 { font-family: var(--font-heading); }
 .pane h2 { margin: 0; font-size: 1.45rem; }
 .pane hgroup p { margin: .25rem 0 0; font-size: .9rem; }
 
+.outlook { position: sticky; top: .75rem; }
+
 .map { overflow: hidden; border: 1px solid var(--border); border-radius: var(--radius); background: var(--grass); user-select: none; }
 .map .sketch { display: block; width: 100%; height: auto; }
 
@@ -48,4 +50,5 @@ h2, h3 { font-family: var(--font-heading); }
   .page { padding: .75rem; }
   .masthead h1 { font-size: 1.25rem; }
   .workbench { grid-template-columns: minmax(0, 1fr); }
+  .outlook { position: static; }
 }

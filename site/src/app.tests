@@ -1,9 +1,11 @@
 import test_tabs { css, open_tab, wait }
+import ./visits { go_to }
 
 with test_tabs
 
 test "the example's fields each get their own answer, best first" {
   tab = open_tab("/")
+  go_to(tab, "Answer")
   expect tab.texts(css(".verdict h3"))
     == ["Bluestem Eighty", "Larkspur Hill", "Schoolhouse Forty", "Creek Bottom", "Hansen Ridge"]
   expect tab.texts(css(".standing"))

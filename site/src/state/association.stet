@@ -4,6 +4,7 @@ import storage
 import ../rules/book { Book }
 import ../rules/day { Day }
 import ../rules/example
+import ../rules/morning { Morning }
 import ../rules/verdict { judge }
 
 data Saved { example: Book }
@@ -24,3 +25,12 @@ pub live day = Day {
 }
 
 pub live verdicts = @land.fields.map(field => judge(@day, field))
+
+// Every answer goes through here, so none is ever added to another day's.
+pub fn answer(change: pure fn(edit Morning)) {
+  date = @today
+  @store.change(saved => {
+    saved.example.morning = saved.example.morning.on(date)
+    change(edit saved.example.morning)
+  })
+}

@@ -47,11 +47,16 @@ pub view SmokeMap() {
         aria-labelledby="smoke-caption"
       >
         <Ground/>
-        for verdict in association.verdicts key verdict.field.id { <FieldShape verdict={verdict}/> }
+        for verdict in association.verdicts
+            if verdict.field.id != spotlight.verdict?.field.id
+            key verdict.field.id {
+          <FieldShape verdict={verdict}/>
+        }
         <path class="plume" d={path_of(@smoke)}/>
         if spotlight.verdict is some(shown) and @wind is some(range) and @reach is some(yards) {
           <Sweep from={shown.field.outline.center()} range={range} yards={yards}/>
         }
+        if spotlight.verdict is some(shown) { <FieldShape verdict={shown}/> }
         for place in association.land.places {
           <PlaceMark
             place={place}

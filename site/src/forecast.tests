@@ -1,0 +1,66 @@
+import test_tabs { css, open_tab }
+import ./visits { bluestem, creek, go_to, obstacles_of, windows_of }
+
+with test_tabs
+
+test "a gust in the cleanup hour takes that window away, and is remembered" {
+  tab = open_tab("/")
+  tab.type("Gusts at 1 PM", "21")
+  expect windows_of(tab, bluestem) == ["10 AM to 1 PM"]
+  tab.reload()
+  expect tab.value("Gusts at 1 PM") == "21"
+}
+
+test "a wider range of wind swings the smoke onto a home" {
+  tab = open_tab("/")
+  tab.type("Direction at 12 PM", "sw to s")
+  tab.focus("Wind at 12 PM")
+  expect tab.value("Direction at 12 PM") == "S-SW"
+  expect tab.texts(css(".in-smoke")) == ["Olson home"]
+  expect obstacles_of(tab, bluestem) == ["Smoke may reach Olson home."]
+}
+
+test "a slip stays in its cell, and blocks the field in place of the old figure" {
+  for (cell, slip) in [
+    ("Humidity at 12 PM", "4o"), ("Humidity at 12 PM", "101"), ("Direction at 12 PM", "S-"),
+  ] {
+    tab = open_tab("/", browser: slip)
+    tab.type(cell, slip)
+    tab.focus("Wind at 9 AM")
+    expect tab.value(cell) == slip and tab.attribute(cell, "aria-invalid") == "true"
+    expect obstacles_of(tab, bluestem) == ["The forecast isn't complete for 12 PM to 1 PM."]
+  }
+}
+
+test "gusts below the wind are queried" {
+  tab = open_tab("/")
+  tab.type("Gusts at 11 AM", "0")
+  expect tab.texts(css(".slip"))
+    == ["At 11 AM the gusts are lower than the wind. If there are none, repeat the wind speed."]
+  expect windows_of(tab, bluestem).is_empty()
+}
+
+test "an added hour has to be answered, and ditto does that" {
+  tab = open_tab("/")
+  tab.type("Forecast until", "7 PM")
+  expect windows_of(tab, bluestem).is_empty()
+  go_to(tab, "Forecast")
+  tab.click("Copy 5 PM to 6 PM")
+  expect tab.value("Direction at 6 PM") == "SW-W"
+  expect windows_of(tab, bluestem).size == 2
+}
+
+test "a pasted block fills several hours" {
+  tab = open_tab("/")
+  tab.paste("Humidity at 3 PM", "35\t12\t18\tS\n36\t11\t17\tS\n")
+  expect tab.value("Humidity at 3 PM") == "35" and tab.value("Gusts at 4 PM") == "17"
+  expect tab.value("Temperature at 3 PM") == "69" and tab.value("Humidity at 5 PM") == "33"
+  expect obstacles_of(tab, creek)[0] == "The water on hand hasn't been given."
+}
+
+test "Enter goes down a column, and the sketch follows" {
+  tab = open_tab("/")
+  tab.press_in("Wind at 1 PM", "enter")
+  expect tab.is_focused("Wind at 2 PM")
+  expect tab.texts(css(".caption h3")) == ["Bluestem Eighty, 2 PM to 3 PM"]
+}

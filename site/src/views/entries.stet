@@ -1,0 +1,81 @@
+// Fields whose answer is none unless what's typed makes sense. So a slip blocks a field, where a
+// field that kept its last good value would be judged on a figure that's no longer on the screen.
+import ../rules/compass { WindRange, read_wind_range }
+import ../rules/morning { Span }
+import ../rules/words { hour_name, read_number }
+
+pub view NumberEntry(number: Int?, low: Int, high: Int, on.answer: Int?, ...input) {
+  var typed: Text? = none
+
+  // What was typed stays only while it's still the answer, which a paste or an undo may replace.
+  live shown = if @typed is some(text) and read_number(text, low, high) == number {
+    text
+  } else {
+    number.map(it => "{it}") else ""
+  }
+
+  fn hear(text: Str) {
+    @typed = text
+    on.answer(read_number(text, low, high))
+  }
+
+  // A phone's number pad has no minus sign.
+  <input
+    class="entry"
+    class.blank={@shown.is_blank()}
+    inputmode={if low < 0 { "text" } else { "numeric" }}
+    autocomplete="off"
+    title="A whole number from {low} to {high.with_commas()}"
+    aria-invalid={number is none and not @shown.is_blank()}
+    value={@shown}
+    on.input={hear(value)}
+    ...
+  />
+}
+
+pub view DirectionEntry(range: WindRange?, on.answer: WindRange?, ...input) {
+  var typed: Text? = none
+
+  live shown = if @typed is some(text) and read_wind_range(text) == range {
+    text
+  } else {
+    range?.label() else ""
+  }
+
+  fn hear(text: Str) {
+    @typed = text
+    on.answer(read_wind_range(text))
+  }
+
+  // Once it's left, a range is respelled as it was understood.
+  <input
+    class="entry"
+    class.blank={@shown.is_blank()}
+    autocomplete="off"
+    autocapitalize="characters"
+    spellcheck="false"
+    title="Such as SW, S-WSW or VAR"
+    aria-invalid={range is none and not @shown.is_blank()}
+    value={@shown}
+    on.input={hear(value)}
+    on.blur={if range is not none { @typed = none }}
+    ...
+  />
+}
+
+const earliest_hour = 5
+const latest_hour = 22
+
+pub view SpanEntry(span: Span, label: Str, on.answer: Span) {
+  <span class="span-entry">
+    <select aria-label="{label} from" value={span.from} on.change={on.answer(span.starting(value))}>
+      for hour in earliest_hour..latest_hour { <option value={hour}>{hour_name(hour)}</option> }
+    </select>
+    "to"
+    <select aria-label="{label} until" value={span.until} on.change={on.answer(span.ending(value))}>
+      for hour in earliest_hour + 1..=latest_hour {
+        <option value={hour}>{hour_name(hour)}</option>
+      }
+    </select>
+  </span>
+}
