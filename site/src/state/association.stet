@@ -26,11 +26,13 @@ pub live day = Day {
 
 pub live verdicts = @land.fields.map(field => judge(@day, field))
 
-// Every answer goes through here, so none is ever added to another day's.
-pub fn answer(change: pure fn(edit Morning)) {
+// Every change goes through here, so no answer is ever added to another day's.
+pub fn change<R: Owned>(make_change: pure fn(edit Book) -> R) -> R {
   date = @today
   @store.change(saved => {
     saved.example.morning = saved.example.morning.on(date)
-    change(edit saved.example.morning)
+    make_change(edit saved.example)
   })
 }
+
+pub fn answer(give: pure fn(edit Morning)) { change(it => give(edit it.morning)) }

@@ -3,12 +3,14 @@ import icons { Icon }
 import widgets/tabs
 import ../state/association
 import ./answer { Answer }
+import ./crew { Crew }
 import ./day_strip { DayStrip }
 import ./forecast { Forecast }
 import ./smoke_map { SmokeCaption, SmokeMap }
 
 table Step | label: Str | prompt: Str {
   forecast | "Forecast" | ""
+  crew     | "Crew"     | "On to the crew"
   answer   | "Answer"   | "See the answer"
 }
 
@@ -17,6 +19,7 @@ var step = Step.forecast
 fn has_blanks(which: Step) -> Bool {
   match which {
     :forecast => not association.day.forecast_gaps().is_empty()
+    :crew => not association.day.crew_gaps().is_empty()
     :answer => false
   }
 }
@@ -49,6 +52,7 @@ pub view Interview() {
       <div class="pane questions" id="questions" tabindex="-1">
         match @step {
           :forecast => <Forecast/>
+          :crew => <Crew/>
           :answer => <Answer/>
         }
         if Step.all.get(Int(@step) + 1) is some(next) {
