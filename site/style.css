@@ -44,6 +44,11 @@ h2, h3 { font-family: var(--font-heading); }
 .map { overflow: hidden; border: 1px solid var(--border); border-radius: var(--radius); background: var(--grass); user-select: none; }
 .map .sketch { display: block; width: 100%; height: auto; }
 
+.field-card { display: grid; gap: .5rem; padding: .85rem 1rem; border: 1px solid var(--border); border-radius: var(--radius); background: var(--card); break-inside: avoid; }
+.field-card header { display: flex; align-items: baseline; justify-content: space-between; gap: .75rem; }
+.field-card h3 { margin: 0; font-size: 1.15rem; overflow-wrap: anywhere; }
+.standing { flex: none; color: var(--standing); font-size: .75rem; font-weight: 700; letter-spacing: .05em; text-transform: uppercase; }
+
 .colophon { padding-top: .75rem; border-top: 1px solid var(--border); color: var(--muted-foreground); font-size: .8125rem; }
 
 @media (max-width: 60rem) {

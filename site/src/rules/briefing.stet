@@ -1,9 +1,11 @@
 // The morning's answer, as the burn leader reads it.
 import ./day { Day }
+import ./geometry { Segment }
 import ./land { Field }
+import ./problems { governing_break, round_of }
 import ./smoke { is_downwind }
-import ./verdict { Outcome, Verdict }
-import ./words { edge_name, hour_name, listed, span_name }
+import ./verdict { Check, Outcome, Verdict }
+import ./words { edge_name, hour_name, hours_name, listed, span_name }
 
 pub const not_a_permit = "This is advice, not a permit."
 pub const before_lighting = "Before you light, get any permit that's required, check for a burn ban, call dispatch, and measure the weather at the field."
@@ -70,4 +72,25 @@ pub fn edge_names(field: Field, edges: [Int]) -> Text {
 pub fn Window.details(self, day: Day, field: Field) -> Text {
   edges = edge_names(field, downwind_edges(day, field, @start, @end))
   "Clean up from {hour_name(@cleanup)}. Downwind: {edges}."
+}
+
+// The hours that the forecast hasn't ruled out.
+pub fn fair_checks(verdict: Verdict) -> List<Check> {
+  verdict.checks.filter(check => check.problems.all(it => round_of(it) != :forecast))
+}
+
+// What the plan asks of one edge, in those hours.
+pub fn break_needed(day: Day, verdict: Verdict, edge: Segment) -> Text {
+  plan = verdict.field.plan
+  usual = plan.limit(:any_break) else return ""
+  downwind = plan.limit(governing_break(plan, true)) else return ""
+  hours = fair_checks(verdict).map(check => check.hour).filter(hour => {
+    day.morning.reading(hour).direction is some(wind) and is_downwind(edge, wind)
+  })
+
+  if hours.is_empty() {
+    "Needs {usual} ft"
+  } else {
+    "Needs {downwind} ft while downwind, {hours_name(hours)}"
+  }
 }

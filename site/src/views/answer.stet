@@ -25,7 +25,7 @@ pub view Answer() {
 view FieldAnswer(verdict: Verdict) {
   live status = standing(verdict.outcome)
 
-  <article class="verdict" data-standing={@status.name} data-field={verdict.field.id}>
+  <article class="field-card verdict" data-standing={@status.name} data-field={verdict.field.id}>
     <header>
       <h3>{verdict.field.title()}</h3>
       <span class="standing">{@status.label}</span>

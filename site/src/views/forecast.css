@@ -1,4 +1,4 @@
-.forecast { margin-inline: 0; }
+.forecast { margin-inline: 0; padding-inline: 0; border: 1px solid var(--border); border-radius: var(--radius); }
 .forecast :global(table) { width: 100%; table-layout: fixed; }
 .forecast :global(th), .forecast :global(td) { height: auto; padding: .2rem; text-align: center; vertical-align: middle; white-space: normal; }
 .forecast :global(th) { padding-block: .45rem; font-size: .75rem; }

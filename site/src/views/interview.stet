@@ -6,12 +6,14 @@ import ./answer { Answer }
 import ./crew { Crew }
 import ./day_strip { DayStrip }
 import ./forecast { Forecast }
+import ./sites { Sites }
 import ./smoke_map { SmokeCaption, SmokeMap }
 
-table Step | label: Str | prompt: Str {
-  forecast | "Forecast" | ""
-  crew     | "Crew"     | "On to the crew"
-  answer   | "Answer"   | "See the answer"
+table Step | label: Str         | prompt: Str {
+  forecast | "Forecast"         | ""
+  crew     | "Crew"             | "On to the crew"
+  site     | "Water and breaks" | "On to water and breaks"
+  answer   | "Answer"           | "See the answer"
 }
 
 var step = Step.forecast
@@ -20,6 +22,7 @@ fn has_blanks(which: Step) -> Bool {
   match which {
     :forecast => not association.day.forecast_gaps().is_empty()
     :crew => not association.day.crew_gaps().is_empty()
+    :site => sites.possible.any(it => not association.day.site_gaps(it.field).is_empty())
     :answer => false
   }
 }
@@ -53,6 +56,7 @@ pub view Interview() {
         match @step {
           :forecast => <Forecast/>
           :crew => <Crew/>
+          :site => <Sites/>
           :answer => <Answer/>
         }
         if Step.all.get(Int(@step) + 1) is some(next) {
