@@ -1,5 +1,8 @@
 // Steps that the page tests share.
-import test_tabs { BrowserTab, css }
+import json
+import test_tabs { BrowserTab, css, open_blank_tab }
+import time { Date }
+import ./rules/example
 
 pub fn go_to(tab: BrowserTab, step: Str) { tab.click(css("[role=tab]", showing: step)) }
 
@@ -19,3 +22,17 @@ pub const schoolhouse = 2
 pub const creek = 3
 pub const hansen = 4
 pub const larkspur = 5
+
+// Opens a copy of the example as the visitor's own association, with its answers dated today. A
+// page test begins at 9 AM in UTC on March 1, so the time zone is what sets the hour.
+pub fn open_own_at(hour: Int) -> BrowserTab {
+  var own = example.book()
+  own.morning.date = Date { year: 2027, month: 3, day: 1 }
+
+  tab = open_blank_tab()
+  tab.set_time_zone(if hour > 9 { "Etc/GMT-{hour - 9}" } else { "Etc/GMT+{9 - hour}" })
+  tab.visit("/")
+  saved = json.fill(`{"shows_example": false, "example": ?, "own": ?}`, example.book(), own)
+  tab.store(:local, "burn-association", saved)
+  tab
+}

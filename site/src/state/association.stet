@@ -6,33 +6,54 @@ import ../rules/day { Day }
 import ../rules/example
 import ../rules/morning { Morning }
 import ../rules/verdict { judge }
+import ./clock
 
-data Saved { example: Book }
+// The example is kept apart, on its own made-up morning, so none of it leaks into real advice.
+data Saved { shows_example: Bool, example: Book, own: Book }
 Saved is Json
 
-live store = storage.slot("burn-association", Saved { example: example.book() })
-live book = @store.value.example
+fn Saved.open_book(self) -> edit Book {
+  if @shows_example { @example } else { @own }
+}
 
-pub live today = example.date
+const first_visit = Saved {
+  shows_example: true,
+  example: example.book(),
+  own: Book { morning: Morning { date: example.date } },
+}
+
+live store = storage.slot("burn-association", first_visit)
+live book = @store.value.open_book()
+
+pub live is_example = @store.value.shows_example
+pub live is_unreadable = @store.is_unreadable
+pub live today = if @is_example { example.date } else { clock.today }
 pub live land = @book.land
 pub live morning = @book.morning.on(@today)
 
 pub live day = Day {
   morning: @morning,
-  now: example.minute,
+  now: if @is_example { example.minute } else { clock.minute },
   places: @land.places,
   members: @land.members,
 }
 
 pub live verdicts = @land.fields.map(field => judge(@day, field))
 
-// Every change goes through here, so no answer is ever added to another day's.
+// Every change goes through here, so no answer is ever added to another day's. It goes to the book
+// that this tab is showing, even if another tab has just opened the other one.
 pub fn change<R: Owned>(make_change: pure fn(edit Book) -> R) -> R {
-  date = @today
+  (date, shows_example) = (@today, @is_example)
   @store.change(saved => {
-    saved.example.morning = saved.example.morning.on(date)
-    make_change(edit saved.example)
+    saved.shows_example = shows_example
+    edit open = saved.open_book()
+    open.morning = open.morning.on(date)
+    make_change(edit open)
   })
 }
 
 pub fn answer(give: pure fn(edit Morning)) { change(it => give(edit it.morning)) }
+
+pub fn show_example(is_shown: Bool) { @store.change(saved => saved.shows_example = is_shown) }
+
+pub fn reset_example() { @store.change(saved => saved.example = example.book()) }

@@ -1,0 +1,57 @@
+import test_tabs { css, open_tab, wait }
+import ./visits { bluestem, go_to, obstacles_of, open_own_at, windows_of }
+
+with test_tabs
+
+test "a window is withdrawn once its hour has begun" {
+  tab = open_own_at(10)
+  expect windows_of(tab, bluestem) == ["10 AM to 1 PM", "11 AM to 2 PM"]
+  wait(75s)
+  expect windows_of(tab, bluestem) == ["11 AM to 2 PM"]
+}
+
+test "the hours are the device's own" {
+  expect windows_of(open_own_at(11), bluestem) == ["11 AM to 2 PM"]
+}
+
+test "a page that's left open past midnight asks everything again" {
+  tab = open_own_at(23)
+  expect obstacles_of(tab, bluestem)
+    == ["Burning and cleanup take 3 hours, and the forecast has 0 hours left."]
+  wait(61m)
+  expect obstacles_of(tab, bluestem).size == 4
+
+  // A new answer doesn't bring the old ones back.
+  go_to(tab, "Forecast")
+  tab.type("Wind at 9 AM", "7")
+  tab.reload()
+  expect tab.value("Wind at 9 AM") == "7" and tab.value("Gusts at 9 AM") == ""
+  expect obstacles_of(tab, bluestem).size == 4
+}
+
+test "the example and one's own fields don't touch each other" {
+  tab = open_own_at(7)
+  tab.type("Wind at 9 AM", "7")
+  tab.click("See the example")
+  expect tab.value("Wind at 9 AM") == "6"
+  tab.type("Wind at 9 AM", "8")
+  tab.click("Reset the example")
+  expect tab.value("Wind at 9 AM") == "6"
+  tab.click("Use my own fields")
+  expect tab.value("Wind at 9 AM") == "7"
+}
+
+test "two tabs keep each other's answers" {
+  (one, other) = (open_tab("/"), open_tab("/"))
+  one.type("Gusts at 1 PM", "21")
+  other.type("Wind at 9 AM", "7")
+  expect one.value("Wind at 9 AM") == "7"
+  expect windows_of(other, bluestem) == ["10 AM to 1 PM"]
+}
+
+test "a damaged save is reported" {
+  tab = open_tab("/")
+  expect tab.count(css(".alert")) == 0
+  tab.store(:local, "burn-association", "\{oops")
+  expect tab.count(css(".alert")) == 1
+}

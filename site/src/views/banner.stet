@@ -1,0 +1,35 @@
+// Says whose fields these are, and what day it is.
+import locale
+import ../state/association
+
+pub view Banner() {
+  if association.is_unreadable {
+    <p class="alert danger" role="alert">
+      "What was saved in this browser couldn't be read, so the page has started afresh."
+    </p>
+  }
+  if association.is_example {
+    <div class="banner example">
+      <p>
+        <strong>"This is a made-up example,"</strong>
+        " at 7 AM on an April morning. Change any answer, and watch the smoke and the windows follow."
+      </p>
+      <button class="small ghost" on.click={association.reset_example()}>
+        "Reset the example"
+      </button>
+      <button class="small switch" on.click={association.show_example(false)}>
+        "Use my own fields"
+      </button>
+    </div>
+  } else {
+    <div class="banner">
+      <p>
+        <strong>{locale.date(association.today, :full)}</strong>
+        ". The answers start blank each morning, and the fields and plans are kept."
+      </p>
+      <button class="small ghost" on.click={association.show_example(true)}>
+        "See the example"
+      </button>
+    </div>
+  }
+}
