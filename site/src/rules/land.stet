@@ -29,3 +29,7 @@ pub fn Field.title(self) -> Text {
 pub fn Place.title(self) -> Text {
   if @name.is_blank() { "Unnamed {@kind.name}" } else { @name }
 }
+
+pub fn Land.field(self, id: Int) -> Field? { @fields.first_where(it => it.id == id) }
+
+pub fn Land.place(self, id: Int) -> Place? { @places.first_where(it => it.id == id) }
