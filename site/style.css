@@ -29,7 +29,7 @@ h2, h3 { font-family: var(--font-heading); }
 
 .page { display: flex; flex-direction: column; gap: 1rem; max-width: 92rem; min-height: 100dvh; margin: 0 auto; padding: .9rem 1.5rem; }
 
-.masthead { display: flex; flex-wrap: wrap; align-items: center; gap: .6rem 1.25rem; }
+.masthead { display: flex; flex-wrap: wrap; align-items: center; justify-content: space-between; gap: .6rem 1.25rem; }
 .masthead h1 { display: flex; align-items: center; gap: .5rem; margin: 0; font-size: 1.6rem; }
 .masthead h1 svg { color: var(--ember); fill: color-mix(in srgb, var(--ember) 25%, transparent); }
 

@@ -1,16 +1,28 @@
 // A morning interview for a prairie burn association.
 import icons { Icon }
 import ./rules/briefing
+import ./state/editor
 import ./views/banner { Banner }
 import ./views/interview { Interview }
+import ./views/land_editor { LandEditor }
 
 view Page() {
   <div class="page">
     <header class="masthead">
       <h1><Icon name={icons.flame}/>"Which Field Can Burn Today"</h1>
+      <nav class="segmented" aria-label="Screens">
+        <button aria-pressed={not editor.is_open} on.click={editor.set_open(false)}>
+          "This morning"
+        </button>
+        <button aria-pressed={editor.is_open} on.click={editor.set_open(true)}>
+          "Fields and plans"
+        </button>
+      </nav>
     </header>
     <Banner/>
-    <main class="workbench"><Interview/></main>
+    <main class="workbench">
+      if editor.is_open { <LandEditor/> } else { <Interview/> }
+    </main>
     <footer class="colophon">
       "{briefing.not_a_permit} The decision to light is the burn leader's. Everything you enter stays in this browser."
     </footer>

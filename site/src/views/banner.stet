@@ -1,6 +1,14 @@
 // Says whose fields these are, and what day it is.
 import locale
 import ../state/association
+import ../state/editor
+
+// There's nothing to ask until there's a field, so an empty association opens on its sketch.
+fn switch_to(is_example: Bool) {
+  association.show_example(is_example)
+  editor.select(none)
+  editor.set_open(association.land.fields.is_empty())
+}
 
 pub view Banner() {
   if association.is_unreadable {
@@ -17,9 +25,7 @@ pub view Banner() {
       <button class="small ghost" on.click={association.reset_example()}>
         "Reset the example"
       </button>
-      <button class="small switch" on.click={association.show_example(false)}>
-        "Use my own fields"
-      </button>
+      <button class="small switch" on.click={switch_to(false)}>"Use my own fields"</button>
     </div>
   } else {
     <div class="banner">
@@ -27,9 +33,7 @@ pub view Banner() {
         <strong>{locale.date(association.today, :full)}</strong>
         ". The answers start blank each morning, and the fields and plans are kept."
       </p>
-      <button class="small ghost" on.click={association.show_example(true)}>
-        "See the example"
-      </button>
+      <button class="small ghost" on.click={switch_to(true)}>"See the example"</button>
     </div>
   }
 }

@@ -74,11 +74,11 @@ pub view FieldLabel(field: Field) {
 }
 
 // Each edge's letter goes just outside the middle of it.
-pub view EdgeLetters(outline: Outline, downwind: [Int] = []) {
+pub view EdgeLetters(outline: Outline, downwind: [Int] = [], gap: F64 = 95.0) {
   for i, edge in outline.edges() key i {
     outward = edge.outward()
-    x = F64(edge.middle().x) + F64(outward.x) * 95.0 / outward.length()
-    y = F64(edge.middle().y) + F64(outward.y) * 95.0 / outward.length()
+    x = F64(edge.middle().x) + F64(outward.x) * gap / outward.length()
+    y = F64(edge.middle().y) + F64(outward.y) * gap / outward.length()
     <g class="edge" class.downwind={downwind.has(i)}>
       <polyline points={points_text([edge.from, edge.to])}/>
       <text x={x} y={y + 27.0}>{edge_letter(i)}</text>

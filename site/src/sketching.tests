@@ -1,0 +1,109 @@
+import test_tabs { BrowserTab, css, open_tab }
+import ./visits { bluestem, obstacles_of, schoolhouse, windows_of }
+
+with test_tabs
+
+fn open_editor() -> BrowserTab {
+  tab = open_tab("/")
+  tab.resize(1300, 900)
+  tab.click("Fields and plans")
+  tab
+}
+
+// Puts the pointer at a spot on the sketch, in yards.
+fn point_at(tab: BrowserTab, x: Int, y: Int) { tab.point_at(css(".sketch"), F64(x), F64(y)) }
+
+fn pull(tab: BrowserTab, from: (Int, Int), to: (Int, Int)) {
+  point_at(tab, from.0, from.1)
+  tab.pointer_down()
+  point_at(tab, to.0, to.1)
+}
+
+fn corners(tab: BrowserTab) -> Text { tab.attribute(css(".selected polygon"), "points") else "" }
+
+const forty_corners = "3250,1400 3700,1400 3700,1840 3250,1840"
+
+test "a home that's dragged into the smoke takes the field's windows away" {
+  tab = open_editor()
+  pull(tab, (2110, 2150), (1000, 2100))
+  tab.pointer_up()
+  tab.click("This morning")
+  expect obstacles_of(tab, bluestem) == ["Smoke may reach Olson home."]
+}
+
+test "a field follows the pointer, to scale, zoomed in or not" {
+  tab = open_editor()
+  pull(tab, (3400, 1500), (3100, 1700))
+  tab.pointer_up()
+  expect corners(tab) == "2950,1600 3400,1600 3400,2040 2950,2040"
+  expect tab.is_visible("About 41 acres. Edges: A 450 yd, B 440 yd, C 450 yd, D 440 yd.")
+
+  tab.click("Zoom in")
+  test_tabs.wait(1s)
+  pull(tab, (2950, 1600), (2750, 1500))
+  tab.pointer_up()
+  expect corners(tab) == "2750,1500 3400,1600 3400,2040 2950,2040"
+}
+
+test "Escape calls off a drag" {
+  tab = open_editor()
+  pull(tab, (3400, 1500), (3100, 1700))
+  expect corners(tab) != forty_corners
+  tab.press("escape")
+  tab.pointer_up()
+  expect corners(tab) == forty_corners
+}
+
+test "a shaky click doesn't move a field, and a real move asks about its breaks again" {
+  tab = open_editor()
+  pull(tab, (700, 2850), (712, 2850))
+  tab.pointer_up()
+  tab.click("This morning")
+  expect windows_of(tab, bluestem).size == 2
+
+  tab.click("Fields and plans")
+  tab.press_in("Move corner 1", "right")
+  tab.click("This morning")
+  expect obstacles_of(tab, bluestem)
+    == ["The firebreak hasn't been given for edges A (north) and D (west)."]
+}
+
+test "a corner waits where it is when it's pulled across its field" {
+  tab = open_editor()
+  tab.click("Schoolhouse Forty")
+  pull(tab, (3250, 1400), (3350, 1500))
+  point_at(tab, 4000, 1600)
+  tab.pointer_up()
+  expect corners(tab) == "3350,1500 3700,1400 3700,1840 3250,1840"
+}
+
+test "a corner is added and removed" {
+  tab = open_editor()
+  tab.click("Schoolhouse Forty")
+  pull(tab, (3475, 1400), (3475, 1200))
+  tab.pointer_up()
+  expect corners(tab) == "3250,1400 3475,1200 3700,1400 3700,1840 3250,1840"
+  tab.click("Remove this corner")
+  expect corners(tab) == forty_corners
+}
+
+test "a place that's removed is no longer an obstacle" {
+  tab = open_editor()
+  tab.click("Prairie View School")
+  tab.click("Remove from the sketch")
+  tab.click("This morning")
+  expect obstacles_of(tab, schoolhouse)[0] == "The water on hand hasn't been given."
+}
+
+test "a new association starts on an empty sketch, and a new field has no plan" {
+  tab = open_tab("/")
+  tab.click("Use my own fields")
+  expect tab.count(css(".thing")) == 0
+  tab.click("Add a field")
+  expect tab.is_focused("Name")
+  tab.type("Name", "Back Forty")
+  tab.click("Add a road")
+  expect tab.texts(css(".thing")) == ["Back Forty", "Unnamed road"]
+  tab.click("This morning")
+  expect obstacles_of(tab, 1)[0] == "The plan has 14 numbers left blank."
+}

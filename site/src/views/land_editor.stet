@@ -1,0 +1,91 @@
+// Where an association draws its fields, and the roads and homes that smoke has to stay off.
+import icons { Icon }
+import ../rules/drawing { remove_corner, rename }
+import ../rules/land { Field, Land, PlaceKind }
+import ../rules/words { edge_letter }
+import ../state/editor
+import ./sketch_editor { SketchEditor }
+
+fn add(kind: PlaceKind?) {
+  editor.add(kind)
+  Window.focus("name")
+}
+
+fn can_lose_corner(take land: Land, id: Int, at: Int) -> Bool {
+  var trial = land
+  remove_corner(edit trial, id, at)
+}
+
+fn measurements(field: Field) -> Text {
+  var sides = List<Text>()
+  for i, edge in field.outline.edges() {
+    sides.push("{edge_letter(i)} {edge.run().length().to_fixed(0)} yd")
+  }
+
+  "About {field.outline.acres().with_noun("acre", "acres")}. Edges: {sides.join(", ")}."
+}
+
+pub view LandEditor() {
+  <section class="pane" aria-label="Fields and places">
+    <hgroup>
+      <h2>"Fields and plans"</h2>
+      <p>
+        "Sketch each field, and every road and home that smoke has to stay off. What isn't on the sketch isn't checked."
+      </p>
+    </hgroup>
+    <div class="things" tabindex="-1">
+      for field in editor.land.fields { <Chip id={field.id} title={field.title()}/> }
+      <button class="small add" on.click={add(none)}><Icon name={icons.plus}/>"Add a field"</button>
+    </div>
+    <div class="things" tabindex="-1">
+      for place in editor.land.places { <Chip id={place.id} title={place.title()}/> }
+      for kind in PlaceKind.all {
+        <button class="small add" on.click={add(kind)}>
+          <Icon name={icons.plus}/>"Add a {kind.name}"
+        </button>
+      }
+    </div>
+    if editor.selected is some(id) { <Details key={id} id={id}/> }
+  </section>
+  <section class="pane outlook" aria-label="Sketch">
+    <SketchEditor/>
+    <p class="help">
+      "Drag a shape or one of its corners, or use the arrow keys. Drag a + to add a corner. The dashed squares are half a mile across."
+    </p>
+  </section>
+}
+
+view Chip(id: Int, title: Str) {
+  <button class="small thing" aria-pressed={editor.selected == id} on.click={editor.select(id)}>
+    {title}
+  </button>
+}
+
+view Details(id: Int) {
+  live field = editor.land.field(id)
+  live name = if @field is some(it) { some(it.name) } else { editor.land.place(id)?.name }
+
+  if @name is some(current) {
+    <div class="field-card">
+      <label>
+        "Name"
+        <input
+          id="name"
+          maxlength="40"
+          autocomplete="off"
+          value={current}
+          on.input={editor.change(it => rename(edit it, id, value))}
+        />
+      </label>
+      if @field is some(it) { <p class="help size">{measurements(it)}</p> }
+      <div class="row">
+        <button class="small" on.click={editor.remove(id)}>
+          <Icon name={icons.trash}/>"Remove from the sketch"
+        </button>
+        if editor.corner is some(at) and can_lose_corner(editor.land, id, at) {
+          <button class="small" on.click={editor.remove_corner()}>"Remove this corner"</button>
+        }
+      </div>
+    </div>
+  }
+}
