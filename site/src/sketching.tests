@@ -36,7 +36,7 @@ test "a field follows the pointer, to scale, zoomed in or not" {
   pull(tab, (3400, 1500), (3100, 1700))
   tab.pointer_up()
   expect corners(tab) == "2950,1600 3400,1600 3400,2040 2950,2040"
-  expect tab.is_visible("About 41 acres. Edges: A 450 yd, B 440 yd, C 450 yd, D 440 yd.")
+  expect tab.is_visible("About 41 acres. Edges in yards: A 450, B 440, C 450, D 440.")
 
   tab.click("Zoom in")
   test_tabs.wait(1s)

@@ -18,7 +18,7 @@ pub table Term    | label: Str                    | unit: Str | low: Int | high:
   water           | "Least water"                 | "gal"     | 0        | 99_999
   downwind_break  | "Firebreak on downwind edges" | "ft"      | 0        | 999
   any_break       | "Firebreak on every edge"     | "ft"      | 0        | 999
-  smoke_reach     | "Smoke distance"              | "yd"      | 50       | 8800
+  smoke_reach     | "Smoke-free distance"         | "yd"      | 50       | 8800
 }
 
 pub Term is Json

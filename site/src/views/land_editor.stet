@@ -4,6 +4,7 @@ import ../rules/drawing { remove_corner, rename }
 import ../rules/land { Field, Land, PlaceKind }
 import ../rules/words { edge_letter }
 import ../state/editor
+import ./plan_form { PlanForm }
 import ./sketch_editor { SketchEditor }
 
 fn add(kind: PlaceKind?) {
@@ -19,10 +20,10 @@ fn can_lose_corner(take land: Land, id: Int, at: Int) -> Bool {
 fn measurements(field: Field) -> Text {
   var sides = List<Text>()
   for i, edge in field.outline.edges() {
-    sides.push("{edge_letter(i)} {edge.run().length().to_fixed(0)} yd")
+    sides.push("{edge_letter(i)} {edge.run().length().to_fixed(0)}")
   }
 
-  "About {field.outline.acres().with_noun("acre", "acres")}. Edges: {sides.join(", ")}."
+  "About {field.outline.acres().with_noun("acre", "acres")}. Edges in yards: {sides.join(", ")}."
 }
 
 pub view LandEditor() {
@@ -88,4 +89,5 @@ view Details(id: Int) {
       </div>
     </div>
   }
+  if @field is some(it) { <PlanForm field={it}/> }
 }
