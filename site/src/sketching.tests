@@ -107,3 +107,38 @@ test "a new association starts on an empty sketch, and a new field has no plan" 
   tab.click("This morning")
   expect obstacles_of(tab, 1)[0] == "The plan has 14 numbers left blank."
 }
+
+test "undo brings back a removed field, with its plan and its answers" {
+  tab = open_editor()
+  expect tab.is_disabled("Undo")
+  tab.click("Bluestem Eighty")
+  tab.click("Remove from the sketch")
+  tab.click("Undo")
+  tab.click("Redo")
+  expect not tab.is_visible("Bluestem Eighty")
+  tab.click("Undo")
+  expect tab.is_visible("Bluestem Eighty") and tab.is_disabled("Undo")
+  tab.click("This morning")
+  expect windows_of(tab, bluestem).size == 2
+}
+
+test "typing in one box is one step to undo" {
+  tab = open_editor()
+  tab.click("Bluestem Eighty")
+  for text in ["", "4", "45"] { tab.type("Least water", text) }
+  tab.type("Smallest crew", "9")
+  tab.click("Undo")
+  expect tab.value("Smallest crew") == "6" and tab.value("Least water") == "45"
+  tab.click("Undo")
+  expect tab.value("Least water") == "300"
+}
+
+test "undo never overwrites another tab's work, or the other association" {
+  (tab, other) = (open_editor(), open_editor())
+  tab.click("Add a home")
+  other.click("Add a road")
+  expect tab.is_disabled("Undo") and not other.is_disabled("Undo")
+
+  other.click("Use my own fields")
+  expect other.is_disabled("Undo")
+}

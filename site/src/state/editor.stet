@@ -2,6 +2,7 @@
 import ../rules/drawing { Grip }
 import ../rules/land { Land, PlaceKind }
 import ./association
+import ./history { change }
 
 // A press that moves less than this many pixels only selects.
 const wobble = 4.0
@@ -30,10 +31,6 @@ pub fn set_open(is_wanted: Bool) { (@is_open, @drag) = (is_wanted, none) }
 pub fn select(id: Int?, grip: Grip = :whole) {
   @selected = id
   @corner = if grip is :corner(at) { at } else { none }
-}
-
-pub fn change(make_change: pure fn(edit Land)) {
-  association.change(book => make_change(edit book.land))
 }
 
 // With no kind, it's a field.

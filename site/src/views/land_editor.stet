@@ -4,6 +4,7 @@ import ../rules/drawing { remove_corner, rename }
 import ../rules/land { Field, Land, PlaceKind }
 import ../rules/words { edge_letter }
 import ../state/editor
+import ../state/history
 import ./plan_form { PlanForm }
 import ./sketch_editor { SketchEditor }
 
@@ -49,6 +50,14 @@ pub view LandEditor() {
     if editor.selected is some(id) { <Details key={id} id={id}/> }
   </section>
   <section class="pane outlook" aria-label="Sketch">
+    <div class="row">
+      <button class="small" disabled={not history.can_undo} on.click={history.step_back()}>
+        <Icon name={icons.undo_2}/>"Undo"
+      </button>
+      <button class="small" disabled={not history.can_redo} on.click={history.step_forward()}>
+        <Icon name={icons.redo_2}/>"Redo"
+      </button>
+    </div>
     <SketchEditor/>
     <p class="help">
       "Drag a shape or one of its corners, or use the arrow keys. Drag a + to add a corner. The dashed squares are half a mile across."
@@ -75,7 +84,7 @@ view Details(id: Int) {
           maxlength="40"
           autocomplete="off"
           value={current}
-          on.input={editor.change(it => rename(edit it, id, value))}
+          on.input={history.change(it => rename(edit it, id, value), typed_in: "name {id}")}
         />
       </label>
       if @field is some(it) { <p class="help size">{measurements(it)}</p> }

@@ -6,14 +6,16 @@ import ../rules/obstacles { describe_flaws }
 import ../rules/plan { Plan, Term }
 import ../state/association
 import ../state/editor
+import ../state/history
 import ./entries { NumberEntry }
 
-fn change_plan(id: Int, change: pure fn(edit Plan)) {
-  editor.change(land => {
-    for edit field in land.fields {
+fn change_plan(id: Int, change: pure fn(edit Plan), typed_in: Text? = none) {
+  history.change(
+    land => for edit field in land.fields {
       if field.id == id { change(edit field.plan) }
-    }
-  })
+    },
+    typed_in: typed_in,
+  )
 }
 
 // An approval is for one field, so that isn't copied.
@@ -39,7 +41,11 @@ pub view PlanForm(field: Field) {
       <input
         type="date"
         value={field.plan.approved_until.map(day => "{day}") else ""}
-        on.input={change_plan(field.id, plan => plan.approved_until = Date.parse(value))}
+        on.input={change_plan(
+          field.id,
+          plan => plan.approved_until = Date.parse(value),
+          typed_in: "approval {field.id}",
+        )}
       />
     </label>
     for sentence in describe_flaws(field.plan.flaws(association.today)) {
@@ -59,7 +65,11 @@ view Limits(field: Field, title: Str, terms: [Term]) {
           low={term.low}
           high={term.high}
           aria-label={term.label}
-          on.answer={change_plan(field.id, plan => plan.set_limit(term, value))}
+          on.answer={change_plan(
+            field.id,
+            plan => plan.set_limit(term, value),
+            typed_in: "{term.name} {field.id}",
+          )}
         />
         <span class="muted">{term.unit}</span>
       </label>

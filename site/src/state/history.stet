@@ -1,0 +1,53 @@
+// Undo and redo, for the sketch and the plans. The crew list and the morning's answers aren't in
+// it.
+import extra/undo
+import ../rules/land { Land }
+import ./association
+
+live sketch = Land { fields: association.land.fields, places: association.land.places }
+
+var steps = undo.History<Land>.new(max_steps: 200)
+var last_typed_in: Text? = none
+
+// The steps only apply to the sketch as they left it. If another tab, a file or the example has
+// replaced that, an undo would overwrite something that it never made.
+var left_as: Land? = none
+live is_current = @left_as == @sketch
+
+pub live can_undo = @is_current and @steps.can_undo()
+pub live can_redo = @is_current and @steps.can_redo()
+
+// A run of keys that are typed in the same box is one step.
+pub fn change(make_change: pure fn(edit Land), typed_in: Text? = none) {
+  if not @is_current {
+    @steps.clear()
+    @last_typed_in = none
+  }
+
+  before = copy @sketch
+  association.change(book => make_change(edit book.land))
+  @left_as = @sketch
+  if @sketch == before { return }
+  if typed_in is none or typed_in != @last_typed_in { @steps.record(before) }
+  @last_typed_in = typed_in
+}
+
+pub fn step_back() {
+  var earlier = copy @sketch
+  if @can_undo and @steps.undo(edit earlier) { restore(earlier) }
+}
+
+pub fn step_forward() {
+  var later = copy @sketch
+  if @can_redo and @steps.redo(edit later) { restore(later) }
+}
+
+fn restore(version: Land) {
+  association.change(book => book.land = Land {
+    ..book.land,
+    fields: version.fields,
+    places: version.places,
+  })
+
+  (@left_as, @last_typed_in) = (version, none)
+}
