@@ -1,5 +1,7 @@
 // A morning interview for a prairie burn association.
 import icons { Icon }
+import widgets/dialog
+import widgets/toasts
 import ./rules/briefing
 import ./state/editor
 import ./views/banner { Banner }
@@ -26,5 +28,7 @@ view Page() {
     <footer class="colophon">
       "{briefing.not_a_permit} The decision to light is the burn leader's. Everything you enter stays in this browser."
     </footer>
+    <dialog.ConfirmDialog/>
+    <toasts.ToastList/>
   </div>
 }

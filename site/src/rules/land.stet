@@ -1,7 +1,7 @@
 // What an association keeps from one day to the next: its fields, the places that smoke has to stay
 // off, and its members.
 import json { Json }
-import ./geometry { Outline, Point }
+import ./geometry { Outline, Point, max_corners }
 import ./plan { Plan }
 
 pub data Field { key id: Int, name: Text, outline: Outline, plan: Plan = Plan {} }
@@ -14,7 +14,7 @@ pub table PlaceKind | label: Str {
 
 // A building is one point, and a road is a line through several.
 pub data Place { key id: Int, name: Text, kind: PlaceKind, points: List<Point> }
-  where points.size >= 1
+  where 1 <= points.size <= max_corners and (kind == :road or points.size == 1)
 
 pub data Member { key id: Int, name: Text }
 

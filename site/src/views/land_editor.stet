@@ -3,8 +3,10 @@ import icons { Icon }
 import ../rules/drawing { remove_corner, rename }
 import ../rules/land { Field, Land, PlaceKind }
 import ../rules/words { edge_letter }
+import ../state/association
 import ../state/editor
 import ../state/history
+import ./backups { Backups }
 import ./plan_form { PlanForm }
 import ./sketch_editor { SketchEditor }
 
@@ -57,6 +59,7 @@ pub view LandEditor() {
       <button class="small" disabled={not history.can_redo} on.click={history.step_forward()}>
         <Icon name={icons.redo_2}/>"Redo"
       </button>
+      if not association.is_example { <Backups/> }
     </div>
     <SketchEditor/>
     <p class="help">

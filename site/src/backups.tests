@@ -1,0 +1,47 @@
+import test_tabs { BrowserTab, css, open_tab }
+import ./rules/book { read_file, write_file }
+import ./rules/example
+import ./visits { open_own_at }
+
+with test_tabs
+
+fn choose(tab: BrowserTab, text: Str) {
+  tab.add_file("ours.json", "application/json", text.bytes)
+  tab.type("Open a file", "ours.json")
+}
+
+test "the file that's saved has the sketch, the plans and the crew list" {
+  tab = open_own_at(7)
+  tab.click("Fields and plans")
+  tab.click("Save to a file")
+  expect read_file(tab.downloads()[0].text()) == example.book().land
+}
+
+test "fields from a file don't inherit the answers of those that they replace" {
+  tab = open_own_at(7)
+  tab.click("Fields and plans")
+  choose(tab, write_file(example.book().land))
+  tab.click("Replace")
+  tab.click("This morning")
+  visits.go_to(tab, "Answer")
+  expect tab.is_visible("No window yet")
+  expect tab.texts(css(".verdict h3")).size == 5
+  expect tab.is_visible("There's no reply from Ada, Ben, Carmen, Eun-ji, Frank, Grace and Hollis.")
+}
+
+test "nothing is replaced by a wrong file, or without a yes" {
+  tab = open_own_at(7)
+  tab.click("Fields and plans")
+  choose(tab, `{}`)
+  expect tab.is_visible("That isn't a file that this page saved, so nothing was changed.")
+  choose(tab, `{"burn_association": {}}`)
+  tab.click("Cancel")
+  expect tab.count(css(".thing")) == 11
+}
+
+test "an empty association opens a file without being asked" {
+  tab = open_tab("/")
+  tab.click("Use my own fields")
+  choose(tab, write_file(example.book().land))
+  expect tab.count(css(".thing")) == 11
+}

@@ -1,0 +1,57 @@
+// Saves the sketch, the plans and the crew list to a file, and opens one.
+import browser
+import icons { Icon }
+import widgets/dialog
+import widgets/toasts
+import ../rules/book { read_file, write_file }
+import ../rules/land { Land }
+import ../state/association
+
+var files_chosen = 0
+
+action open_file(file: File) {
+  queue if running
+
+  text = await Files.read_text(file)
+
+  // A new key replaces the field, so that the same file can be chosen again.
+  @files_chosen += 1
+  land = read_file(text else "") else {
+    toasts.show("That isn't a file that this page saved, so nothing was changed.", kind: :error)
+    return
+  }
+
+  if association.land != Land {} {
+    detail = "The sketch, the plans and the crew list will all be replaced by the file's."
+    if not await dialog.confirm(
+      "Replace your fields?",
+      detail: detail,
+      accept: "Replace",
+      is_destructive: true,
+    ) {
+      return
+    }
+  }
+
+  association.change(book => book.replace_land(land))
+  toasts.show("Opened {land.fields.size.with_noun("field", "fields")}.", kind: :success)
+}
+
+pub view Backups() {
+  <button
+    class="small ghost end"
+    on.click={Files.download(File([write_file(association.land)], "burn-association.json"))}
+  >
+    <Icon name={icons.download}/>"Save to a file"
+  </button>
+  <label class="button small ghost opener">
+    <Icon name={icons.folder_open}/>"Open a file"
+    <input
+      type="file"
+      class="sr-only"
+      accept=".json"
+      key={@files_chosen}
+      on.change={for file in event.files { open_file(file) }}
+    />
+  </label>
+}
