@@ -57,3 +57,11 @@ h2, h3 { font-family: var(--font-heading); }
   .workbench { grid-template-columns: minmax(0, 1fr); }
   .outlook { position: static; }
 }
+
+@media print {
+  body { background: none; }
+  .page { display: block; min-height: 0; padding: 0; }
+  .workbench { display: block; margin-block: 1rem; }
+  .outlook { position: static; margin-top: 1rem; break-inside: avoid; print-color-adjust: exact; }
+  .masthead nav, [role="tablist"] { display: none; }
+}

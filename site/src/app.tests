@@ -82,3 +82,33 @@ test "playing the day steps through its hours, until one is chosen" {
   expect tab.texts(css(".caption h3")) == ["Bluestem Eighty, 4 PM to 5 PM"]
   expect tab.is_visible("Play the day")
 }
+
+test "the message for the crew has the warning, the windows and the obstacles" {
+  tab = open_tab("/")
+  go_to(tab, "Answer")
+  tab.click("Copy for the crew")
+  copied = tab.copied() else panic("nothing was copied")
+  lines = copied.lines()
+  expect lines[..6].join("|")
+    == [
+      "This is advice, not a permit.",
+      "A made-up example",
+      "",
+      "Bluestem Eighty: Candidate",
+      "- 10 AM to 1 PM. Clean up from 12 PM. Downwind: A (north), B (east) and D (west).",
+      "- 11 AM to 2 PM. Clean up from 1 PM. Downwind: A (north) and B (east).",
+    ].join("|")
+  expect lines.has(
+    "- Humidity falls to 27%, and the plan needs at least 30%. (3 PM to 4 PM, during cleanup)"
+  )
+}
+
+test "each answer leads to its cause" {
+  tab = open_tab("/")
+  go_to(tab, "Answer")
+  expect tab.has_text(css(".verdict[data-field='3']"), "It came closest from 10 AM to 4 PM.")
+  tab.click("See why, for Creek Bottom")
+  expect tab.texts(css(".caption h3")) == ["Creek Bottom, 3 PM to 4 PM"]
+  tab.click("Answer now, for Larkspur Hill")
+  expect tab.value("Water on hand at Larkspur Hill") == ""
+}

@@ -97,4 +97,5 @@ test "from an empty sketch to a window" {
   go_to(tab, "Water and breaks")
   tab.type("Edge B (east) at Unnamed field", "20")
   expect windows_of(tab, 1) == ["1 PM to 3 PM"]
+  expect tab.is_visible("The sketch has no roads or homes, so smoke was checked against nothing.")
 }

@@ -42,6 +42,8 @@ test "the question stays while too little water is typed, and enough opens the f
   expect tab.count(css(".count.open")) == 0
   expect windows_of(tab, larkspur) == ["10 AM to 1 PM", "11 AM to 2 PM", "12 PM to 3 PM"]
   expect tab.is_visible("2 fields have a candidate window")
+  expect tab.texts(css("[data-field='5'] .caution"))
+    == ["Smoke may run off the sketch, and nothing out there was checked."]
 }
 
 test "mowing the downwind edge opens a field" {

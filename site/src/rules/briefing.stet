@@ -2,6 +2,7 @@
 import ./day { Day }
 import ./geometry { Segment }
 import ./land { Field }
+import ./plume { leaves_sketch, plume }
 import ./problems { governing_break, round_of }
 import ./smoke { is_downwind }
 import ./verdict { Check, Outcome, Verdict }
@@ -21,6 +22,10 @@ pub table standing(outcome: Outcome) -> Standing {
   :windows(_) => :candidate
   :waiting(_) => :waiting
   else        => :rejected
+}
+
+pub fn ranked(verdicts: [Verdict]) -> List<Verdict> {
+  verdicts.sorted_by(verdict => Int(standing(verdict.outcome)))
 }
 
 pub fn headline(verdicts: [Verdict]) -> Text {
@@ -72,6 +77,24 @@ pub fn edge_names(field: Field, edges: [Int]) -> Text {
 pub fn Window.details(self, day: Day, field: Field) -> Text {
   edges = edge_names(field, downwind_edges(day, field, @start, @end))
   "Clean up from {hour_name(@cleanup)}. Downwind: {edges}."
+}
+
+// Smoke is only checked against what's drawn, so a window says when that may not be enough.
+pub fn smoke_caution(day: Day, verdict: Verdict) -> Str? {
+  offered = windows(verdict)
+  if offered.is_empty() { return none }
+  if day.places.is_empty() {
+    return "The sketch has no roads or homes, so smoke was checked against nothing."
+  }
+
+  reach = try verdict.field.plan.limit(:smoke_reach)
+  hours = day.hours().filter(hour => offered.any(window => window.start <= hour < window.end))
+  winds = hours.filter_map(hour => day.morning.reading(hour).direction)
+  if winds.any(wind => leaves_sketch(plume(verdict.field.outline, wind, reach))) {
+    return "Smoke may run off the sketch, and nothing out there was checked."
+  }
+
+  none
 }
 
 // The hours that the forecast hasn't ruled out.

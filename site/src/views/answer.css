@@ -4,6 +4,12 @@
 ul { display: grid; gap: .4rem; margin: 0; padding: 0; list-style: none; }
 li { margin: 0; }
 small { display: block; color: var(--muted-foreground); }
-.windows li { padding: .5rem .75rem; border-radius: var(--radius); background: var(--go-wash); }
+.windows button { display: block; width: 100%; padding: .5rem .75rem; border-radius: var(--radius); background: var(--go-wash); text-align: left; }
+.windows button:hover { box-shadow: inset 0 0 0 1px var(--go); }
 .windows strong { font-size: 1.1rem; }
-.closest { margin: 0; color: var(--muted-foreground); font-size: .8125rem; font-style: italic; }
+.caution { margin: 0; color: var(--wait); font-size: .875rem; }
+.next-move { margin: 0; color: var(--muted-foreground); font-size: .8125rem; }
+
+@media print {
+  .row, .link { display: none; }
+}

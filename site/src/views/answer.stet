@@ -1,16 +1,48 @@
 // The end of the interview: each field's windows, or what stands in its way.
 import icons { Icon }
-import ../rules/briefing { headline, standing }
+import locale
+import widgets/toasts
+import ../rules/briefing { headline, ranked, smoke_caution, standing }
+import ../rules/day { round_of }
+import ../rules/message { message }
 import ../rules/obstacles { obstacles }
 import ../rules/verdict { Verdict }
 import ../rules/words { span_name }
 import ../state/association
+import ../state/editor
+import ../state/spotlight
+import ../state/steps { step_for }
+
+action copy_message() {
+  skip if running
+
+  title = if association.is_example {
+    "A made-up example"
+  } else {
+    locale.date(association.today, :full)
+  }
+
+  if await Clipboard.write(message(title, association.day, association.verdicts)) {
+    toasts.show("Copied.", kind: :success)
+  } else {
+    toasts.show("This browser wouldn't copy it.", kind: :error)
+  }
+}
+
+fn show_on_sketch(field_id: Int, hour: Int) {
+  spotlight.show_field(field_id)
+  spotlight.show_hour(hour)
+  Window.scroll_into_view("smoke-map")
+}
+
+fn open_plan(field_id: Int) {
+  editor.select(field_id)
+  editor.set_open(true)
+}
 
 pub view Answer() {
-  live ranked = association.verdicts.sorted_by(verdict => Int(standing(verdict.outcome)))
-
   <hgroup>
-    <h2>{headline(@ranked)}</h2>
+    <h2>{headline(association.verdicts)}</h2>
     <p>
       "A window is listed only if every hour of it, cleanup included, meets that field's plan. Windows are choices for one crew, and not a schedule."
     </p>
@@ -19,7 +51,15 @@ pub view Answer() {
     <Icon name={icons.triangle_alert}/>
     <span><strong>{briefing.not_a_permit}</strong>" {briefing.before_lighting}"</span>
   </p>
-  for verdict in @ranked key verdict.field.id { <FieldAnswer verdict={verdict}/> }
+  for verdict in ranked(association.verdicts) key verdict.field.id {
+    <FieldAnswer verdict={verdict}/>
+  }
+  <div class="row">
+    <button class="primary" on.click={copy_message()}>
+      <Icon name={icons.clipboard}/>"Copy for the crew"
+    </button>
+    <button on.click={Window.print()}><Icon name={icons.printer}/>"Print"</button>
+  </div>
 }
 
 view FieldAnswer(verdict: Verdict) {
@@ -34,6 +74,7 @@ view FieldAnswer(verdict: Verdict) {
       <Windows verdict={verdict}/>
     } else {
       <Obstacles verdict={verdict}/>
+      <NextMove verdict={verdict}/>
     }
   </article>
 }
@@ -42,11 +83,18 @@ view Windows(verdict: Verdict) {
   <ul class="windows">
     for window in briefing.windows(verdict) {
       <li>
-        <strong>{window.title()}</strong>
-        <small>{window.details(association.day, verdict.field)}</small>
+        <button
+          class="plain"
+          title="Show on the sketch"
+          on.click={show_on_sketch(verdict.field.id, window.start)}
+        >
+          <strong>{window.title()}</strong>
+          <small>{window.details(association.day, verdict.field)}</small>
+        </button>
       </li>
     }
   </ul>
+  if smoke_caution(association.day, verdict) is some(caution) { <p class="caution">{caution}</p> }
 }
 
 view Obstacles(verdict: Verdict) {
@@ -58,7 +106,48 @@ view Obstacles(verdict: Verdict) {
       </li>
     }
   </ul>
-  if verdict.outcome is :ruled_out(run) and run.first() is some(first) {
-    <p class="closest">"Its closest try was {span_name(first.hour, first.hour + run.size)}."</p>
-  }
+}
+
+// A way to the place where the obstacle can be seen, or mended.
+view NextMove(verdict: Verdict) {
+  live id = verdict.field.id
+  live name = verdict.field.title()
+
+  <p class="next-move">
+    match verdict.outcome {
+      :ruled_out(run) => {
+        first_bad = run.first_where(check => not check.problems.is_empty()) else return
+        "It came closest from {span_name(run[0].hour, run[0].hour + run.size)}. "
+        <button
+          class="link"
+          aria-label="See why, for {@name}"
+          on.click={show_on_sketch(@id, first_bad.hour)}
+        >
+          "See why"
+        </button>
+      }
+      :waiting(gaps) => <button
+        class="link"
+        aria-label="Answer now, for {@name}"
+        on.click={steps.go_to(step_for(round_of(gaps[0])))}
+      >
+        "Answer now"
+      </button>
+      :unusable_plan(_) => <button
+        class="link"
+        aria-label="Open the plan for {@name}"
+        on.click={open_plan(@id)}
+      >
+        "Open the plan"
+      </button>
+      :too_few_hours(_) => <button
+        class="link"
+        aria-label="Change the hours, for {@name}"
+        on.click={steps.go_to(:forecast)}
+      >
+        "Change the hours"
+      </button>
+      :windows(_) => {}
+    }
+  </p>
 }

@@ -2,3 +2,7 @@
 .banner p { flex: 1 1 20rem; margin: 0; }
 .example { border-color: color-mix(in srgb, var(--wait) 30%, transparent); background: var(--wait-wash); }
 .switch { background: var(--foreground); color: var(--background); }
+
+@media print {
+  button { display: none; }
+}

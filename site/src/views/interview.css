@@ -4,3 +4,7 @@
 .count.open { background: var(--wait); color: var(--paper); }
 .questions { outline: none; }
 .next { align-self: flex-end; }
+
+@media print {
+  .steps, .next { display: none; }
+}

@@ -2,21 +2,13 @@
 import icons { Icon }
 import widgets/tabs
 import ../state/association
+import ../state/steps { Step }
 import ./answer { Answer }
 import ./crew { Crew }
 import ./day_strip { DayStrip }
 import ./forecast { Forecast }
 import ./sites { Sites }
 import ./smoke_map { SmokeCaption, SmokeMap }
-
-table Step | label: Str         | prompt: Str {
-  forecast | "Forecast"         | ""
-  crew     | "Crew"             | "On to the crew"
-  site     | "Water and breaks" | "On to water and breaks"
-  answer   | "Answer"           | "See the answer"
-}
-
-var step = Step.forecast
 
 fn has_blanks(which: Step) -> Bool {
   match which {
@@ -27,12 +19,6 @@ fn has_blanks(which: Step) -> Bool {
   }
 }
 
-fn go_on_to(next: Step) {
-  @step = next
-  Window.focus("questions")
-  Window.scroll_into_view("steps")
-}
-
 pub view Interview() {
   <section class="pane" aria-label="Interview">
     <tabs.Tabs
@@ -40,8 +26,8 @@ pub view Interview() {
       class="steps"
       aria-label="Steps"
       items={Step.all}
-      selected={@step}
-      on.select={@step = value}
+      selected={steps.current}
+      on.select={steps.select(value)}
     >
       view label(item) {
         <span class="count" class.open={has_blanks(item)} aria-hidden="true">
@@ -53,14 +39,14 @@ pub view Interview() {
     </tabs.Tabs>
     <tabs.Panel id="steps">
       <div class="pane questions" id="questions" tabindex="-1">
-        match @step {
+        match steps.current {
           :forecast => <Forecast/>
           :crew => <Crew/>
           :site => <Sites/>
           :answer => <Answer/>
         }
-        if Step.all.get(Int(@step) + 1) is some(next) {
-          <button class="primary next" on.click={go_on_to(next)}>
+        if Step.all.get(Int(steps.current) + 1) is some(next) {
+          <button class="primary next" on.click={steps.go_to(next)}>
             {next.prompt}<Icon name={icons.arrow_right}/>
           </button>
         }

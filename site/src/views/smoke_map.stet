@@ -38,7 +38,7 @@ live downwind = if spotlight.verdict is some(shown) and spotlight.hour is some(h
 }
 
 pub view SmokeMap() {
-  <div class="map">
+  <div class="map" id="smoke-map">
     <Zoomable label="Sketch of the fields, roads and homes">
       <svg
         class="sketch"
@@ -72,9 +72,11 @@ pub view SmokeMap() {
   </div>
 }
 
+// A click here is a shortcut for the field's button on the strip, which the keyboard can reach.
 view FieldShape(verdict: Verdict) {
   <polygon
     class="field"
+    role="presentation"
     data-field={verdict.field.id}
     data-standing={standing(verdict.outcome).name}
     points={points_text(verdict.field.outline.corners)}
