@@ -28,6 +28,7 @@ test "a slip stays in its cell, and blocks the field in place of the old figure"
     tab.type(cell, slip)
     tab.focus("Wind at 9 AM")
     expect tab.value(cell) == slip and tab.attribute(cell, "aria-invalid") == "true"
+    expect tab.count(css(".advice")) == 1
     expect obstacles_of(tab, bluestem) == ["The forecast isn't complete for 12 PM to 1 PM."]
   }
 }
@@ -63,4 +64,15 @@ test "Enter goes down a column, and the sketch follows" {
   tab.press_in("Wind at 1 PM", "enter")
   expect tab.is_focused("Wind at 2 PM")
   expect tab.texts(css(".caption h3")) == ["Bluestem Eighty, 2 PM to 3 PM"]
+}
+
+test "the figures that rule out an hour are underlined, for the field that's shown" {
+  tab = open_tab("/")
+  for cell in ["Humidity at 9 AM", "Direction at 2 PM", "Humidity at 3 PM", "Gusts at 3 PM"] {
+    expect tab.attribute(cell, "data-outside") == "true"
+  }
+
+  expect tab.count(css("[data-outside=true]")) == 9
+  tab.click("Show Creek Bottom")
+  expect tab.attribute("Gusts at 3 PM", "data-outside") != "true"
 }

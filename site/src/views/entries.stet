@@ -14,6 +14,8 @@ pub view NumberEntry(number: Int?, low: Int, high: Int, on.answer: Int?, ...inpu
     number.map(it => "{it}") else ""
   }
 
+  live is_slip = number is none and not @shown.is_blank()
+
   fn hear(text: Str) {
     @typed = text
     on.answer(read_number(text, low, high))
@@ -25,12 +27,14 @@ pub view NumberEntry(number: Int?, low: Int, high: Int, on.answer: Int?, ...inpu
     class.blank={@shown.is_blank()}
     inputmode={if low < 0 { "text" } else { "numeric" }}
     autocomplete="off"
-    title="A whole number from {low} to {high.with_commas()}"
-    aria-invalid={number is none and not @shown.is_blank()}
+    aria-invalid={@is_slip}
     value={@shown}
     on.input={hear(value)}
     ...
   />
+  if @is_slip {
+    <small class="advice">"Use a whole number, {low} to {high.with_commas()}"</small>
+  }
 }
 
 pub view DirectionEntry(range: WindRange?, on.answer: WindRange?, ...input) {
@@ -41,6 +45,8 @@ pub view DirectionEntry(range: WindRange?, on.answer: WindRange?, ...input) {
   } else {
     range?.label() else ""
   }
+
+  live is_slip = range is none and not @shown.is_blank()
 
   fn hear(text: Str) {
     @typed = text
@@ -54,13 +60,15 @@ pub view DirectionEntry(range: WindRange?, on.answer: WindRange?, ...input) {
     autocomplete="off"
     autocapitalize="characters"
     spellcheck="false"
-    title="Such as SW, S-WSW or VAR"
-    aria-invalid={range is none and not @shown.is_blank()}
+    aria-invalid={@is_slip}
     value={@shown}
     on.input={hear(value)}
     on.blur={if range is not none { @typed = none }}
     ...
   />
+  if @is_slip {
+    <small class="advice">"Use S, S-WSW, or VAR if wider than 135°"</small>
+  }
 }
 
 const earliest_hour = 5

@@ -7,3 +7,5 @@
 .hour { display: block; padding: .15rem 0; border-radius: 4px; font-size: .8125rem; white-space: nowrap; }
 .hour.shown { background: var(--foreground); color: var(--background); font-weight: 600; }
 .slip { margin: 0; color: var(--stop); font-size: .875rem; }
+.key { margin: -.4rem 0 0; color: var(--muted-foreground); font-size: .8125rem; }
+.key u, .forecast :global([data-outside="true"]) { color: var(--stop); font-weight: 600; text-decoration: underline; text-underline-offset: 3px; }

@@ -5,6 +5,7 @@ import extra/data_table
 import extra/data_table/clipboard_text
 import ../rules/morning { Measure, Reading }
 import ../rules/pasting { direction_column, paste_cells }
+import ../rules/plan { Term }
 import ../rules/words { hour_name }
 import ../state/association
 import ../state/spotlight
@@ -25,6 +26,14 @@ live columns = [
   column("wind", "Wind mph"), column("gusts", "Gusts mph"), column("direction", "Wind from"),
   column("repeat", "Ditto"),
 ]
+
+table measure_of(term: Term) -> Measure? {
+  :min_temperature or :max_temperature => :temperature
+  :min_humidity or :max_humidity       => :humidity
+  :min_wind or :max_wind               => :wind
+  :max_gusts                           => :gusts
+  else                                 => none
+}
 
 fn change_reading(hour: Int, change: pure fn(edit Reading)) {
   association.answer(morning => change(edit morning.forecast.get_or_insert(hour, Reading {})))
@@ -68,6 +77,9 @@ pub view Forecast() {
   >
     view cell(row, field) { <Cell hour={row.hour} field={field}/> }
   </data_table.Table>
+  if spotlight.verdict is some(shown) {
+    <p class="key">"What's "<u>"underlined"</u>" rules out that hour for {shown.field.title()}."</p>
+  }
   for hour in association.day.hours() if association.morning.reading(hour).has_gusts_below_wind() {
     <p class="slip">
       "At {hour_name(hour)} the gusts are lower than the wind. If there are none, repeat the wind speed."
@@ -77,12 +89,14 @@ pub view Forecast() {
 
 view Cell(hour: Int, field: Str) {
   live reading = association.morning.reading(hour)
+  live problems = spotlight.verdict?.checks.first_where(it => it.hour == hour)?.problems else []
 
   if Measure.from_name(field) is some(measure) {
     <NumberEntry
       number={@reading.get(measure)}
       low={measure.low}
       high={measure.high}
+      data-outside={@problems.any(it => it is :outside(term, _) and measure_of(term) == measure)}
       id="cell-{field}-{hour}"
       aria-label="{measure.label} at {hour_name(hour)}"
       on.answer={change_reading(hour, it => it.set(measure, value))}
@@ -93,6 +107,7 @@ view Cell(hour: Int, field: Str) {
   } else if field == "direction" {
     <DirectionEntry
       range={@reading.direction}
+      data-outside={@problems.any(it => it is :wind_from(_) | :smoke_on(_))}
       id="cell-{field}-{hour}"
       aria-label="Direction at {hour_name(hour)}"
       on.answer={change_reading(hour, it => it.direction = value)}

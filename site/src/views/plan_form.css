@@ -2,7 +2,7 @@ h4 { margin: .4rem 0 0; color: var(--muted-foreground); font-family: var(--font-
 .copy { justify-self: start; }
 .limits { display: grid; grid-template-columns: repeat(auto-fit, minmax(13.5rem, 1fr)); gap: .35rem .75rem; }
 .limit { display: grid; grid-template-columns: minmax(0, 1fr) 3.4rem 2.6rem; align-items: center; gap: .35rem; font-size: .8125rem; line-height: 1.2; }
-.limit > :global(*) { grid-column: auto; }
+.limit > :global(:not(small)) { grid-column: auto; }
 .approval { margin-top: .4rem; }
 .approval input { width: 11rem; }
 .flaw { margin: 0; color: var(--stop); font-size: .875rem; }
