@@ -17,7 +17,7 @@
   --grass: light-dark(#ece0b8, #2d2a1c);
   --ink: light-dark(#3d3420, #e6dcc0);
   --road: light-dark(#6b6252, #a59d8a);
-  --map-text: 82px;
+  --map-text: 90px;
 }
 
 [data-standing="candidate"] { --standing: var(--go); }
@@ -27,7 +27,8 @@
 body { background: var(--paper); }
 h2, h3 { font-family: var(--font-heading); }
 
-.page { display: flex; flex-direction: column; gap: 1rem; max-width: 92rem; min-height: 100dvh; margin: 0 auto; padding: .9rem 1.5rem; }
+/* The page is only as wide as lets the sketch, the strip and the caption fit the window's height. */
+.page { display: flex; flex-direction: column; gap: 1rem; max-width: clamp(77rem, 150dvh - 4rem, 100rem); min-height: 100dvh; margin: 0 auto; padding: .9rem 1.5rem; }
 
 .masthead { display: flex; flex-wrap: wrap; align-items: center; justify-content: space-between; gap: .6rem 1.25rem; }
 .masthead h1 { display: flex; align-items: center; gap: .5rem; margin: 0; font-size: 1.6rem; }
@@ -56,6 +57,10 @@ h2, h3 { font-family: var(--font-heading); }
   .masthead h1 { font-size: 1.25rem; }
   .workbench { grid-template-columns: minmax(0, 1fr); }
   .outlook { position: static; }
+}
+
+@media (max-width: 32rem) {
+  :root { --map-text: 122px; }
 }
 
 @media print {

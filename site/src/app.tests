@@ -112,3 +112,39 @@ test "each answer leads to its cause" {
   tab.click("Answer now, for Larkspur Hill")
   expect tab.value("Water on hand at Larkspur Hill") == ""
 }
+
+test "an association with no fields is sent to the sketch" {
+  tab = open_tab("/")
+  tab.click("Use my own fields")
+  tab.click("This morning")
+  tab.click("Sketch a field")
+  expect tab.is_visible("Add a field")
+}
+
+test "every screen fits a phone, and says that it's not a permit" {
+  tab = open_tab("/")
+  tab.resize(360, 740)
+  for button in [
+    "On to the crew",
+    "On to water and breaks",
+    "See the answer",
+    "Fields and plans",
+    "Creek Bottom",
+    "This morning",
+  ] {
+    expect not tab.overflows_horizontally(css("html"))
+    expect tab.has_text(css(".colophon"), "This is advice, not a permit.")
+    tab.click(button)
+  }
+
+  expect not tab.overflows_horizontally(css("[role=tablist]"))
+}
+
+test "nothing that's pressed or typed at random breaks the page" {
+  set_time_limit(120s)
+  tab = open_tab("/")
+  tab.run_random_steps(80)
+  tab.reload()
+  tab.click("Fields and plans")
+  tab.run_random_steps(80)
+}

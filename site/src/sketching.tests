@@ -45,6 +45,14 @@ test "a field follows the pointer, to scale, zoomed in or not" {
   expect corners(tab) == "2750,1500 3400,1600 3400,2040 2950,2040"
 }
 
+test "a finger drags a field down the sketch, in place of scrolling the page" {
+  tab = open_editor()
+  tab.finger_down(css(".sketch"), 3400.0, 1500.0)
+  for y in [1600.0, 1750.0, 1900.0] { tab.finger_move(css(".sketch"), 3400.0, y) }
+  tab.finger_up()
+  expect corners(tab) == "3250,1800 3700,1800 3700,2240 3250,2240"
+}
+
 test "Escape calls off a drag" {
   tab = open_editor()
   pull(tab, (3400, 1500), (3100, 1700))

@@ -30,7 +30,7 @@ fn field(id: Int, name: Str, corners: [(Int, Int)], own_limits: [(Term, Int)]) -
 }
 
 fn fields() -> List<Field> {
-  creek = [(3500, 2550), (4150, 2480), (4200, 2850), (4750, 2900), (4700, 3250), (3560, 3200)]
+  creek = [(3500, 2500), (4430, 2430), (4450, 2680), (4800, 2720), (4760, 3080), (3560, 3150)]
   ridge = [(560, 1330), (1150, 1250), (1500, 1480), (1350, 1800), (620, 1760)]
   hill = [(4330, 1450), (4850, 1380), (4950, 1850), (4600, 2050), (4300, 1880)]
   [

@@ -9,3 +9,8 @@
 .slip { margin: 0; color: var(--stop); font-size: .875rem; }
 .key { margin: -.4rem 0 0; color: var(--muted-foreground); font-size: .8125rem; }
 .key u, .forecast :global([data-outside="true"]) { color: var(--stop); font-weight: 600; text-decoration: underline; text-underline-offset: 3px; }
+
+@media (max-width: 32rem) {
+  .forecast :global(th:nth-child(6)) { width: 25%; }
+  .forecast :global(td) { padding-inline: .1rem; }
+}

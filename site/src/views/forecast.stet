@@ -132,11 +132,12 @@ view Cell(hour: Int, field: Str) {
 
 // A forecast is usually copied one measure at a time, so Enter goes down a column.
 fn move_by_key(event: KeyEvent, field: Str, hour: Int) {
-  match event.key {
-    "Enter" | "ArrowDown" => Window.focus("cell-{field}-{hour + 1}")
-    "ArrowUp" => Window.focus("cell-{field}-{hour - 1}")
+  next = match event.key {
+    "Enter" | "ArrowDown" => hour + 1
+    "ArrowUp" => hour - 1
     else => return
   }
 
   event.prevent_default()
+  if association.day.hours().has(next) { Window.focus("cell-{field}-{next}") }
 }

@@ -4,6 +4,12 @@
 .count.open { background: var(--wait); color: var(--paper); }
 .questions { outline: none; }
 .next { align-self: flex-end; }
+.begin { align-self: flex-start; }
+
+@media (max-width: 32rem) {
+  .steps { gap: 0; }
+  .steps :global([role="tab"]) { flex-direction: column; gap: .1rem; height: auto; padding-block: .3rem; font-size: .8125rem; }
+}
 
 @media print {
   .steps, .next { display: none; }

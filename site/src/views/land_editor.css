@@ -3,3 +3,7 @@
 .thing[aria-pressed="true"] { background: var(--foreground); color: var(--background); }
 .add { border: 1px dashed var(--ember); background: none; color: var(--primary-text); }
 .help { margin: 0; color: var(--muted-foreground); font-size: .8125rem; }
+
+@media (max-width: 60rem) {
+  .outlook { order: -1; }
+}

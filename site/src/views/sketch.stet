@@ -65,11 +65,20 @@ pub view PlaceMark(place: Place, is_in_smoke: Bool = false) {
   </g>
 }
 
+// The last word goes on a line of its own, so that the name covers less of the field's edges.
 pub view FieldLabel(field: Field) {
   live center = field.outline.center()
+  live x = label_x(@center.x, field.title())
 
-  <text class="field-name" x={label_x(@center.x, field.title())} y={@center.y + 25}>
-    {field.title()}
+  <text class="field-name" x={@x} y={@center.y}>
+    title = field.title()
+    match title.trim().cut_last(' ') {
+      (first, some(last)) => {
+        <tspan dy="-.15em">{first}" "</tspan>
+        <tspan x={@x} dy="1em">{last}</tspan>
+      }
+      (whole, none) => <tspan dy=".3em">{whole}</tspan>
+    }
   </text>
 }
 

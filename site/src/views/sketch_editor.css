@@ -1,4 +1,5 @@
-.handle { outline: none; cursor: move; touch-action: none; }
+.sketch { touch-action: none; }
+.handle { outline: none; cursor: move; }
 .handle:focus-visible { filter: drop-shadow(0 0 22px var(--ember)); }
 .field { fill: color-mix(in srgb, var(--ink) 12%, var(--grass)); stroke: var(--ink); stroke-linejoin: round; stroke-width: 8; }
 .selected .field { fill: color-mix(in srgb, var(--ember) 22%, var(--grass)); }

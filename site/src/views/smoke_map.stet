@@ -57,6 +57,7 @@ pub view SmokeMap() {
           <Sweep from={shown.field.outline.center()} range={range} yards={yards}/>
         }
         if spotlight.verdict is some(shown) { <FieldShape verdict={shown}/> }
+        for field in association.land.fields { <FieldLabel field={field}/> }
         for place in association.land.places {
           <PlaceMark
             place={place}
@@ -66,7 +67,6 @@ pub view SmokeMap() {
         if spotlight.verdict is some(shown) {
           <EdgeLetters outline={shown.field.outline} downwind={@downwind}/>
         }
-        for field in association.land.fields { <FieldLabel field={field}/> }
       </svg>
     </Zoomable>
   </div>
