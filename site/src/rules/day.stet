@@ -17,6 +17,13 @@ pub fn Day.hours(self) -> List<Int> {
 }
 
 pub fn Day.crew_at(self, hour: Int) -> Int {
+  // Someone counts only if they've said that they'll be there for the whole of the hour.
+  claim result == @members.count(member => {
+    @morning.replies.get(member.id) is some(:coming(span))
+      and span.from <= hour
+      and hour + 1 <= span.until
+  })
+
   @members.count(member => @morning.is_coming(member.id, hour))
 }
 

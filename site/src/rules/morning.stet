@@ -52,6 +52,14 @@ pub fn Reading.has_gusts_below_wind(self) -> Bool {
 }
 
 pub fn Reading.is_complete(self) -> Bool {
+  claim result
+    == (@temperature is not none
+      and @humidity is not none
+      and @direction is not none
+      and @wind is some(wind)
+      and @gusts is some(gusts)
+      and gusts >= wind)
+
   has_numbers = Measure.all.all(measure => @get(measure) is not none)
   has_numbers and @direction is not none and not @has_gusts_below_wind()
 }

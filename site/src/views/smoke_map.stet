@@ -129,7 +129,7 @@ view HourSummary(field: Field, checked: Check) {
   if @reach is none {
     <p>"The plan has no smoke distance, so its smoke hasn't been checked."</p>
   }
-  for sentence in obstacles_at(association.day, field, checked) {
+  for i, sentence in obstacles_at(association.day, field, checked) key i {
     <p class="problem">{sentence}</p>
   }
   if leaves_sketch(@smoke) {
