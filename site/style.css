@@ -28,33 +28,118 @@ body { background: var(--paper); }
 h2, h3 { font-family: var(--font-heading); }
 
 /* The page is only as wide as lets the sketch, the strip and the caption fit the window's height. */
-.page { display: flex; flex-direction: column; gap: 1rem; max-width: clamp(77rem, 150dvh - 4rem, 100rem); min-height: 100dvh; margin: 0 auto; padding: .9rem 1.5rem; }
+.page {
+  display: flex;
+  flex-direction: column;
+  gap: 1rem;
+  max-width: clamp(77rem, 150dvh - 4rem, 100rem);
+  min-height: 100dvh;
+  margin: 0 auto;
+  padding: .9rem 1.5rem;
+}
 
-.masthead { display: flex; flex-wrap: wrap; align-items: center; justify-content: space-between; gap: .6rem 1.25rem; }
-.masthead h1 { display: flex; align-items: center; gap: .5rem; margin: 0; font-size: 1.6rem; }
-.masthead h1 svg { color: var(--ember); fill: color-mix(in srgb, var(--ember) 25%, transparent); }
+.masthead {
+  display: flex;
+  flex-wrap: wrap;
+  align-items: center;
+  justify-content: space-between;
+  gap: .6rem 1.25rem;
+}
+
+.masthead h1 {
+  display: flex;
+  align-items: center;
+  gap: .5rem;
+  margin: 0;
+  font-size: 1.6rem;
+}
+
+.masthead h1 svg {
+  color: var(--ember);
+  fill: color-mix(in srgb, var(--ember) 25%, transparent);
+}
+
+.tagline {
+  flex: 1;
+  margin: .3rem 0 0;
+  color: var(--muted-foreground);
+  font-size: .875rem;
+}
 
 /* The questions are on the left, and the sketch is on the right. */
-.workbench { display: grid; flex: 1; grid-template-columns: minmax(0, 32rem) minmax(0, 1fr); align-items: start; gap: 1.75rem; }
-.pane { display: flex; flex-direction: column; gap: .85rem; min-width: 0; }
+.workbench {
+  display: grid;
+  flex: 1;
+  grid-template-columns: minmax(0, 32rem) minmax(0, 1fr);
+  align-items: start;
+  gap: 1.75rem;
+}
+
+.pane {
+  display: flex;
+  flex-direction: column;
+  gap: .85rem;
+  min-width: 0;
+}
+
 .pane h2 { margin: 0; font-size: 1.45rem; }
 .pane hgroup p { margin: .25rem 0 0; font-size: .9rem; }
 
 .outlook { position: sticky; top: .75rem; }
 
-.map { overflow: hidden; border: 1px solid var(--border); border-radius: var(--radius); background: var(--grass); user-select: none; }
+.map {
+  overflow: hidden;
+  border: 1px solid var(--border);
+  border-radius: var(--radius);
+  background: var(--grass);
+  user-select: none;
+}
+
 .map .sketch { display: block; width: 100%; height: auto; }
 
-.field-card { display: grid; gap: .5rem; padding: .85rem 1rem; border: 1px solid var(--border); border-radius: var(--radius); background: var(--card); break-inside: avoid; }
-.field-card header { display: flex; align-items: baseline; justify-content: space-between; gap: .75rem; }
-.field-card h3 { margin: 0; font-size: 1.15rem; overflow-wrap: anywhere; }
-.standing { flex: none; color: var(--standing); font-size: .75rem; font-weight: 700; letter-spacing: .05em; text-transform: uppercase; }
+.field-card {
+  display: grid;
+  gap: .5rem;
+  padding: .85rem 1rem;
+  border: 1px solid var(--border);
+  border-radius: var(--radius);
+  background: var(--card);
+  break-inside: avoid;
+}
 
-.colophon { padding-top: .75rem; border-top: 1px solid var(--border); color: var(--muted-foreground); font-size: .8125rem; }
+.field-card header {
+  display: flex;
+  align-items: baseline;
+  justify-content: space-between;
+  gap: .75rem;
+}
+
+.field-card h3 {
+  margin: 0;
+  font-size: 1.15rem;
+  overflow-wrap: anywhere;
+}
+
+.standing {
+  flex: none;
+  color: var(--standing);
+  font-size: .75rem;
+  font-weight: 700;
+  letter-spacing: .05em;
+  text-transform: uppercase;
+}
+
+.colophon {
+  padding-top: .75rem;
+  border-top: 1px solid var(--border);
+  color: var(--muted-foreground);
+  font-size: .8125rem;
+}
 
 @media (max-width: 60rem) {
   .page { padding: .75rem; }
   .masthead h1 { font-size: 1.25rem; }
+  .tagline { flex-basis: 100%; margin-top: -.5rem; }
   .workbench { grid-template-columns: minmax(0, 1fr); }
   .outlook { position: static; }
 }
@@ -67,6 +152,13 @@ h2, h3 { font-family: var(--font-heading); }
   body { background: none; }
   .page { display: block; min-height: 0; padding: 0; }
   .workbench { display: block; margin-block: 1rem; }
-  .outlook { position: static; margin-top: 1rem; break-inside: avoid; print-color-adjust: exact; }
+
+  .outlook {
+    position: static;
+    margin-top: 1rem;
+    break-inside: avoid;
+    print-color-adjust: exact;
+  }
+
   .masthead nav, [role="tablist"] { display: none; }
 }

@@ -12,6 +12,7 @@ view Page() {
   <div class="page">
     <header class="masthead">
       <h1><Icon name={icons.flame}/>"Which Field Can Burn Today"</h1>
+      <p class="tagline">"A morning interview for a prairie burn association"</p>
       <nav class="segmented" aria-label="Screens">
         <button aria-pressed={not editor.is_open} on.click={editor.set_open(false)}>
           "This morning"

@@ -1,10 +1,32 @@
 .plume { fill: var(--smoke); fill-opacity: .3; pointer-events: none; }
-.field { fill: color-mix(in srgb, var(--standing) 27%, var(--grass)); stroke: var(--standing); stroke-linejoin: round; stroke-width: 10; cursor: pointer; transition: fill .25s; }
+
+.field {
+  fill: color-mix(in srgb, var(--standing) 27%, var(--grass));
+  stroke: var(--standing);
+  stroke-linejoin: round;
+  stroke-width: 10;
+  cursor: pointer;
+  transition: fill .25s;
+}
+
 .field:hover { fill: color-mix(in srgb, var(--standing) 42%, var(--grass)); }
 
-.sweep { animation: sweep 2.8s ease-in-out infinite alternate; pointer-events: none; }
+.sweep {
+  animation: sweep 2.8s ease-in-out infinite alternate;
+  pointer-events: none;
+}
+
 .wedge { fill: var(--smoke); fill-opacity: .25; }
-.wisp { animation: drift 2.2s linear infinite; stroke: var(--smoke); stroke-dasharray: 70 110; stroke-linecap: round; stroke-opacity: .7; stroke-width: 13; }
+
+.wisp {
+  animation: drift 2.2s linear infinite;
+  stroke: var(--smoke);
+  stroke-dasharray: 70 110;
+  stroke-linecap: round;
+  stroke-opacity: .7;
+  stroke-width: 13;
+}
+
 .wisp:nth-child(odd) { animation-delay: -1.1s; }
 
 @keyframes sweep { to { rotate: var(--swing); } }
