@@ -59,15 +59,10 @@ pub proof fn a_miss_leaves_no_smoke(drift: Drift, stretch: Segment, puff: Puff) 
   }
 }
 
+// A puff that arrives both east-west and north-south arrives along any axis.
 proof fn measures_add_up(drift: Drift, stretch: Segment, puff: Puff, axis: Vector) {
   require arrives(puff, drift, stretch, east) and arrives(puff, drift, stretch, south)
   claim arrives(puff, drift, stretch, axis)
-
-  spec edge = drift.edge
-  prove gap(puff, edge, stretch, axis)
-    == axis.x * gap(puff, edge, stretch, east) + axis.y * gap(puff, edge, stretch, south)
-  prove travel(puff, drift.slice, axis)
-    == axis.x * travel(puff, drift.slice, east) + axis.y * travel(puff, drift.slice, south)
 }
 
 proof fn falls_short(drift: Drift, stretch: Segment, puff: Puff, axis: Vector) {
@@ -79,7 +74,11 @@ proof fn falls_short(drift: Drift, stretch: Segment, puff: Puff, axis: Vector) {
   spec (one, other) = (axis.dot(ray(drift.slice)), axis.dot(ray(drift.slice + 1)))
   spec (a, b) = (along(axis, drift.edge.from), along(axis, drift.edge.to))
   spec (c, d) = (along(axis, stretch.from), along(axis, stretch.to))
+
+  // The puff rises between the edge's ends.
   blend_is_between(a, b, puff.source, puff.parts)
+
+  // It's looked for between the stretch's ends.
   blend_is_between(c, d, puff.target, puff.parts)
   travel_is_bounded(puff, one, other, drift.reach)
   scaling_keeps_order(

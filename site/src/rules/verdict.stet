@@ -58,6 +58,7 @@ fn clear_starts(day: Day, checks: [Check], length: Int) -> List<Int> {
 
   var starts = List<Int>()
   for offset in 0..checks.size - length + 1 {
+    // So far, the list has just the clear starts that come before this one.
     invariant every start: Int {
       starts.has(start)
         == (start < day.first_hour() + offset and is_clear_from(day, checks, start, length))
