@@ -65,4 +65,6 @@ test "there's no crew to call when the forecast rules out every field" {
   go_to(tab, "Crew")
   expect tab.is_visible("No field is still possible, so there's no crew to call.")
   expect tab.count(css(".member")) == 0
+  go_to(tab, "Answer")
+  expect tab.is_visible("No window today")
 }

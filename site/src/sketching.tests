@@ -53,6 +53,15 @@ test "a finger drags a field down the sketch, in place of scrolling the page" {
   expect corners(tab) == "3250,1800 3700,1800 3700,2240 3250,2240"
 }
 
+test "each arrow key nudges a field its own way" {
+  tab = open_editor()
+  for key in ["up", "up", "down", "left", "left", "left", "right"] {
+    tab.press_in("Move Schoolhouse Forty", key)
+  }
+
+  expect corners(tab) == "3210,1380 3660,1380 3660,1820 3210,1820"
+}
+
 test "Escape calls off a drag" {
   tab = open_editor()
   pull(tab, (3400, 1500), (3100, 1700))

@@ -1,0 +1,74 @@
+// Reads back what's drawn, since a picture can be wrong while every sentence beside it is right.
+import test_tabs { BrowserTab, css, open_tab }
+import ./visits { go_to }
+
+with test_tabs
+
+fn attribute(tab: BrowserTab, selector: Str, name: Str) -> Text {
+  tab.attribute(css(selector), name) else panic("there's no such attribute")
+}
+
+test "each field is colored by its own verdict" {
+  tab = open_tab("/")
+  expect [1, 2, 5]
+      .map(id => attribute(tab, "polygon[data-field='{id}']", "data-standing"))
+      .join(" ")
+    == "candidate rejected waiting"
+}
+
+test "the downwind edges are those of the hour that's shown, and not of the next" {
+  tab = open_tab("/")
+  tab.click("Show Hansen Ridge")
+  tab.click("Show 1 PM")
+  expect tab.texts(css(".edge.downwind")) == ["A", "B"]
+  tab.click("Show 2 PM")
+  expect tab.texts(css(".edge.downwind")) == ["A", "B", "C"]
+}
+
+test "an edge's letter is just outside that edge" {
+  tab = open_tab("/")
+  tab.click("Show Schoolhouse Forty")
+
+  // The east edge is at 3,700.
+  expect tab.attribute(css(".edge text", text: "B"), "x")?.to_float() == 3795.0
+}
+
+test "the wedge begins its swing at the first direction of the range" {
+  tab = open_tab("/")
+  tab.click("Show 2 PM")
+
+  // A south wind's smoke goes 882 yards north, and 30 degrees to each side of that.
+  wedge = attribute(tab, ".wedge", "d")
+  expect wedge.starts_with("M0 0L-441 -764L") and wedge.ends_with("L441 -764Z")
+  expect tab.count(css(".wisp[transform='rotate(180)']")) == 1
+}
+
+test "a bar's height follows the headcount" {
+  tab = open_tab("/")
+  go_to(tab, "Crew")
+
+  // Three of the seven are there at 9, and all of them at noon.
+  expect attribute(tab, ".headcount li:nth-child(1) .bar", "style").contains("17px")
+  expect attribute(tab, ".headcount li:nth-child(4) .bar", "style").contains("40px")
+}
+
+test "the plan's compass has north at the top and east on the right" {
+  tab = open_tab("/")
+  tab.click("Fields and plans")
+  tab.click("Bluestem Eighty")
+  expect tab.texts(css(".rose [aria-pressed=true]")) == ["SE", "SSE", "S", "SSW", "SW"]
+  expect tab.bounding_box("N").y < tab.bounding_box("S").y
+  expect tab.bounding_box("W").x < tab.bounding_box("E").x
+}
+
+test "good hours that are too few for a window aren't marked as one" {
+  tab = open_tab("/")
+  tab.type("Direction at 2 PM", "S")
+  expect tab.is_visible("Bluestem Eighty at 2 PM: In a window")
+  tab.type("Humidity at 3 PM", "35")
+  tab.type("Gusts at 3 PM", "18")
+  tab.type("Direction at 3 PM", "S")
+  tab.type("Gusts at 1 PM", "25")
+  expect tab.is_visible("Bluestem Eighty at 12 PM: In a window")
+  expect tab.is_visible("Bluestem Eighty at 2 PM: Too short a spell")
+}
