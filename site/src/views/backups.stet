@@ -1,21 +1,17 @@
 // Saves the sketch, the plans and the crew list to a file, and opens one.
 import browser
 import icons { Icon }
+import uploads
 import widgets/dialog
 import widgets/toasts
 import ../rules/book { read_file, write_file }
 import ../rules/land { Land }
 import ../state/association
 
-var files_chosen = 0
-
 action open_file(file: File) {
   queue if running
 
   text = await Files.read_text(file)
-
-  // A new key replaces the field, so that the same file can be chosen again.
-  @files_chosen += 1
   land = read_file(text else "") else {
     toasts.show("That isn't a file that this page saved, so nothing was changed.", kind: :error)
     return
@@ -44,14 +40,12 @@ pub view Backups() {
   >
     <Icon name={icons.download}/>"Save to a file"
   </button>
-  <label class="button small ghost opener">
+  <uploads.FileButton
+    class="small ghost"
+    accept=".json"
+    multiple={false}
+    on.files={for file in value { open_file(file) }}
+  >
     <Icon name={icons.folder_open}/>"Open a file"
-    <input
-      type="file"
-      class="sr-only"
-      accept=".json"
-      key={@files_chosen}
-      on.change={for file in event.files { open_file(file) }}
-    />
-  </label>
+  </uploads.FileButton>
 }

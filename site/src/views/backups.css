@@ -1,2 +1,0 @@
-.opener { position: relative; display: inline-flex; }
-.opener:has(:focus-visible) { outline: 2px solid var(--ring); }
