@@ -1,0 +1,44 @@
+import test_tabs { css, open_tab }
+import ./visits { go_to, open_own_at }
+
+with test_tabs
+
+test "the printed answer says that it's not a permit, above its first window" {
+  tab = open_own_at(7)
+  go_to(tab, "Answer")
+  expect tab.is_visible("Print")
+  tab.set_printing(true)
+  expect not tab.is_visible("Print")
+
+  expect tab.texts(css(".permit strong")) == ["This is advice, not a permit."]
+  warning = tab.bounding_box(css(".permit strong"))
+  expect warning.x >= 0.0 and warning.width > 100.0 and warning.height > 10.0
+  expect warning.y + warning.height < tab.bounding_boxes(css(".windows strong"))[0].y
+}
+
+test "the printed answer has the date, and all that the screen says of each field" {
+  tab = open_own_at(7)
+  go_to(tab, "Answer")
+  advice = css(".verdict h3, .standing, .windows li, .caution, .obstacles li")
+  on_screen = tab.texts(advice)
+  tab.set_printing(true)
+  expect on_screen.size == 17 and tab.texts(advice) == on_screen
+  expect tab.texts(css(".banner strong")) == ["Monday, March 1, 2027"]
+}
+
+// The strip marks the windows on every step, and the browser's own menu can print any of them.
+test "every screen says that it's not a permit when it's printed" {
+  tab = open_tab("/")
+  for button in [
+    "On to the crew",
+    "On to water and breaks",
+    "See the answer",
+    "Fields and plans",
+    "This morning",
+  ] {
+    tab.set_printing(true)
+    expect tab.texts(css(".colophon"))[0].starts_with("This is advice, not a permit.")
+    tab.set_printing(false)
+    tab.click(button)
+  }
+}
