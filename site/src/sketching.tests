@@ -159,3 +159,36 @@ test "undo never overwrites another tab's work, or the other association" {
   other.click("Use my own fields")
   expect other.is_disabled("Undo")
 }
+
+// The reset takes back the new field's id, so the next thing to be added would share it.
+test "redo doesn't reach across a reset of the example, in this tab or another" {
+  (tab, other) = (open_editor(), open_editor())
+  tab.click("Add a field")
+  tab.click("Undo")
+  expect not tab.is_disabled("Redo")
+  if each(true, false) { tab.click("Reset the example") } else { other.click("Reset the example") }
+  expect tab.is_disabled("Redo")
+}
+
+test "undo doesn't bring the example's fields into one's own, though both sketches are empty" {
+  tab = open_editor()
+  for name in tab.texts(css(".thing")) {
+    tab.click(name)
+    tab.click("Remove from the sketch")
+  }
+
+  expect not tab.is_disabled("Undo")
+  tab.click("Use my own fields")
+  expect tab.is_disabled("Undo")
+}
+
+test "a look at the example leaves one's own steps to undo" {
+  tab = open_tab("/")
+  for button in ["Use my own fields", "Add a field", "See the example", "Use my own fields"] {
+    tab.click(button)
+  }
+
+  tab.click("Fields and plans")
+  tab.click("Undo")
+  expect tab.count(css(".thing")) == 0
+}

@@ -22,7 +22,10 @@ const first_visit = Saved {
   own: Book { morning: Morning { date: example.date } },
 }
 
-live store = storage.slot("burn-association", first_visit)
+// How often what's saved has been replaced, by another tab or by a reset of the example.
+var replacements = 0
+
+live store = storage.slot("burn-association", first_visit, on.outside_change: @replacements += 1)
 live book = @store.value.open_book()
 
 pub live is_example = @store.value.shows_example
@@ -30,6 +33,9 @@ pub live is_unreadable = @store.is_unreadable
 pub live today = if @is_example { example.date } else { clock.today }
 pub live land = @book.land
 pub live morning = @book.morning.on(@today)
+
+// Two books can hand out the same id, so an id only means something while this stays the same.
+pub live edition = (@is_example, @replacements)
 
 pub live day = Day {
   morning: @morning,
@@ -56,4 +62,7 @@ pub fn answer(give: pure fn(edit Morning)) { change(it => give(edit it.morning))
 
 pub fn show_example(is_shown: Bool) { @store.change(saved => saved.shows_example = is_shown) }
 
-pub fn reset_example() { @store.change(saved => saved.example = example.book()) }
+pub fn reset_example() {
+  @store.change(saved => saved.example = example.book())
+  @replacements += 1
+}

@@ -10,9 +10,11 @@ var steps = undo.History<Land>.new(max_steps: 200)
 var last_typed_in: Text? = none
 
 // The steps only apply to the sketch as they left it. If another tab, a file or the example has
-// replaced that, an undo would overwrite something that it never made.
+// replaced that, an undo would overwrite something that it never made. Nor do they apply to another
+// book whose sketch looks the same, since their ids weren't handed out by it.
 var left_as: Land? = none
-live is_current = @left_as == @sketch
+var left_in: (Bool, Int)? = none
+live is_current = @left_as == @sketch and @left_in == association.edition
 
 pub live can_undo = @is_current and @steps.can_undo()
 pub live can_redo = @is_current and @steps.can_redo()
@@ -26,7 +28,7 @@ pub fn change(make_change: pure fn(edit Land), typed_in: Text? = none) {
 
   before = copy @sketch
   association.change(book => make_change(edit book.land))
-  @left_as = @sketch
+  (@left_as, @left_in) = (@sketch, association.edition)
   if @sketch == before { return }
   if typed_in is none or typed_in != @last_typed_in { @steps.record(before) }
   @last_typed_in = typed_in
