@@ -1,20 +1,115 @@
 // All that's saved about one association.
 import json { Json }
 import unicode
-import ./land { Field, Land, Member, Place }
+import ./drawing { new_field, new_place }
+import ./land { Field, Land, Member, Place, PlaceKind }
 import ./morning { Morning }
 
-// An id is never used twice, so a new field or member can't inherit a removed one's answers.
-pub data Book { land: Land = Land {}, morning: Morning, next_id: Int = 1 }
-pub Book is Json
+// Answers are kept by id, so an id is never used twice. Only this file can change the land.
+pub type Book { pub readonly land: Land, pub morning: Morning, next_id: Int }
+  // No two things share an id, and none has an id that's still to be handed out.
+  claim has_sound_ids(@land, @next_id)
+  // An id that has been handed out is never taken back.
+  claim every method { @next_id >= old @next_id }
 
-pub fn Book.new_id(edit self) -> Int {
+fn holders(land: Land, id: Int) -> Int {
+  land.fields.count(it => it.id == id)
+    + land.places.count(it => it.id == id)
+    + land.members.count(it => it.id == id)
+}
+
+spec fn has_sound_ids(land: Land, next_id: Int) -> Bool {
+  every id: Int {
+    holders(land, id) <= if id < next_id { 1 } else { 0 }
+  }
+}
+
+fn check_ids(land: Land, next_id: Int) -> Bool {
+  claim result == has_sound_ids(land, next_id)
+
+  land.fields.all(it => it.id < next_id and holders(land, it.id) == 1)
+    and land.places.all(it => it.id < next_id and holders(land, it.id) == 1)
+    and land.members.all(it => it.id < next_id and holders(land, it.id) == 1)
+}
+
+// If ids clash, as in a save that was edited by hand, there's no telling whose an answer is. The
+// land is kept, and everything on it is asked about again.
+pub fn Book.new(morning: Morning, land: Land = Land {}, next_id: Int = 1) -> Book {
+  claim if has_sound_ids(land, next_id) {
+    identical(result.land, land)
+      and identical(result.morning, morning)
+      and result.next_id == next_id
+  } else {
+    is_all_new(result, 1)
+  }
+
+  if check_ids(land, next_id) { return Book { land, morning, next_id } }
+  var book = Book { land: Land {}, morning, next_id: 1 }
+  book.replace_land(land)
+  book
+}
+
+data SavedBook { land: Land = Land {}, morning: Morning, next_id: Int = 1 }
+pub SavedBook is Json
+
+pub Book is StandIn {
+  fn stand_in(self) -> SavedBook {
+    SavedBook { land: @land, morning: @morning, next_id: @next_id }
+  }
+
+  fn from_stand_in(take saved: SavedBook) -> Book? {
+    Book(saved.morning, land: saved.land, next_id: saved.next_id)
+  }
+}
+
+// A tab that hasn't yet heard of a reset could have answered for an id that's still to come.
+fn Book.new_id(edit self) -> Int {
+  claim result == old @next_id and @next_id == result + 1 and identical(@land, old @land)
+  claim every id: Int {
+    @morning.has_answer_for(id) == (id != result and (old @morning).has_answer_for(id))
+  }
+
+  @morning.forget(@next_id)
   @next_id += 1
   @next_id - 1
 }
 
+// Draws a new place, or with no kind a new field, and returns its id.
+pub fn Book.draw(edit self, kind: PlaceKind?) -> Int {
+  claim result == old @next_id and holders(@land, result) == 1
+  claim not @morning.has_answer_for(result)
+
+  id = @new_id()
+  match kind {
+    some(which) => @land.places.push(new_place(id, which))
+    none => @land.fields.push(new_field(id))
+  }
+
+  id
+}
+
+// Takes the fields and places of an edited or an earlier sketch. Neither makes anything new, so a
+// sketch is refused if an id in it is shared, or wasn't handed out.
+pub fn Book.redraw(edit self, sketch: Land) -> Bool {
+  spec wanted = Land { ..sketch, members: old @land.members }
+  claim result == has_sound_ids(wanted, old @next_id)
+  claim identical(@land, if result { wanted } else { old @land })
+  claim identical(@morning, old @morning)
+
+  land = Land { ..sketch, members: @land.members }
+  if not check_ids(land, @next_id) { return false }
+  @land = land
+  true
+}
+
 // Returns false if someone of that name is already listed, since they'd be counted twice.
 pub fn Book.add_member(edit self, name: Str) -> Bool {
+  claim if not result { identical(self, old self) }
+  claim if result {
+    @land.members == old @land.members + [Member { id: old @next_id, name }]
+      and not @morning.has_answer_for(old @next_id)
+  }
+
   if @land.members.any(member => unicode.name_key(member.name) == unicode.name_key(name)) {
     return false
   }
@@ -24,6 +119,8 @@ pub fn Book.add_member(edit self, name: Str) -> Bool {
   true
 }
 
+pub fn Book.remove_member(edit self, id: Int) { @land.members.retain(member => member.id != id) }
+
 // The file that an association backs up to, or passes to the next burn leader. It has no answers.
 data Backup { burn_association: Land }
 Backup is Json { is_saved = true }
@@ -32,8 +129,25 @@ pub fn write_file(land: Land) -> Text { json.encode(Backup { burn_association: l
 
 pub fn read_file(text: Str) -> Land? { json.try_decode<Backup>(text)?.burn_association }
 
+// No id in the book is older than `first`, and no field or member has an answer.
+spec fn is_all_new(book: Book, first: Int) -> Bool {
+  (every it in book.land.fields { it.id >= first and not book.morning.has_answer_for(it.id) })
+    and (every it in book.land.places { it.id >= first })
+    and (every it in book.land.members {
+      it.id >= first and not book.morning.has_answer_for(it.id)
+    })
+}
+
 // Everything gets a new id, so that nothing from a file inherits an answer that was given here.
 pub fn Book.replace_land(edit self, land: Land) {
+  claim is_all_new(self, old @next_id)
+  claim @land.fields.size == land.fields.size and every i, field in @land.fields {
+    identical(field, Field { ..land.fields[i], id: field.id })
+  }
+
+  claim @land.places.size == land.places.size
+    and every i, place in @land.places { place == Place { ..land.places[i], id: place.id } }
+
   @land = Land {}
   for field in land.fields {
     id = @new_id()

@@ -97,15 +97,15 @@ fn free_spot(id: Int) -> Point {
 }
 
 // A new field is a square forty acres, and its plan is blank.
-pub fn add_field(edit land: Land, id: Int) {
+pub fn new_field(id: Int) -> Field {
   spot = free_spot(id)
   corners =
     [(0, 0), (440, 0), (440, 440), (0, 440)].map(((x, y)) => Point { x: spot.x + x, y: spot.y + y })
   outline = Outline.of(corners) else panic("a square is an outline")
-  land.fields.push(Field { id, name: "", outline })
+  Field { id, name: "", outline }
 }
 
-pub fn add_place(edit land: Land, id: Int, kind: PlaceKind) {
+pub fn new_place(id: Int, kind: PlaceKind) -> Place {
   spot = free_spot(id)
   points: List<Point> = if kind == :road {
     [Point { x: spot.x - 1200, y: spot.y - 200 }, Point { x: spot.x + 1200, y: spot.y - 200 }]
@@ -113,5 +113,5 @@ pub fn add_place(edit land: Land, id: Int, kind: PlaceKind) {
     [spot]
   }
 
-  land.places.push(Place { id, name: "", kind, points })
+  Place { id, name: "", kind, points }
 }

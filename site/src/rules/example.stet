@@ -3,7 +3,7 @@ import time { Date }
 import ./book { Book }
 import ./compass { read_wind_range }
 import ./geometry { Outline, Point }
-import ./land { Field, Land, Member, Place }
+import ./land { Field, Land, Place }
 import ./morning { Morning, Reading, Span }
 import ./plan { Plan, Term }
 
@@ -89,12 +89,7 @@ fn answer_site(edit morning: Morning, field: Field, gallons: Int?, widths: [Int]
 }
 
 pub fn book() -> Book {
-  var book = Book {
-    land: Land { fields: fields(), places: places() },
-    morning: Morning { date },
-    next_id: 12,
-  }
-
+  var book = Book(Morning { date }, land: Land { fields: fields(), places: places() }, next_id: 12)
   for i, (temperature, humidity, wind, gusts, from) in forecast {
     book.morning.forecast[9 + i] = Reading {
       temperature,
@@ -105,9 +100,9 @@ pub fn book() -> Book {
     }
   }
 
-  for (name, from, until) in crew {
-    id = book.new_id()
-    book.land.members.push(Member { id, name })
+  for i, (name, from, until) in crew {
+    _ = book.add_member(name)
+    id = book.land.members[i].id
     book.morning.replies[id] = :coming(Span { from, until })
   }
 

@@ -110,6 +110,17 @@ pub fn Morning.is_coming(self, member_id: Int, hour: Int) -> Bool {
   @replies.get(member_id) is some(:coming(span)) and span.has(hour)
 }
 
+pub spec fn Morning.has_answer_for(self, id: Int) -> Bool {
+  @replies.has(id) or @gallons.has(id) or any edge: Segment { @break_feet.has((id, edge)) }
+}
+
+// Drops all that has been said of one field or member.
+pub fn Morning.forget(edit self, id: Int) {
+  _ = @replies.swap_remove(id)
+  _ = @gallons.swap_remove(id)
+  @break_feet.retain((key, _) => key.0 != id)
+}
+
 // Gives an answer, or takes it back.
 pub fn set_answer<K: Key + Copy + Owned, V: Copy + Owned>(
   edit answers: Map<K, V>,

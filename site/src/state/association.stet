@@ -19,7 +19,7 @@ fn Saved.open_book(self) -> edit Book {
 const first_visit = Saved {
   shows_example: true,
   example: example.book(),
-  own: Book { morning: Morning { date: example.date } },
+  own: Book(Morning { date: example.date }),
 }
 
 // How often what's saved has been replaced, by another tab or by a reset of the example.

@@ -34,16 +34,7 @@ pub fn select(id: Int?, grip: Grip = :whole) {
 }
 
 // With no kind, it's a field.
-pub fn add(kind: PlaceKind?) {
-  id = association.change(book => book.new_id())
-  change(it => if kind is some(which) {
-    drawing.add_place(edit it, id, which)
-  } else {
-    drawing.add_field(edit it, id)
-  })
-
-  select(id)
-}
+pub fn add(kind: PlaceKind?) { select(history.draw(kind)) }
 
 pub fn remove(id: Int) {
   change(it => drawing.remove(edit it, id))

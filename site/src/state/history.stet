@@ -1,7 +1,8 @@
 // Undo and redo, for the sketch and the plans. The crew list and the morning's answers aren't in
 // it.
 import extra/undo
-import ../rules/land { Land }
+import ../rules/book { Book }
+import ../rules/land { Land, PlaceKind }
 import ./association
 
 live sketch = Land { fields: association.land.fields, places: association.land.places }
@@ -20,18 +21,31 @@ pub live can_undo = @is_current and @steps.can_undo()
 pub live can_redo = @is_current and @steps.can_redo()
 
 // A run of keys that are typed in the same box is one step.
-pub fn change(make_change: pure fn(edit Land), typed_in: Text? = none) {
+fn record<R: Owned>(make_change: pure fn(edit Book) -> R, typed_in: Text?) -> R {
   if not @is_current {
     @steps.clear()
     @last_typed_in = none
   }
 
   before = copy @sketch
-  association.change(book => make_change(edit book.land))
+  made = association.change(make_change)
   (@left_as, @left_in) = (@sketch, association.edition)
-  if @sketch == before { return }
+  if @sketch == before { return made }
   if typed_in is none or typed_in != @last_typed_in { @steps.record(before) }
   @last_typed_in = typed_in
+  made
+}
+
+// Adds a place, or with no kind a field, and returns its id.
+pub fn draw(kind: PlaceKind?) -> Int { record(book => book.draw(kind), none) }
+
+// Changes or removes what has been drawn.
+pub fn change(make_change: pure fn(edit Land), typed_in: Text? = none) {
+  record(book => {
+    var edited = copy book.land
+    make_change(edit edited)
+    if not book.redraw(edited) { panic("an edit can't make up an id") }
+  }, typed_in)
 }
 
 pub fn step_back() {
@@ -44,12 +58,8 @@ pub fn step_forward() {
   if @can_redo and @steps.redo(edit later) { restore(later) }
 }
 
+// The book refuses if another tab has just replaced it, and the steps are then no longer current.
 fn restore(version: Land) {
-  association.change(book => book.land = Land {
-    ..book.land,
-    fields: version.fields,
-    places: version.places,
-  })
-
+  _ = association.change(book => book.redraw(version))
   (@left_as, @last_typed_in) = (version, none)
 }

@@ -104,7 +104,7 @@ view MemberRow(member: Member) {
     <button
       class="ghost icon small"
       aria-label="Take {member.name} off the list"
-      on.click={association.change(book => book.land.members.retain(it => it.id != member.id))}
+      on.click={association.change(book => book.remove_member(member.id))}
     >
       <Icon name={icons.x}/>
     </button>

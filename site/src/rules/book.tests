@@ -1,0 +1,81 @@
+import ./example
+import ./helpers { today }
+
+fn ids_of(land: Land) -> List<Int> {
+  land.fields.map(it => it.id) + land.places.map(it => it.id) + land.members.map(it => it.id)
+}
+
+fn answered_ids(morning: Morning) -> List<Int> {
+  morning.replies.keys() + morning.gallons.keys() + morning.break_feet.keys().map(key => key.0)
+}
+
+fn answer_everything(edit book: Book) {
+  for member in copy book.land.members { book.morning.replies[member.id] = :away }
+  for field in copy book.land.fields {
+    book.morning.gallons[field.id] = 300
+    book.morning.break_feet[(field.id, field.outline.edges()[0])] = 30
+  }
+}
+
+type Neighbor = ada | ben
+
+// The numbers choose among the ids that have been seen, or the versions of the land so far.
+type Step = draw(PlaceKind?) | enlist(Neighbor) | remove(u8) | undo_to(u8) | open(u8) | reload
+
+test "nothing new has an old id or an answer, whatever came before it" (steps: List<Step>) {
+  var book = Book(Morning { date: today }), seen: List<Int> = [0], versions = List<Land>()
+  for step in steps {
+    versions.push(book.land)
+    var kept = ids_of(book.land)
+    match step {
+      :draw(kind) => _ = book.draw(kind)
+      :enlist(neighbor) => _ = book.add_member(neighbor.name)
+      :remove(choice) => {
+        id = seen[Int(choice) % seen.size]
+        var edited = copy book.land
+        drawing.remove(edit edited, id)
+        expect book.redraw(edited)
+        book.remove_member(id)
+        expect ids_of(book.land) == kept.filter(it => it != id)
+      }
+      :undo_to(choice) => {
+        version = versions[Int(choice) % versions.size]
+        expect book.redraw(version)
+        kept += ids_of(version)
+      }
+      :open(choice) => {
+        file = write_file(versions[Int(choice) % versions.size])
+        book.replace_land(read_file(file) else panic("a file reads back"))
+        kept.clear()
+      }
+      :reload => expect json.decode<Book>(json.encode(book)) == book
+    }
+
+    for id in ids_of(book.land).filter(it => not kept.has(it)) {
+      expect not seen.has(id) and not answered_ids(book.morning).has(id)
+      seen.push(id)
+    }
+
+    answer_everything(edit book)
+  }
+}
+
+test "a sketch is refused if it shares an id, or has one that wasn't handed out" {
+  var book = example.book(), sketch = example.book().land
+  sketch.fields.push(new_field(each(1, 6, 12, 19)))
+  expect not book.redraw(sketch)
+  expect book == example.book()
+}
+
+test "a save whose ids clash keeps its fields, and asks about them again" {
+  (sound, clashing) = each((`"id":2,`, `"id":1,`), (`"next_id":19`, `"next_id":3`))
+  book = json.decode<Book>(json.encode(example.book()).replace(sound, clashing))
+  expect book.land == example.book().land
+  expect book.morning.forecast == example.book().morning.forecast
+  expect answered_ids(book.morning).is_empty()
+}
+
+test "what the first version of the page saved is read as it was" {
+  saved = `{"land":{"fields":[],"places":[],"members":[{"id":4,"name":"Ada"}]},"morning":{"date":"2027-04-06","hours":{"from":9,"until":18},"forecast":[],"replies":[[4,"away"]],"gallons":[],"break_feet":[]},"next_id":5}`
+  expect json.encode(json.decode<Book>(saved)) == saved
+}
