@@ -25,6 +25,8 @@ pub table standing(outcome: Outcome) -> Standing {
 }
 
 pub fn ranked(verdicts: [Verdict]) -> List<Verdict> {
+  claim is_permutation(result, verdicts)
+
   verdicts.sorted_by(verdict => Int(standing(verdict.outcome)))
 }
 
@@ -49,6 +51,14 @@ pub fn windows(verdict: Verdict) -> List<Window> {
     }
   }
 
+  // The fire and the cleanup each get all the time that the plan gives them.
+  claim every window in result {
+    verdict.field.plan.limit(:burn_hours) is some(burning)
+      and verdict.field.plan.limit(:cleanup_hours) is some(cleaning)
+      and window.cleanup - window.start == burning
+      and window.end - window.cleanup == cleaning
+  }
+
   burn = verdict.field.plan.limit(:burn_hours) else return []
   cleanup = verdict.field.plan.limit(:cleanup_hours) else return []
   verdict.starts()
@@ -57,14 +67,30 @@ pub fn windows(verdict: Verdict) -> List<Window> {
 
 pub fn Window.title(self) -> Text { span_name(@start, @end) }
 
+fn is_ever_downwind(day: Day, edge: Segment, from: Int, until: Int) -> Bool {
+  for hour in from..until {
+    if day.morning.reading(hour).direction is some(wind) and is_downwind(edge, wind) { return true }
+  }
+
+  false
+}
+
 // The edges that lie downwind at any time from the hour `from` until the hour `until`.
 pub fn downwind_edges(day: Day, field: Field, from: Int, until: Int) -> List<Int> {
-  winds = List
-    .filled_by(until - from, i => from + i)
-    .filter_map(hour => day.morning.reading(hour).direction)
+  spec edges = field.outline.edges()
+  claim every i in result { 0 <= i < edges.size }
+  claim every i, edge in edges {
+    result.has(i) == any hour in from..until {
+      day.morning.reading(hour).direction is some(wind) and is_downwind(edge, wind)
+    }
+  }
+
   var found = List<Int>()
   for i, edge in field.outline.edges() {
-    if winds.any(wind => is_downwind(edge, wind)) { found.push(i) }
+    invariant every j in found { 0 <= j < i }
+    invariant every j in 0..i { found.has(j) == is_ever_downwind(day, edges[j], from, until) }
+
+    if is_ever_downwind(day, edge, from, until) { found.push(i) }
   }
 
   found
@@ -75,6 +101,9 @@ pub fn edge_names(field: Field, edges: [Int]) -> Text {
 }
 
 pub fn Window.details(self, day: Day, field: Field) -> Text {
+  claim result.starts_with("Clean up from {hour_name(@cleanup)}.")
+  claim result.ends_with("Downwind: {edge_names(field, downwind_edges(day, field, @start, @end))}.")
+
   edges = edge_names(field, downwind_edges(day, field, @start, @end))
   "Clean up from {hour_name(@cleanup)}. Downwind: {edges}."
 }

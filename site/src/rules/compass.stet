@@ -65,6 +65,15 @@ pub fn WindRange.label(self) -> Text {
 fn between(one: Compass, other: Compass) -> WindRange? {
   claim if result is some(range) { range.includes(one) and range.includes(other) }
 
+  // Six points are 135 degrees.
+  spec apart = (Int(one) - Int(other)).abs()
+  spec short_way = min(apart, 16 - apart)
+  claim if result is some(range) {
+    range.width == short_way and short_way <= 6
+  } else {
+    short_way > 6
+  }
+
   if one.points_to(other) <= widest_range {
     WindRange { first: one, width: one.points_to(other) }
   } else if other.points_to(one) <= widest_range {

@@ -8,7 +8,14 @@ pub type Minute = Int where 0 <= it < 24 * 60
 pub data Day { morning: Morning, now: Minute, places: List<Place>, members: List<Member> }
 
 // An hour that has begun is too late to light in, so it's no longer asked about.
-pub fn Day.first_hour(self) -> Hour { min(max(@morning.hours.from, (@now + 59) / 60), @end_hour()) }
+pub fn Day.first_hour(self) -> Hour {
+  claim every hour: Int {
+    (result <= hour < @end_hour())
+      == (@morning.hours.from <= hour < @morning.hours.until and hour * 60 >= @now)
+  }
+
+  min(max(@morning.hours.from, (@now + 59) / 60), @end_hour())
+}
 
 pub fn Day.end_hour(self) -> Hour { @morning.hours.until }
 

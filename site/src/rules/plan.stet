@@ -38,6 +38,8 @@ pub fn Plan.limit(self, term: Term) -> Int? {
     @limits.get(term) == number and term.low <= number <= term.high
   }
 
+  claim if @limits.get(term) is some(given) and term.low <= given <= term.high { result == given }
+
   number = try @limits.get(term)
   if term.low <= number <= term.high { number } else { none }
 }

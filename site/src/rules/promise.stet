@@ -87,6 +87,15 @@ pub spec fn may_light(day: Day, field: Field, start: Int) -> Bool {
     and every hour in start..start + burn + cleanup { hour_meets_plan(day, field, hour) }
 }
 
+// Some window that may be lit has this hour in it, for burning or for cleanup.
+pub spec fn may_burn_during(day: Day, field: Field, hour: Int) -> Bool {
+  field.plan.limit(:burn_hours) is some(burn)
+    and field.plan.limit(:cleanup_hours) is some(cleanup)
+    and any start: Int {
+      may_light(day, field, start) and start <= hour < start + burn + cleanup
+    }
+}
+
 // From lighting until the last hour of cleanup, which is never skipped, someone is at the fire and
 // smoke is off every place on the sketch.
 pub spec fn does_no_harm(day: Day, field: Field, start: Int) -> Bool {

@@ -1,7 +1,10 @@
 // One mark for each hour of a field's day.
 import ./briefing { windows }
+import ./day { Day }
+import ./land { Field }
 import ./problems { Problem }
-import ./verdict { Check, Verdict }
+import ./promise { may_burn_during }
+import ./verdict { Check, Verdict, judge }
 
 pub table Mark | label: Str {
   in_window    | "In a window"
@@ -36,4 +39,13 @@ pub fn mark(verdict: Verdict, check: Check) -> Mark {
   if verdict.outcome is :unusable_plan(_) | :waiting(_) { return :unknown }
   is_offered = windows(verdict).any(window => window.start <= check.hour < window.end)
   if is_offered { :in_window } else { :no_window }
+}
+
+// The strip says "In a window" for every hour of a window that may be lit, and for no other.
+pub proof fn the_strip_marks_just_the_windows(day: Day, field: Field) {
+  claim if judge(day, field) returns verdict {
+    every check in verdict.checks {
+      (mark(verdict, check) == :in_window) == may_burn_during(day, field, check.hour)
+    }
+  }
 }

@@ -131,6 +131,8 @@ pub fn judge(day: Day, field: Field) -> Verdict {
     :unusable_plan(flaws) => not flaws.is_empty()
   }
 
+  claim identical(result.field, field) and are_checks_of(day, field, result.checks)
+
   checks = check_hours(day, field)
   Verdict { field, outcome: decide(day, field, checks), checks }
 }
