@@ -96,10 +96,41 @@ fn crosses_itself(corners: [Point]) -> Bool {
 // A field's boundary. It runs clockwise and never crosses itself, so the outside is always to the
 // left of an edge.
 pub type Outline { pub readonly corners: List<Point> } where 3 <= corners.size <= max_corners
+  claim runs_clockwise(@corners)
+  claim only_neighbors_touch(edges_of(@corners))
+
+// North is up, so a clockwise boundary heads east along its top and west along its bottom. There's
+// then more of the sketch above its westward edges than above its eastward ones.
+spec fn runs_clockwise(corners: [Point]) -> Bool {
+  edges_of(corners).sum(edge => (edge.from.x - edge.to.x) * (edge.from.y + edge.to.y)) > 0
+}
+
+spec fn only_neighbors_touch(edges: [Segment]) -> Bool {
+  every i, edge in edges {
+    every j in i + 2..edges.size {
+      (i == 0 and j == edges.size - 1) or not edge.touches(edges[j])
+    }
+  }
+}
+
+// The two ways to add up an area differ only by a term for each end, and a boundary's ends meet.
+proof fn areas_agree(corners: [Point], count: Int) {
+  require 1 <= count <= corners.size <= max_corners
+
+  spec edges = edges_of(corners)[..count]
+  spec (first, last) = (corners[0], edges[count - 1].to)
+  claim edges.sum(edge => (edge.from.x - edge.to.x) * (edge.from.y + edge.to.y))
+    == edges.sum(edge => edge.from.x * edge.to.y - edge.to.x * edge.from.y)
+      + first.x * first.y
+      - last.x * last.y
+
+  if count > 1 { areas_agree(corners, count - 1) }
+}
 
 pub fn Outline.of(take corners: List<Point>) -> Outline? {
   if corners.size < 3 or corners.size > max_corners { return none }
   if doubled_area(corners) <= 0 or crosses_itself(corners) { return none }
+  proof areas_agree(corners, corners.size)
   Outline { corners }
 }
 

@@ -1,3 +1,4 @@
+import random
 import time { Date }
 import ./compass { WindRange, read_wind_range }
 import ./day { Day }
@@ -20,6 +21,36 @@ pub fn square() -> Outline {
 // An L, with its northeast quarter missing.
 pub fn ell() -> Outline {
   outline([(2000, 1600), (2400, 1600), (2400, 2000), (2800, 2000), (2800, 2400), (2000, 2400)])
+}
+
+// A spot near the middle of the sketch. They're on a coarse grid, so that many are in line.
+pub fn any_spot(edit rng: random.Rng) -> Point {
+  Point { x: 2000 + rng.below(13) * 80, y: 1300 + rng.below(13) * 80 }
+}
+
+// Corners are put in wherever `Outline.of` lets them be, so most of these have notches and spikes.
+pub fn any_outline(edit rng: random.Rng) -> Outline {
+  var found: Outline? = none
+  wanted = 3 + rng.below(10)
+  loop {
+    var corners: List<Point> = found?.corners else [any_spot(edit rng), any_spot(edit rng)]
+    corners.insert(rng.below(corners.size), any_spot(edit rng))
+    larger = Outline.of(corners) else continue
+    if larger.corners.size == wanted { return larger }
+    found = larger
+  }
+}
+
+// How many times the boundary goes clockwise round a spot, by adding up angles: 1 if it's inside.
+pub fn turns_around(field: Outline, x: F64, y: F64) -> Int {
+  var degrees = 0.0
+  for i, from in field.corners {
+    to = field.corners[(i + 1) % field.corners.size]
+    (ax, ay, bx, by) = (F64(from.x) - x, F64(from.y) - y, F64(to.x) - x, F64(to.y) - y)
+    degrees += (ax * by - ay * bx).atan2(ax * bx + ay * by).to_degrees()
+  }
+
+  (degrees / 360.0).round().to_int() else panic("an angle is finite")
 }
 
 pub fn wind(typed: Str) -> WindRange { read_wind_range(typed) else panic("that isn't a wind") }

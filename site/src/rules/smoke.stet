@@ -88,14 +88,63 @@ pub fn smoke_reaches(field: Outline, wind: WindRange, reach: Reach, place: [Poin
   }))
 }
 
+// Any direction at all, as a mix of two neighboring rays: `near` parts of the ray `step`, and `far`
+// parts of the next.
+pub data Breeze { step: SliceNumber, near: Int, far: Int } where near > 0 and far >= 0
+
+// Angles are in hundredths of a degree, and a breeze comes from behind its rays.
+spec fn Breeze.is_in(self, wind: WindRange) -> Bool {
+  earliest = @step * 750 - 18_000
+  latest = if @far == 0 { earliest } else { earliest + 750 }
+  Int(wind.first) * 2250 <= earliest and latest <= (Int(wind.first) + wind.width) * 2250
+}
+
+// Whether it carries an ember to the left of someone who walks along the edge. An Outline runs
+// clockwise, so that's out of the field.
+spec fn Breeze.blows_out_across(self, edge: Segment) -> Bool {
+  east = @near * ray(@step).x + @far * ray(@step + 1).x
+  south = @near * ray(@step).y + @far * ray(@step + 1).y
+  east * (edge.to.y - edge.from.y) > south * (edge.to.x - edge.from.x)
+}
+
+spec fn ray_blows_out(edge: Segment, step: SliceNumber) -> Bool {
+  opaque
+  edge.outward().dot(ray(step)) > 0
+}
+
 // An edge is downwind if any wind in the range blows out of the field across it, however slightly.
 pub fn is_downwind(edge: Segment, wind: WindRange) -> Bool {
-  claim result
-    == any step in first_heading(wind)..=last_heading(wind) { edge.outward().dot(ray(step)) > 0 }
+  claim result == any breeze: Breeze { breeze.is_in(wind) and breeze.blows_out_across(edge) }
 
-  for step in first_heading(wind)..=last_heading(wind) {
-    if edge.outward().dot(ray(step)) > 0 { return true }
+  for step in first_heading(wind)..last_heading(wind) + 1 {
+    invariant every tried in first_heading(wind)..step { not ray_blows_out(edge, tried) }
+
+    if edge.outward().dot(ray(step)) > 0 {
+      spec found = Breeze { step, near: 1, far: 0 }
+      prove found.is_in(wind) and found.blows_out_across(edge)
+      return true
+    }
+  }
+
+  prove every breeze: Breeze { not (breeze.is_in(wind) and breeze.blows_out_across(edge)) } by {
+    rays_are_enough(breeze, edge, wind)
   }
 
   false
+}
+
+// A breeze only blows out across an edge if one of its rays does.
+proof fn rays_are_enough(breeze: Breeze, edge: Segment, wind: WindRange) {
+  claim if breeze.is_in(wind) and breeze.blows_out_across(edge) {
+    any step in first_heading(wind)..=last_heading(wind) { ray_blows_out(edge, step) }
+  }
+
+  spec one = edge.outward().dot(ray(breeze.step))
+  spec other = edge.outward().dot(ray(breeze.step + 1))
+  if breeze.is_in(wind) and breeze.blows_out_across(edge) {
+    prove breeze.near * one + breeze.far * other > 0
+    prove one > 0 or (breeze.far > 0 and other > 0)
+    spec step = if one > 0 { breeze.step } else { breeze.step + 1 }
+    prove first_heading(wind) <= step <= last_heading(wind) and ray_blows_out(edge, step)
+  }
 }

@@ -1,5 +1,6 @@
+import random
 import ./compass { variable_wind }
-import ./helpers { ell, points, square, wind }
+import ./helpers { any_outline, ell, points, square, turns_around, wind }
 
 fn reaches(typed: Str, place: [(Int, Int)]) -> Bool {
   smoke_reaches(square(), wind(typed), 880, points(place))
@@ -66,6 +67,33 @@ expect downwind_sides(wind("SW")) == "north east"
 expect downwind_sides(wind("SSE-SSW")) == "north east west"
 expect downwind_sides(wind("NW-N")) == "east south"
 expect downwind_sides(variable_wind) == "north east south west"
+
+// The model drops an ember on the middle of an edge, lets each wind carry it an inch, and looks at
+// where it lands. It knows nothing of which side is which. `nudge` moves the two ends of the range.
+fn ember_escapes(field: Outline, edge: Segment, range: WindRange, nudge: (F64, F64)) -> Bool {
+  (x, y) = (F64(edge.from.x + edge.to.x) / 2.0, F64(edge.from.y + edge.to.y) / 2.0)
+  for tick in 0..=30 {
+    swing = (F64(range.width) * 22.5 + nudge.1 - nudge.0) * F64(tick) / 30.0
+    from = (range.first.degrees() + nudge.0 + swing).to_radians()
+    if turns_around(field, x - from.sin() / 36.0, y + from.cos() / 36.0) == 0 { return true }
+  }
+
+  false
+}
+
+// A wind that blows right along an edge could go either way in the model, so it's tried both ways.
+test "an edge is downwind if an ember that's dropped on it can leave the field" (
+  seed: u64,
+  range: WindRange,
+) {
+  var rng = random.new(seed)
+  field = any_outline(edit rng)
+  for edge in field.edges() {
+    nudges = [(-0.005, -0.005), (-0.005, 0.005), (0.005, -0.005), (0.005, 0.005)]
+    escapes = nudges.map(nudge => ember_escapes(field, edge, range, nudge))
+    expect escapes.has(is_downwind(edge, range))
+  }
+}
 
 // The model is plain trigonometry: it looks at the home from spots all round the boundary. `slack`
 // widens or narrows the wedge a little, in degrees and in tens of yards, to allow for sampling.
