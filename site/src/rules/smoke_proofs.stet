@@ -1,11 +1,113 @@
 // Proofs that the smoke check leaves no gaps. Nothing here runs.
 import ./compass { WindRange }
-import ./geometry { Segment, Vector }
-import ./smoke { Drift, SliceNumber, along, ray, ray_scale, smoky_slices }
+import ./day { Day }
+import ./geometry { Outline, Point, Segment, Vector, max_corners, stretches_of }
+import ./land { Field }
+import ./smoke { Drift, Reach, SliceNumber, along, ray, ray_scale, smoke_reaches, smoky_slices }
+import ./verdict { judge }
+
+// An offered window puts no smoke on a place, from any wind in the range. Take any hour of it, to
+// the end of cleanup, and any place on the sketch. The rest of this file is the proof.
+pub proof fn a_window_puts_no_smoke_on_a_place(
+  day: Day,
+  field: Field,
+  start: Int,
+  hour: Int,
+  at: Int,
+) {
+  require 0 <= at < day.places.size
+
+  spec place = day.places[at].points
+  claim if judge(day, field) returns verdict {
+    if verdict.starts().has(start)
+        and field.plan.limit(:burn_hours) is some(burn)
+        and field.plan.limit(:cleanup_hours) is some(cleanup)
+        and start <= hour < start + burn + cleanup {
+      day.morning.reading(hour).direction is some(wind)
+        and field.plan.limit(:smoke_reach) is some(reach)
+        and is_out_of_the_smoke(place, field.outline, wind, reach)
+    }
+  }
+
+  if day.morning.reading(hour).direction is some(wind)
+      and field.plan.limit(:smoke_reach) is some(reach) {
+    a_clear_place_gets_no_smoke(place, field.outline, wind, reach)
+  }
+}
+
+// One way for smoke to go: where the wind comes from, how far the smoke strays from it, and the
+// slice that it then travels in. Angles are in hundredths of a degree, so a compass point is 2,250
+// and a slice is 750.
+data Course { comes_from: Int, stray: Int, slice: SliceNumber }
+
+// A bearing that's right on a ray needs no course of its own, as a Puff can follow either side of
+// its slice.
+spec fn Course.is_possible(self, wind: WindRange) -> Bool {
+  Int(wind.first) * 2250 <= @comes_from <= (Int(wind.first) + wind.width) * 2250
+    and -3000 <= @stray <= 3000
+    and @slice * 750 < @comes_from + 18_000 + @stray < (@slice + 1) * 750
+}
+
+spec fn no_puff_lands(drift: Drift, stretch: Segment) -> Bool {
+  opaque
+  every puff: Puff {
+    puff.first + puff.second > drift.reach * puff.parts
+      or not (arrives(puff, drift, stretch, east) and arrives(puff, drift, stretch, south))
+  }
+}
+
+// The place isn't in the field, and no puff from the field's boundary lands on any part of it.
+spec fn is_out_of_the_smoke(place: [Point], field: Outline, wind: WindRange, reach: Reach) -> Bool {
+  opaque
+  (every point in place { not field.encloses(point) }) and every course: Course {
+    not course.is_possible(wind) or every edge in field.edges() {
+      every stretch in stretches_of(place) {
+        no_puff_lands(Drift { edge, slice: course.slice, reach }, stretch)
+      }
+    }
+  }
+}
+
+proof fn a_clear_place_gets_no_smoke(
+  place: [Point],
+  field: Outline,
+  wind: WindRange,
+  reach: Reach,
+) {
+  require place.size <= max_corners
+  claim smoke_reaches(field, wind, reach, place) or is_out_of_the_smoke(place, field, wind, reach)
+
+  prove every course: Course {
+    not course.is_possible(wind) or smoky_slices(wind).has(course.slice)
+  } by {
+    every_course_is_checked(wind, course)
+  }
+}
+
+proof fn every_course_is_checked(wind: WindRange, course: Course) {
+  claim if course.is_possible(wind) { smoky_slices(wind).has(course.slice) }
+
+  spec slices = smoky_slices(wind)
+  prove if course.is_possible(wind) { slices[course.slice - slices[0]] == course.slice }
+}
+
+proof fn a_miss_is_for_every_puff(drift: Drift, stretch: Segment) {
+  about no_puff_lands
+  claim if drift.misses(stretch) { no_puff_lands(drift, stretch) }
+
+  if drift.misses(stretch) {
+    prove every puff: Puff {
+      if puff.first + puff.second <= drift.reach * puff.parts {
+        not (arrives(puff, drift, stretch, east) and arrives(puff, drift, stretch, south))
+      }
+    } by {
+      a_miss_leaves_no_smoke(drift, stretch, puff)
+    }
+  }
+}
 
 // No direction is skipped. Take any wind in the stated range, and let its smoke stray by up to 30
-// degrees: the bearing that it travels on is in a slice that's checked. Angles are in hundredths
-// of a degree here, so a compass point is 2,250 and a slice is 750.
+// degrees: the bearing that it travels on is in a slice that's checked.
 pub proof fn every_direction_is_checked(wind: WindRange, comes_from: Int, stray: Int) {
   require Int(wind.first) * 2250 <= comes_from <= (Int(wind.first) + wind.width) * 2250
   require -3000 <= stray <= 3000
