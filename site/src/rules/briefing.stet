@@ -2,9 +2,9 @@
 import ./day { Day }
 import ./geometry { Segment }
 import ./land { Field }
-import ./plume { leaves_sketch, plume }
+import ./morning { Hour }
 import ./problems { governing_break, round_of }
-import ./smoke { is_downwind }
+import ./smoke { is_downwind, leaves_sketch }
 import ./verdict { Check, Outcome, Verdict }
 import ./words { edge_name, hour_name, hours_name, listed, span_name }
 
@@ -108,19 +108,35 @@ pub fn Window.details(self, day: Day, field: Field) -> Text {
   "Clean up from {hour_name(@cleanup)}. Downwind: {edges}."
 }
 
+fn smoke_runs_off(day: Day, field: Field, hour: Int) -> Bool {
+  day.morning.reading(hour).direction is some(wind)
+    and field.plan.limit(:smoke_reach) is some(reach)
+    and leaves_sketch(field.outline, wind, reach)
+}
+
+// Whether some window has this hour in it, for burning or for cleanup.
+pub fn is_in_a_window(verdict: Verdict, hour: Hour) -> Bool {
+  length = verdict.field.plan.hours_needed() else return false
+  verdict.starts().any(start => start <= hour and start > hour - length)
+}
+
 // Smoke is only checked against what's drawn, so a window says when that may not be enough.
 pub fn smoke_caution(day: Day, verdict: Verdict) -> Str? {
-  offered = windows(verdict)
-  if offered.is_empty() { return none }
+  claim (result is not none)
+    == (not verdict.starts().is_empty()
+      and (day.places.is_empty() or any hour in day.first_hour()..day.end_hour() {
+        is_in_a_window(verdict, hour) and smoke_runs_off(day, verdict.field, hour)
+      }))
+
+  if verdict.starts().is_empty() { return none }
   if day.places.is_empty() {
     return "The sketch has no roads or homes, so smoke was checked against nothing."
   }
 
-  reach = try verdict.field.plan.limit(:smoke_reach)
-  hours = day.hours().filter(hour => offered.any(window => window.start <= hour < window.end))
-  winds = hours.filter_map(hour => day.morning.reading(hour).direction)
-  if winds.any(wind => leaves_sketch(plume(verdict.field.outline, wind, reach))) {
-    return "Smoke may run off the sketch, and nothing out there was checked."
+  for hour in day.first_hour()..day.end_hour() {
+    if is_in_a_window(verdict, hour) and smoke_runs_off(day, verdict.field, hour) {
+      return "Smoke may run off the sketch, and nothing out there was checked."
+    }
   }
 
   none

@@ -1,6 +1,6 @@
 // The shape of the smoke, for drawing. It's made from the same slices that the check sweeps.
 import ./compass { WindRange }
-import ./geometry { Outline, Point, sketch_height, sketch_width }
+import ./geometry { Outline, Point }
 import ./smoke { ray, ray_scale, smoky_slices }
 
 // Unlike a Point, this may be off the sketch.
@@ -55,12 +55,6 @@ pub fn plume(field: Outline, wind: WindRange, reach: Int) -> List<List<Spot>> {
   }
 
   pieces
-}
-
-pub fn leaves_sketch(pieces: [List<Spot>]) -> Bool {
-  pieces.any(
-    piece => piece.any(((x, y)) => not (0 <= x <= sketch_width and 0 <= y <= sketch_height))
-  )
 }
 
 // An SVG path. Its pieces all turn the same way, so their overlaps are filled just once.

@@ -1,5 +1,5 @@
-import ./helpers { ell, square, wind }
-import ./smoke { smoke_reaches }
+import ./helpers { ell, outline, square, wind }
+import ./smoke { leaves_sketch, smoke_reaches }
 
 fn covers(pieces: [List<Spot>], spot: Spot) -> Bool {
   pieces.any(piece => {
@@ -22,9 +22,17 @@ test "the smoke that's drawn is the smoke that's checked" (range: WindRange, eas
 }
 
 test "smoke that runs off the sketch is noticed" {
-  expect leaves_sketch(plume(square(), wind("N"), 1100))
-  expect not leaves_sketch(plume(square(), wind("N"), 1000))
-  expect not leaves_sketch(plume(square(), wind("S"), 1100))
+  expect leaves_sketch(square(), wind("N"), 1100)
+  expect not leaves_sketch(square(), wind("N"), 1000)
+  expect not leaves_sketch(square(), wind("S"), 1100)
+}
+
+test "smoke is followed to each of the sketch's four sides" {
+  (from, room) = each(("N", 1080), ("E", 2000), ("S", 2000), ("W", 2840))
+  strip = outline([(2000, 1700), (2440, 1700), (2440, 1800), (2000, 1800)])
+  field = if from is "N" | "S" { square() } else { strip }
+  expect leaves_sketch(field, wind(from), room + 1)
+  expect not leaves_sketch(field, wind(from), room - 10)
 }
 
 expect path_of([[(0, 0), (5, 0), (0, -5)]]) == "M0 0L5 0L0 -5Z"

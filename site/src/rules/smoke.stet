@@ -4,7 +4,7 @@
 // them, and each slice is swept along every edge of the field. So a home can't slip between two
 // sampled directions, and smoke starts from the whole field and not from its middle.
 import ./compass { WindRange, compass_points }
-import ./geometry { Outline, Point, Segment, Vector, stretches_of }
+import ./geometry { Outline, Point, Segment, Vector, sketch_height, sketch_width, stretches_of }
 
 pub const slice_count = 48
 
@@ -86,6 +86,33 @@ pub fn smoke_reaches(field: Outline, wind: WindRange, reach: Reach, place: [Poin
   smoky_slices(wind).any(slice => edges.any(edge => {
     stretches.any(stretch => not Drift { edge, slice, reach }.misses(stretch))
   }))
+}
+
+// Whether none of the smoke gets a whole yard farther along the axis than `limit`.
+pub fn Drift.stays_within(self, axis: Vector, limit: Int) -> Bool {
+  require 0 <= limit <= sketch_width
+
+  start = max(along(axis, @edge.from), along(axis, @edge.to))
+  travel = max(0, max(axis.dot(ray(@slice)), axis.dot(ray(@slice + 1))))
+  travel * @reach < (limit + 1 - start) * ray_scale
+}
+
+pub fn Drift.stays_on_sketch(self) -> Bool {
+  @stays_within(Vector { x: 1, y: 0 }, sketch_width)
+    and @stays_within(Vector { x: 0, y: 1 }, sketch_height)
+    and @stays_within(Vector { x: -1, y: 0 }, 0)
+    and @stays_within(Vector { x: 0, y: -1 }, 0)
+}
+
+// Whether some of the field's smoke may run off the sketch, where nothing is checked.
+pub fn leaves_sketch(field: Outline, wind: WindRange, reach: Reach) -> Bool {
+  claim result == any slice in smoky_slices(wind) {
+    any edge in field.edges() { not Drift { edge, slice, reach }.stays_on_sketch() }
+  }
+
+  edges = field.edges()
+  smoky_slices(wind)
+    .any(slice => edges.any(edge => not Drift { edge, slice, reach }.stays_on_sketch()))
 }
 
 // Any direction at all, as a mix of two neighboring rays: `near` parts of the ray `step`, and `far`

@@ -1,7 +1,9 @@
 // Proofs that the smoke check leaves no gaps. Nothing here runs.
 import ./compass { WindRange }
 import ./day { Day }
-import ./geometry { Outline, Point, Segment, Vector, max_corners, stretches_of }
+import ./geometry {
+  Outline, Point, Segment, Vector, max_corners, sketch_height, sketch_width, stretches_of,
+}
 import ./land { Field }
 import ./smoke { Drift, Reach, SliceNumber, along, ray, ray_scale, smoke_reaches, smoky_slices }
 import ./verdict { judge }
@@ -159,6 +161,43 @@ pub proof fn a_miss_leaves_no_smoke(drift: Drift, stretch: Segment, puff: Puff) 
       falls_short(drift, stretch, puff, axis)
     }
   }
+}
+
+// Where a puff lands, along an axis. A yard is `ray_scale * puff.parts` of these.
+spec fn lands_at(puff: Puff, drift: Drift, axis: Vector) -> Int {
+  blend(along(axis, drift.edge.from), along(axis, drift.edge.to), puff.source, puff.parts)
+      * ray_scale
+    + travel(puff, drift.slice, axis)
+}
+
+// Smoke that gets no caution really does land on the sketch, or less than a yard from it.
+pub proof fn smoke_that_stays_lands_on_the_sketch(drift: Drift, puff: Puff) {
+  require drift.stays_on_sketch() and puff.first + puff.second <= drift.reach * puff.parts
+
+  spec yard = ray_scale * puff.parts
+  claim -yard < lands_at(puff, drift, east) < (sketch_width + 1) * yard
+  claim -yard < lands_at(puff, drift, south) < (sketch_height + 1) * yard
+
+  lands_within(drift, puff, east, sketch_width)
+  lands_within(drift, puff, south, sketch_height)
+  lands_within(drift, puff, east.reversed(), 0)
+  lands_within(drift, puff, south.reversed(), 0)
+}
+
+proof fn lands_within(drift: Drift, puff: Puff, axis: Vector, limit: Int) {
+  require 0 <= limit <= sketch_width and drift.stays_within(axis, limit)
+  require puff.first + puff.second <= drift.reach * puff.parts
+  claim lands_at(puff, drift, axis) < (limit + 1) * ray_scale * puff.parts
+
+  spec (one, other) = (axis.dot(ray(drift.slice)), axis.dot(ray(drift.slice + 1)))
+  spec (a, b) = (along(axis, drift.edge.from), along(axis, drift.edge.to))
+  blend_is_between(a, b, puff.source, puff.parts)
+  travel_is_bounded(puff, one, other, drift.reach)
+  scaling_keeps_order(
+    max(0, max(one, other)) * drift.reach,
+    (limit + 1 - max(a, b)) * ray_scale,
+    puff.parts,
+  )
 }
 
 // A puff that arrives both east-west and north-south arrives along any axis.

@@ -1,5 +1,5 @@
 // One mark for each hour of a field's day.
-import ./briefing { windows }
+import ./briefing { is_in_a_window }
 import ./day { Day }
 import ./land { Field }
 import ./problems { Problem }
@@ -37,8 +37,7 @@ pub fn Mark.is_problem(self) -> Bool { self is not :in_window | :no_window | :un
 pub fn mark(verdict: Verdict, check: Check) -> Mark {
   if check.problems.first() is some(problem) { return mark_of(problem) }
   if verdict.outcome is :unusable_plan(_) | :waiting(_) { return :unknown }
-  is_offered = windows(verdict).any(window => window.start <= check.hour < window.end)
-  if is_offered { :in_window } else { :no_window }
+  if is_in_a_window(verdict, check.hour) { :in_window } else { :no_window }
 }
 
 // The strip says "In a window" for every hour of a window that may be lit, and for no other.

@@ -5,8 +5,8 @@ import ../rules/compass { WindRange }
 import ../rules/geometry { Point, sketch_height, sketch_width }
 import ../rules/land { Field }
 import ../rules/obstacles { obstacles_at }
-import ../rules/plume { fan, leaves_sketch, path_of, plume }
-import ../rules/smoke { smoky_slices }
+import ../rules/plume { fan, path_of, plume }
+import ../rules/smoke { leaves_sketch, smoky_slices }
 import ../rules/verdict { Check, Verdict }
 import ../rules/words { span_name }
 import ../state/association
@@ -132,7 +132,7 @@ view HourSummary(field: Field, checked: Check) {
   for i, sentence in obstacles_at(association.day, field, checked) key i {
     <p class="problem">{sentence}</p>
   }
-  if leaves_sketch(@smoke) {
+  if @wind is some(range) and @reach is some(yards) and leaves_sketch(field.outline, range, yards) {
     <p class="beyond">"The smoke runs off the sketch, and nothing out there is checked."</p>
   }
 }
