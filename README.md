@@ -34,19 +34,43 @@ These are proved, for every input:
 - **A missing answer blocks a field.** That's a blank in the forecast, a neighbor who hasn't replied,
   the field's water, any of its firebreaks, or any part of its plan. So does an approval that has run
   out. A morning's answers are blank on any other date.
-- **Smoke is checked across the whole stated range of wind directions,** and 30° to each side of it.
-  The check goes by slices of 7.5°. No direction falls between them, and a slice is only called clear
-  of a road or a home if no smoke in it, from anywhere on the field's boundary, can land there.
-- A field with no window always has a reason.
+- **An offered window puts no smoke on a place, from any wind in the stated range.** In each of its
+  hours, no road or home is in the field, and no smoke from the field's boundary lands on one, if it
+  strays up to 30° from the wind and goes no farther than the plan says.
+- An edge is downwind just when some wind in the range blows out across it. Every outline runs
+  clockwise.
+- A window gives the plan's hour for cleanup to begin, and lists just the edges that are downwind in
+  any of its hours. The strip's "In a window" is on just the hours of the windows.
+- A field's windows get a caution just when the sketch has no places, or smoke in one of their hours
+  may go a yard or more off the sketch.
+- A field with no window always has a reason, though its sentence is only tested.
+- No two things share an id. A new field, place or neighbor gets one that was never handed out and has
+  no answers, and so does everything from an opened file.
 - The message for the crew always begins "This is advice, not a permit."
 
-These proofs rest on three things that are only tested: that each slice points the way that its
-number says, whether a home is inside a field, and which edges are downwind. The page is only tested
-too. That covers reading what's typed, the clock, saving, the wording of each obstacle, the drawings,
-the editor, and the warning on each screen.
+These are checked as the page runs:
 
-site/src/rules/promise.stet says exactly what a window means, and verdict.stet is proved against it.
-The smoke is in smoke.stet and smoke_proofs.stet.
+- An edit or an undo is refused if an id in its sketch is shared, or was never handed out. If ids
+  clash in what the browser saved, the land is kept, and its crew, water and breaks are asked again.
+- An outline is refused if it's inside out or touches itself, whether it's drawn or read.
+
+The proofs stop at these, which are only tested:
+
+- **Angles and distances.** Smoke and wind are proved in terms of 48 rays, 7.5° apart. A test checks
+  that each points within 0.005° of its bearing, and is long enough. Others compare the smoke and the
+  downwind edges with trigonometry, on generated outlines, distances, homes and roads. Only they show
+  that smoke isn't reported where it can't go.
+- **Inside and outside:** whether a spot is in a field, whether two edges touch, that the outside is
+  to the left of each clockwise edge, and smoke that rises from within the boundary.
+- **Undo.** That its steps never reach another book is tested. It starts afresh when the example is
+  reset, or another tab saves a change.
+- **Words.** How hours, edges and figures are spelled, and all of the message after its first line.
+- **The page:** reading what's typed, the clock, saving, the drawings, the editor, and that each screen
+  shows what the rules worked out. Each screen has the warning, with its print styles too, and a
+  printed answer has it above the first window. How a printout splits into sheets isn't tested.
+
+In site/src/rules, promise.stet says exactly what a window means, and verdict.stet is proved against
+it. The smoke's proofs are in smoke_proofs.stet, and those about ids are in book.stet.
 
 ## What the brief left open
 
