@@ -79,10 +79,25 @@ pub fn crew_problems(day: Day, plan: Plan, hour: Int) -> List<Problem> {
   under(plan, :crew, day.crew_at(hour) + day.undecided().size)
 }
 
+// The width was given, and it's less than one that the plan asks of that edge in that hour.
+spec fn is_a_narrow_break(problem: Problem, day: Day, field: Field, hour: Int) -> Bool {
+  problem is :narrow_break(i, term, feet)
+    and field.outline.edges().get(i) is some(edge)
+    and day.morning.break_feet.get((field.id, edge)) == feet
+    and field.plan.limit(term) is some(needed)
+    and feet < needed
+    and (term == :any_break
+      or (term == :downwind_break
+        and day.morning.reading(hour).direction is some(wind)
+        and is_downwind(edge, wind)))
+}
+
 pub fn break_problems(day: Day, field: Field, hour: Int) -> List<Problem> {
   claim if promise.can_be_judged(day, field, hour) {
     result.is_empty() == promise.breaks_are_wide_enough(day, field, hour)
   }
+
+  claim every problem in result { is_a_narrow_break(problem, day, field, hour) }
 
   wind = day.morning.reading(hour).direction
   var problems = List<Problem>()

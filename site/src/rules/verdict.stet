@@ -3,7 +3,7 @@ import ./day { Day, Gap, Round }
 import ./land { Field }
 import ./plan { Flaw }
 import ./problems { Problem, problems_at, round_of }
-import ./promise { can_be_judged, does_no_harm, hour_meets_plan, may_light }
+import ./promise { can_be_judged, does_no_harm, hour_meets_plan, may_light, plan_is_in_force }
 
 pub data Check { key hour: Int, problems: List<Problem> }
 
@@ -38,6 +38,7 @@ spec fn are_checks_of(day: Day, field: Field, checks: [Check]) -> Bool {
 
 fn check_hours(day: Day, field: Field) -> List<Check> {
   claim are_checks_of(day, field, result)
+  claim every check in result { check.problems == problems_at(day, field, check.hour) }
 
   day.hours().map(hour => Check { hour, problems: problems_at(day, field, hour) })
 }
@@ -72,6 +73,23 @@ fn clear_starts(day: Day, checks: [Check], length: Int) -> List<Int> {
   starts
 }
 
+// Nothing that's asked in this round, or in one before it, rules out the hour.
+pub spec fn passes(problems: [Problem], round: Round) -> Bool {
+  every problem in problems { Int(round_of(problem)) > Int(round) }
+}
+
+spec fn all_pass(run: [Check], round: Round) -> Bool {
+  opaque
+  every check in run { passes(check.problems, round) }
+}
+
+pub spec fn run_passes(checks: [Check], first: Int, length: Int, round: Round) -> Bool {
+  opaque
+  0 <= first
+    and 0 <= length <= checks.size - first
+    and all_pass(checks[first..first + length], round)
+}
+
 fn hours_lost(run: [Check], round: Round) -> Int {
   run.count(check => check.problems.any(problem => round_of(problem) == round))
 }
@@ -79,15 +97,54 @@ fn hours_lost(run: [Check], round: Round) -> Int {
 // Weather can't be mended and a firebreak can, so the closest run is the one with the best weather,
 // and then the best crew.
 fn cost(run: [Check]) -> (Int, Int, Int) {
+  claim result.0 >= 0 and result.1 >= 0 and result.2 >= 0
+  claim all_pass(run, :forecast) == (result.0 == 0)
+  claim all_pass(run, :crew) == (result.0 == 0 and result.1 == 0)
+  claim all_pass(run, :site) == (result == (0, 0, 0))
+
   (hours_lost(run, :forecast), hours_lost(run, :crew), hours_lost(run, :site))
 }
 
 // The position of the run that comes closest to being a window.
 fn closest_run(checks: [Check], length: Int) -> Int {
   require 1 <= length <= checks.size
+  claim 0 <= result <= checks.size - length
+
+  // No run has better weather, or as good weather and a better crew.
+  claim every first in 0..checks.size - length + 1 {
+    cost(checks[result..result + length]) <= cost(checks[first..first + length])
+  }
+
+  // So if any run gets through a round of questions, this one does.
+  claim every first: Int {
+    every round: Round {
+      if run_passes(checks, first, length, round) { run_passes(checks, result, length, round) }
+    }
+  }
 
   firsts = List.filled_by(checks.size - length + 1, first => first)
-  firsts.min_by(first => cost(checks[first..first + length])) else panic("there's a run")
+  best = firsts.min_by(first => cost(checks[first..first + length])) else panic("there's a run")
+  prove every first: Int {
+    every round: Round {
+      if run_passes(checks, first, length, round) { run_passes(checks, best, length, round) }
+    }
+  } by {
+    prove firsts[first] == first
+    a_cheaper_run_passes(checks[best..best + length], checks[first..first + length], round)
+  }
+
+  best
+}
+
+proof fn a_cheaper_run_passes(cheaper: [Check], run: [Check], round: Round) {
+  claim if cost(cheaper) <= cost(run) and all_pass(run, round) { all_pass(cheaper, round) }
+}
+
+pub spec fn is_still_possible(day: Day, field: Field, checks: [Check], round: Round) -> Bool {
+  opaque
+  plan_is_in_force(day, field.plan)
+    and field.plan.hours_needed() is some(length)
+    and any first: Int { run_passes(checks, first, length, round) }
 }
 
 fn decide(day: Day, field: Field, checks: [Check]) -> Outcome {
@@ -97,6 +154,13 @@ fn decide(day: Day, field: Field, checks: [Check]) -> Outcome {
   }
 
   claim if result is :ruled_out(run) { run.any(check => not check.problems.is_empty()) }
+  claim every round: Round {
+    is_still_possible(day, field, checks, round) == match result {
+      :windows(_) | :waiting(_) => true
+      :ruled_out(run) => all_pass(run, round)
+      else => false
+    }
+  }
 
   flaws = field.plan.flaws(day.morning.date)
   if not flaws.is_empty() { return :unusable_plan(flaws) }
@@ -108,11 +172,31 @@ fn decide(day: Day, field: Field, checks: [Check]) -> Outcome {
   if starts.is_empty() {
     best = closest_run(checks, length)
     prove not starts.has(day.first_hour() + best)
+    prove every round: Round {
+      all_pass(checks[best..best + length], round) == run_passes(checks, best, length, round)
+    }
+
     return :ruled_out(checks[best..best + length].list())
+  }
+
+  prove starts.has(starts[0])
+  prove every round: Round { is_still_possible(day, field, checks, round) } by {
+    a_clear_run_passes(day, checks, starts[0], length, round)
   }
 
   gaps = day.gaps(field)
   if gaps.is_empty() { :windows(starts) } else { :waiting(gaps) }
+}
+
+proof fn a_clear_run_passes(day: Day, checks: [Check], start: Int, length: Size, round: Round) {
+  require is_clear_from(day, checks, start, length)
+
+  spec first = start - day.first_hour()
+  claim run_passes(checks, first, length, round)
+
+  prove every i in 0..length { checks[first..first + length][i].problems.is_empty() } by {
+    prove checks[start + i - day.first_hour()].problems.is_empty()
+  }
 }
 
 pub fn judge(day: Day, field: Field) -> Verdict {
@@ -132,6 +216,12 @@ pub fn judge(day: Day, field: Field) -> Verdict {
   }
 
   claim identical(result.field, field) and are_checks_of(day, field, result.checks)
+  claim every check in result.checks { check.problems == problems_at(day, field, check.hour) }
+
+  // It stays in the interview just while some run of hours, long enough to burn in, is still clear.
+  claim every round: Round {
+    result.survives(round) == is_still_possible(day, field, result.checks, round)
+  }
 
   checks = check_hours(day, field)
   Verdict { field, outcome: decide(day, field, checks), checks }
@@ -140,6 +230,8 @@ pub fn judge(day: Day, field: Field) -> Verdict {
 // Whether the field is still worth asking about once this round of questions is over. A later
 // round's answers never change that, so its questions don't vanish while they're being answered.
 pub fn Verdict.survives(self, round: Round) -> Bool {
+  claim if @outcome is :ruled_out(run) { result == all_pass(run, round) }
+
   match @outcome {
     :windows(_) | :waiting(_) => true
     :too_few_hours(_) | :unusable_plan(_) => false

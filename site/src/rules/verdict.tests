@@ -64,3 +64,12 @@ test "a field that the forecast rules out isn't asked about, and one that's shor
   for hour in [11, 14] { change_hour(edit day, hour, it => it.direction = wind("SW")) }
   expect not judge(day, forty()).survives(:forecast)
 }
+
+test "a field stays in the interview while those who haven't replied could make up its crew" {
+  var day = fine_day()
+  day.morning.replies.clear()
+  expect judge(day, forty()).survives(:crew)
+
+  day.morning.replies[2] = :away
+  expect judge(day, forty()).survives(:forecast) and not judge(day, forty()).survives(:crew)
+}
