@@ -59,6 +59,10 @@ pub fn Day.forecast_gaps(self) -> List<Gap> {
   claim result.is_empty()
     == every hour in @first_hour()..@end_hour() { @morning.reading(hour).is_complete() }
 
+  claim every hour in @first_hour()..@end_hour() {
+    @morning.reading(hour).is_complete() or result.has(:forecast(hour))
+  }
+
   var gaps = List<Gap>()
   for hour in @first_hour()..@end_hour() {
     if not @morning.reading(hour).is_complete() { gaps.push(:forecast(hour)) }
@@ -71,6 +75,10 @@ pub fn Day.crew_gaps(self) -> List<Gap> {
   claim result.is_empty()
     == (not @members.is_empty() and every member in @members { @morning.replies.has(member.id) })
 
+  claim every member in @members {
+    @morning.replies.has(member.id) or result.has(:reply(member.name))
+  }
+
   if @members.is_empty() { return [:nobody_listed] }
   @undecided().map(member => Gap.reply(member.name))
 }
@@ -79,6 +87,11 @@ pub fn Day.site_gaps(self, field: Field) -> List<Gap> {
   claim result.is_empty()
     == (@morning.gallons.has(field.id)
       and every edge in field.outline.edges() { @morning.break_feet.has((field.id, edge)) })
+
+  claim @morning.gallons.has(field.id) or result.has(:water)
+  claim every i, edge in field.outline.edges() {
+    @morning.break_feet.has((field.id, edge)) or result.has(:firebreak(i))
+  }
 
   var gaps = List<Gap>()
   if not @morning.gallons.has(field.id) { gaps.push(:water) }
@@ -89,6 +102,24 @@ pub fn Day.site_gaps(self, field: Field) -> List<Gap> {
   gaps
 }
 
+// No question that's still open is left out of these gaps.
+pub spec fn Day.lacks_only(self, gaps: [Gap], field: Field) -> Bool {
+  opaque
+  (every hour in @first_hour()..@end_hour() {
+    @morning.reading(hour).is_complete() or gaps.has(:forecast(hour))
+  })
+    and (not @members.is_empty() or gaps.has(:nobody_listed))
+    and (every member in @members {
+      @morning.replies.has(member.id) or gaps.has(:reply(member.name))
+    })
+    and (@morning.gallons.has(field.id) or gaps.has(:water))
+    and (every i, edge in field.outline.edges() {
+      @morning.break_feet.has((field.id, edge)) or gaps.has(:firebreak(i))
+    })
+}
+
 pub fn Day.gaps(self, field: Field) -> List<Gap> {
+  claim @lacks_only(result, field)
+
   @forecast_gaps() + @crew_gaps() + @site_gaps(field)
 }

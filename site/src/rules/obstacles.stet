@@ -4,7 +4,7 @@ import ./day { Day, Gap }
 import ./land { Field }
 import ./plan { Flaw, Plan, Term }
 import ./problems { Problem, round_of }
-import ./verdict { Check, Verdict }
+import ./verdict { Check, Verdict, judge }
 import ./words { amount, edge_name, hours_name, listed }
 
 // `when` is empty if the time of day makes no difference.
@@ -30,9 +30,16 @@ fn excess(plan: Plan, problem: Problem) -> Int {
 }
 
 fn troubles_in(plan: Plan, run: [Check]) -> List<Trouble> {
+  claim if run.any(check => not check.problems.is_empty()) { not result.is_empty() }
+
   var troubles = List<Trouble>()
-  for check in run {
-    for problem in check.problems {
+  for done, check in run {
+    invariant not troubles.is_empty() or every i in 0..done { run[i].problems.is_empty() }
+
+    spec had_some = not troubles.is_empty()
+    for seen, problem in check.problems {
+      invariant not troubles.is_empty() or (seen == 0 and not had_some)
+
       at = troubles.find_where(known => is_same_kind(known.problem, problem)) else {
         troubles.push(Trouble { problem, hours: [check.hour] })
         continue
@@ -99,17 +106,51 @@ fn timing(plan: Plan, run: [Check], trouble: Trouble) -> Text {
   "{hours_name(trouble.hours)}{if is_in_cleanup { ", during cleanup" } else { "" }}"
 }
 
+fn blank_hours(gaps: [Gap]) -> List<Int> {
+  claim every gap in gaps {
+    if gap is :forecast(hour) { result.has(hour) }
+  }
+
+  gaps.filter_map(gap => if gap is :forecast(hour) { some(hour) } else { none })
+}
+
+fn silent_people(gaps: [Gap]) -> List<Text> {
+  claim every gap in gaps {
+    if gap is :reply(name) { result.has(name) }
+  }
+
+  gaps.filter_map(gap => if gap is :reply(name) { some(Text(name)) } else { none })
+}
+
+fn blank_edges(field: Field, gaps: [Gap]) -> List<Text> {
+  claim every gap in gaps {
+    if gap is :firebreak(edge) { result.has(edge_name(field.outline, edge)) }
+  }
+
+  gaps.filter_map(gap => if gap is :firebreak(edge) {
+    some(edge_name(field.outline, edge))
+  } else {
+    none
+  })
+}
+
 fn describe_gaps(field: Field, gaps: [Gap]) -> List<Text> {
-  var hours = List<Int>(), people = List<Text>(), edges = List<Text>(), sentences = List<Text>()
-  for gap in gaps {
+  // Each missing answer is in the sentence for its kind.
+  claim every gap in gaps {
     match gap {
-      :forecast(hour) => hours.push(hour)
-      :reply(name) => people.push(name)
-      :firebreak(edge) => edges.push(edge_name(field.outline, edge))
-      :nobody_listed | :water => {}
+      :forecast(_) => result.has("The forecast isn't complete for {hours_name(blank_hours(gaps))}.")
+      :nobody_listed => result.has("Nobody is on the crew list.")
+      :reply(_) => result.has("There's no reply from {listed(silent_people(gaps))}.")
+      :water => result.has("The water on hand hasn't been given.")
+      :firebreak(_) =>
+        result.last() is some(last) and last.ends_with(" {listed(blank_edges(field, gaps))}.")
     }
   }
 
+  claim gaps.is_empty() or not result.is_empty()
+
+  (hours, people, edges) = (blank_hours(gaps), silent_people(gaps), blank_edges(field, gaps))
+  var sentences = List<Text>()
   if not hours.is_empty() {
     sentences.push("The forecast isn't complete for {hours_name(hours)}.")
   }
@@ -126,6 +167,8 @@ fn describe_gaps(field: Field, gaps: [Gap]) -> List<Text> {
 }
 
 pub fn describe_flaws(flaws: [Flaw]) -> List<Text> {
+  claim flaws.is_empty() or not result.is_empty()
+
   var sentences = List<Text>()
   blanks = Term.all.filter(term => flaws.has(:blank(term))).map(term => term.label.lower_ascii())
   if blanks.size > 3 {
@@ -134,7 +177,14 @@ pub fn describe_flaws(flaws: [Flaw]) -> List<Text> {
     sentences.push("The plan doesn't give the {listed(blanks, last_word: "or")}.")
   }
 
-  for flaw in flaws {
+  prove if flaws.first() is some(:blank(term)) {
+    Term.all[Int(term)] == term and flaws.has(:blank(term))
+  }
+
+  prove if flaws.first() is some(:blank(_)) { not blanks.is_empty() }
+  for done, flaw in flaws {
+    invariant not sentences.is_empty() or (done == 0 and flaws.first() is not some(:blank(_)))
+
     match flaw {
       :blank(_) => {}
       :no_winds => sentences.push("The plan approves no wind direction.")
@@ -147,6 +197,18 @@ pub fn describe_flaws(flaws: [Flaw]) -> List<Text> {
 }
 
 pub fn obstacles(day: Day, verdict: Verdict) -> List<Obstacle> {
+  claim match verdict.outcome {
+    :windows(_) => result.is_empty()
+    :waiting(gaps) => gaps.is_empty() or not result.is_empty()
+    :ruled_out(run) => not run.any(check => not check.problems.is_empty()) or not result.is_empty()
+    :too_few_hours(_) => not result.is_empty()
+    :unusable_plan(flaws) => flaws.is_empty() or not result.is_empty()
+  }
+
+  claim if verdict.outcome is :waiting(gaps) {
+    result.map(it => it.what) == describe_gaps(verdict.field, gaps)
+  }
+
   field = verdict.field
   match verdict.outcome {
     :windows(_) => []
@@ -164,5 +226,12 @@ pub fn obstacles(day: Day, verdict: Verdict) -> List<Obstacle> {
       what: describe(day, field, run, trouble.problem),
       when: timing(field.plan, run, trouble),
     })
+  }
+}
+
+// The burn leader reads an obstacle for each field that has no window, and for no other.
+pub proof fn a_field_has_a_window_or_an_obstacle(day: Day, field: Field) {
+  claim if judge(day, field) returns verdict {
+    if obstacles(day, verdict) returns found { found.is_empty() != verdict.starts().is_empty() }
   }
 }

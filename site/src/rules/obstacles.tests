@@ -81,3 +81,33 @@ test "a field has either a window or an obstacle" (readings: List<Reading>, now:
   for i, reading in readings { today.morning.forecast[9 + i * 5 % 6] = reading }
   expect said(today).is_empty() != judge(today, forty()).starts().is_empty()
 }
+
+test "just the answers that are missing are named, whichever they are" (blanks: u8) {
+  var day = fine_day()
+  words = ["A (north)", "B (east)", "C (south)", "D (west)", "Ada", "Ben", "water", "2 PM to 3 PM"]
+  is_blank = List.filled_by(8, bit => ((Int(blanks) >> bit) & 1) == 1)
+  for i, edge in square().edges() {
+    if is_blank[i] { _ = day.morning.break_feet.swap_remove((1, edge)) }
+  }
+
+  if is_blank[4] { _ = day.morning.replies.swap_remove(2) }
+  if is_blank[5] { _ = day.morning.replies.swap_remove(3) }
+  if is_blank[6] { day.morning.gallons.clear() }
+  if is_blank[7] { change_hour(edit day, 14, it => it.gusts = 9) }
+  text = said(day).join(" ")
+  expect words.map(word => text.contains(word)) == is_blank
+}
+
+expect said(Day { ..short_day(), members: [] }) == ["Nobody is on the crew list."]
+
+test "each weather limit that's broken has a sentence of its own" {
+  var day = short_day()
+  change_hour(edit day, 9, it => (it.temperature, it.humidity) = (39, 61))
+  change_hour(edit day, 10, it => (it.temperature, it.wind, it.gusts) = (81, 16, 16))
+  expect said(day) == [
+    "The temperature is down to 39°F, and the plan needs at least 40°F. 9 AM to 10 AM",
+    "Humidity is as high as 61%, and the plan allows up to 60%. 9 AM to 10 AM",
+    "The temperature reaches 81°F, and the plan allows up to 80°F. 10 AM to 11 AM",
+    "The wind reaches 16 mph, and the plan allows up to 15 mph. 10 AM to 11 AM",
+  ]
+}

@@ -162,6 +162,8 @@ fn decide(day: Day, field: Field, checks: [Check]) -> Outcome {
     }
   }
 
+  claim if result is :waiting(open) { day.lacks_only(open, field) }
+
   flaws = field.plan.flaws(day.morning.date)
   if not flaws.is_empty() { return :unusable_plan(flaws) }
 
@@ -215,6 +217,7 @@ pub fn judge(day: Day, field: Field) -> Verdict {
     :unusable_plan(flaws) => not flaws.is_empty()
   }
 
+  claim if result.outcome is :waiting(gaps) { day.lacks_only(gaps, field) }
   claim identical(result.field, field) and are_checks_of(day, field, result.checks)
   claim every check in result.checks { check.problems == problems_at(day, field, check.hour) }
 
