@@ -1,4 +1,5 @@
-import ./helpers { change_hour, fine_day, forty, square, wind }
+import ./helpers { change_hour, fine_day, forty, points, square, wind }
+import ./land { Place }
 import ./morning { Reading, Span }
 import ./day { Minute }
 import ./verdict { judge }
@@ -109,5 +110,20 @@ test "each weather limit that's broken has a sentence of its own" {
     "Humidity is as high as 61%, and the plan allows up to 60%. 9 AM to 10 AM",
     "The temperature reaches 81°F, and the plan allows up to 80°F. 10 AM to 11 AM",
     "The wind reaches 16 mph, and the plan allows up to 15 mph. 10 AM to 11 AM",
+  ]
+}
+
+test "every place in the smoke is named, and every narrow break" {
+  var day = short_day()
+  for (id, name, x) in [(5, "Vang home", 2100), (6, "", 2300)] {
+    day.places.push(Place { id, name, kind: :home, points: points([(x, 1800)]) })
+  }
+
+  for edge in square().edges()[2..] { day.morning.break_feet[(1, edge)] = 5 }
+  expect said(day) == [
+    "Smoke may reach Vang home. 9 AM to 12 PM",
+    "Smoke may reach Unnamed home. 9 AM to 12 PM",
+    "Edge C (south) is mowed 5 ft wide. The plan needs 10 ft.",
+    "Edge D (west) is mowed 5 ft wide. The plan needs 10 ft.",
   ]
 }

@@ -15,3 +15,26 @@ test "an edge is named for the way that it faces" {
 expect read_number(" 1,200 ", 0, 9999) == 1200
 expect read_number("-5", -40, 130) == -5
 expect read_number(each("", "1,5", ",500", "7.5", "8-12", "1000", "-1"), 0, 999) is none
+
+test "a list leaves out none of its items" (items: List<Text>) {
+  expect items.all(item => listed(items).contains(item))
+}
+
+test "any hours read back from their name" (bits: u32) {
+  clock = List.filled_by(24, hour => hour)
+  hours = clock.filter(hour => ((Int(bits) >> hour) & 1) == 1)
+  if hours.is_empty() { return }
+  names = clock.map(hour_name)
+  var found = List<Int>()
+  for span in hours_name(hours).replace(" and ", ", ").split_text(", ") {
+    (from, some(until)) = span.cut_text(" to ") else panic("a span has two ends")
+    var hour = names.find(from) else panic("that isn't an hour")
+    loop {
+      found.push(hour)
+      hour += 1
+      if hour > 24 or names[hour % 24] == until { break }
+    }
+  }
+
+  expect found == hours
+}
