@@ -25,7 +25,7 @@ Everything stays in the browser. **Save to a file** backs up the sketch, the pla
 
 ## The rules that it keeps
 
-These are proved, for every input:
+These are proved, for every input. That the code doesn't panic on the way is only tested.
 
 - **A window is offered only if every hour of it, cleanup included, meets that field's plan,** for
   temperature, humidity, wind, gusts, wind direction, smoke, crew, water and firebreaks. Every window
@@ -43,7 +43,11 @@ These are proved, for every input:
   any of its hours. The strip's "In a window" is on just the hours of the windows.
 - A field's windows get a caution just when the sketch has no places, or smoke in one of their hours
   may go a yard or more off the sketch.
-- A field with no window always has a reason, though its sentence is only tested.
+- A field has either a window or an obstacle to read, and never both. If it's waiting, every missing
+  hour, reply, water figure and firebreak is in the list that its sentence is made from.
+- A field that later answers could give a window never drops out of the interview. It's asked about
+  just while its plan is in force, and the rounds so far leave a long enough run of hours. That
+  takes the sketch and the plan as they stand, and after the crew's round, the crew list too.
 - No two things share an id. A new field, place or neighbor gets one that was never handed out and has
   no answers, and so does everything from an opened file.
 - The message for the crew always begins "This is advice, not a permit."
@@ -64,13 +68,16 @@ The proofs stop at these, which are only tested:
   to the left of each clockwise edge, and smoke that rises from within the boundary.
 - **Undo.** That its steps never reach another book is tested. It starts afresh when the example is
   reset, or another tab saves a change.
-- **Words.** How hours, edges and figures are spelled, and all of the message after its first line.
+- **Words.** How lists, hours, edges and figures are spelled, that each problem of a rejected field or
+  a faulty plan gets its own sentence, and all of the message after its first line. If a plan lacks
+  more than three numbers, they're counted and not named.
 - **The page:** reading what's typed, the clock, saving, the drawings, the editor, and that each screen
   shows what the rules worked out. Each screen has the warning, with its print styles too, and a
   printed answer has it above the first window. How a printout splits into sheets isn't tested.
 
 In site/src/rules, promise.stet says exactly what a window means, and verdict.stet is proved against
-it. The smoke's proofs are in smoke_proofs.stet, and those about ids are in book.stet.
+it. The smoke's proofs are in smoke_proofs.stet, the interview's in interview_proofs.stet, and those
+about ids in book.stet.
 
 ## What the brief left open
 
