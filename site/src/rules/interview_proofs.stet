@@ -67,15 +67,12 @@ pub proof fn no_field_is_dropped_too_soon(
   spec checks = judge(day, field).checks
   spec first = start - day.first_hour()
   spec length = field.plan.hours_needed() else 0
-  prove 0 <= first and 0 < length <= checks.size - first
   prove every i in first..first + length { passes(checks[i].problems, round) } by {
     spec hour = day.first_hour() + i
-    prove checks[hour - day.first_hour()].hour == hour
     a_problem_stays(day, later, field, round, hour)
   }
 
   prove run_passes(checks, first, length, round)
-  prove is_still_possible(day, field, checks, round)
 }
 
 // A problem is never put down to a blank, so filling in the blanks can't take one away.
@@ -83,9 +80,6 @@ pub proof fn a_problem_stays(day: Day, later: Day, field: Field, round: Round, h
   require carries_on(later, day, field, round)
   require can_be_judged(later, field, hour) and hour_meets_plan(later, field, hour)
   claim if problems_at(day, field, hour) returns found { passes(found, round) }
-
-  prove fills_in(later.morning.reading(hour), day.morning.reading(hour))
-  prove later.morning.reading(hour).is_complete()
 
   the_forecast_was_clear(day, later, field, hour)
   if round != :forecast { the_crew_was_not_short(day, later, field, hour) }

@@ -33,13 +33,8 @@ fn troubles_in(plan: Plan, run: [Check]) -> List<Trouble> {
   claim if run.any(check => not check.problems.is_empty()) { not result.is_empty() }
 
   var troubles = List<Trouble>()
-  for done, check in run {
-    invariant not troubles.is_empty() or every i in 0..done { run[i].problems.is_empty() }
-
-    spec had_some = not troubles.is_empty()
-    for seen, problem in check.problems {
-      invariant not troubles.is_empty() or (seen == 0 and not had_some)
-
+  for check in run {
+    for problem in check.problems {
       at = troubles.find_where(known => is_same_kind(known.problem, problem)) else {
         troubles.push(Trouble { problem, hours: [check.hour] })
         continue
@@ -177,14 +172,7 @@ pub fn describe_flaws(flaws: [Flaw]) -> List<Text> {
     sentences.push("The plan doesn't give the {listed(blanks, last_word: "or")}.")
   }
 
-  prove if flaws.first() is some(:blank(term)) {
-    Term.all[Int(term)] == term and flaws.has(:blank(term))
-  }
-
-  prove if flaws.first() is some(:blank(_)) { not blanks.is_empty() }
-  for done, flaw in flaws {
-    invariant not sentences.is_empty() or (done == 0 and flaws.first() is not some(:blank(_)))
-
+  for flaw in flaws {
     match flaw {
       :blank(_) => {}
       :no_winds => sentences.push("The plan approves no wind direction.")

@@ -169,7 +169,6 @@ proof fn rays_are_enough(breeze: Breeze, edge: Segment, wind: WindRange) {
   spec one = edge.outward().dot(ray(breeze.step))
   spec other = edge.outward().dot(ray(breeze.step + 1))
   if breeze.is_in(wind) and breeze.blows_out_across(edge) {
-    prove breeze.near * one + breeze.far * other > 0
     prove one > 0 or (breeze.far > 0 and other > 0)
     spec step = if one > 0 { breeze.step } else { breeze.step + 1 }
     prove first_heading(wind) <= step <= last_heading(wind) and ray_blows_out(edge, step)

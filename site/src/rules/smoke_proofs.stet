@@ -9,7 +9,7 @@ import ./smoke { Drift, Reach, SliceNumber, along, ray, ray_scale, smoke_reaches
 import ./verdict { judge }
 
 // An offered window puts no smoke on a place, from any wind in the range. Take any hour of it, to
-// the end of cleanup, and any place on the sketch. The rest of this file is the proof.
+// the end of cleanup, and any place on the sketch.
 pub proof fn a_window_puts_no_smoke_on_a_place(
   day: Day,
   field: Field,
@@ -178,6 +178,7 @@ pub proof fn smoke_that_stays_lands_on_the_sketch(drift: Drift, puff: Puff) {
   claim -yard < lands_at(puff, drift, east) < (sketch_width + 1) * yard
   claim -yard < lands_at(puff, drift, south) < (sketch_height + 1) * yard
 
+  // Each of the sketch's four sides is taken in turn.
   lands_within(drift, puff, east, sketch_width)
   lands_within(drift, puff, south, sketch_height)
   lands_within(drift, puff, east.reversed(), 0)

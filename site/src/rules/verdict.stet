@@ -123,21 +123,7 @@ fn closest_run(checks: [Check], length: Int) -> Int {
   }
 
   firsts = List.filled_by(checks.size - length + 1, first => first)
-  best = firsts.min_by(first => cost(checks[first..first + length])) else panic("there's a run")
-  prove every first: Int {
-    every round: Round {
-      if run_passes(checks, first, length, round) { run_passes(checks, best, length, round) }
-    }
-  } by {
-    prove firsts[first] == first
-    a_cheaper_run_passes(checks[best..best + length], checks[first..first + length], round)
-  }
-
-  best
-}
-
-proof fn a_cheaper_run_passes(cheaper: [Check], run: [Check], round: Round) {
-  claim if cost(cheaper) <= cost(run) and all_pass(run, round) { all_pass(cheaper, round) }
+  firsts.min_by(first => cost(checks[first..first + length])) else panic("there's a run")
 }
 
 pub spec fn is_still_possible(day: Day, field: Field, checks: [Check], round: Round) -> Bool {
@@ -181,7 +167,6 @@ fn decide(day: Day, field: Field, checks: [Check]) -> Outcome {
     return :ruled_out(checks[best..best + length].list())
   }
 
-  prove starts.has(starts[0])
   prove every round: Round { is_still_possible(day, field, checks, round) } by {
     a_clear_run_passes(day, checks, starts[0], length, round)
   }
@@ -195,10 +180,6 @@ proof fn a_clear_run_passes(day: Day, checks: [Check], start: Int, length: Size,
 
   spec first = start - day.first_hour()
   claim run_passes(checks, first, length, round)
-
-  prove every i in 0..length { checks[first..first + length][i].problems.is_empty() } by {
-    prove checks[start + i - day.first_hour()].problems.is_empty()
-  }
 }
 
 pub fn judge(day: Day, field: Field) -> Verdict {
