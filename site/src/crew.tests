@@ -36,6 +36,16 @@ test "a crew that would leave before cleanup is the obstacle" {
   expect tab.is_visible("12 PM to 1 PM, during cleanup")
 }
 
+// A list goes by each key as it's typed, so "8 A" picks 8 PM on its way to 8 AM.
+test "correcting when someone comes doesn't make them stay longer" {
+  tab = open_crew()
+  tab.click("Hollis can't come")
+  tab.type("Carmen until", "12 PM")
+  for hour in ["8 PM", "8 AM"] { tab.type("Carmen from", hour) }
+  expect tab.texts(css(".headcount strong")).join(" ") == "3 6 6 5 5 5 5 4 3"
+  expect windows_of(tab, bluestem).is_empty()
+}
+
 test "a neighbor who hasn't replied blocks the field until they do" {
   tab = open_crew()
   tab.type("Neighbor's name", " Ines ")
