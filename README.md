@@ -90,6 +90,8 @@ about ids in book.stet.
 - An edge is downwind if any wind in the range blows out across it, however slightly. It then needs
   the wider of the plan's two firebreak widths. Moving an edge asks about its firebreak again.
 - Windows begin on the hour, and cleanup takes at least one. A limit may be met exactly.
+- If the two ends of someone's hours cross, the one that wasn't just picked gives way, and leaves one
+  hour. It springs back if the pick is corrected before you leave that step. So do the forecast's.
 - Each field is judged by itself, so two windows may need the same crew.
 - A rejected field's obstacles are those of the hours that came closest: the best weather first, then
   the best crew.

@@ -69,10 +69,23 @@ pub data Span { from: Hour, until: Hour } where from < until
 
 pub fn Span.has(self, hour: Int) -> Bool { @from <= hour < @until }
 
-// Moving one end past the other pushes that one along.
-pub fn Span.starting(self, hour: Int) -> Span { Span { from: hour, until: max(@until, hour + 1) } }
+// The hours that were last picked for a span's two ends. They may have crossed.
+pub data Picks { from: Hour, until: Hour, is_until_latest: Bool = false }
+  where from < 24 and until > 0
 
-pub fn Span.ending(self, hour: Int) -> Span { Span { from: min(@from, hour - 1), until: hour } }
+pub fn Picks.span(self) -> Span {
+  claim if @from < @until { result.from == @from and result.until == @until }
+
+  // If they've crossed, the latest pick stands, and the other end adds no more than an hour to it.
+  claim if @is_until_latest { result.until == @until } else { result.from == @from }
+  claim if @from >= @until { result.until - result.from == 1 }
+
+  if @is_until_latest {
+    Span { from: min(@from, @until - 1), until: @until }
+  } else {
+    Span { from: @from, until: max(@until, @from + 1) }
+  }
+}
 
 pub type Reply = away | coming(Span)
 
@@ -154,8 +167,8 @@ test "an hour's forecast is complete with all five answers, if they agree" {
   expect not Reading { ..reading, direction: none }.is_complete()
 }
 
-expect Span { from: 9, until: 12 }.starting(14) == Span { from: 14, until: 15 }
-expect Span { from: 9, until: 12 }.ending(8) == Span { from: 7, until: 8 }
+expect Picks { from: 14, until: 12 }.span() == Span { from: 14, until: 15 }
+expect Picks { from: 9, until: 8, is_until_latest: true }.span() == Span { from: 7, until: 8 }
 
 test "a saved forecast with an impossible figure isn't read" {
   expect json.try_decode<Reading>(`{"wind": 12}`) == Reading { wind: 12 }

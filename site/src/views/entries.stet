@@ -1,7 +1,7 @@
 // Fields whose answer is none unless what's typed makes sense. So a slip blocks a field, where a
 // field that kept its last good value would be judged on a figure that's no longer on the screen.
 import ../rules/compass { WindRange, read_wind_range }
-import ../rules/morning { Span }
+import ../rules/morning { Picks, Span }
 import ../rules/words { hour_name, read_number }
 
 pub view NumberEntry(number: Int?, low: Int, high: Int, on.answer: Int?, ...input) {
@@ -74,13 +74,37 @@ pub view DirectionEntry(range: WindRange?, on.answer: WindRange?, ...input) {
 const earliest_hour = 5
 const latest_hour = 22
 
+// Typing "8 A" in a list picks 8 PM on the way. So an end that's pushed along by the other has to
+// spring back to the hour that was picked for it.
 pub view SpanEntry(span: Span, label: Str, on.answer: Span) {
+  var picked: Picks? = none
+
+  // What was picked stays only while it's still the answer, which another tab may replace.
+  live picks = if @picked is some(last) and last.span() == span {
+    last
+  } else {
+    Picks { from: span.from, until: span.until }
+  }
+
+  fn hear(latest: Picks) {
+    @picked = latest
+    on.answer(latest.span())
+  }
+
   <span class="span-entry">
-    <select aria-label="{label} from" value={span.from} on.change={on.answer(span.starting(value))}>
+    <select
+      aria-label="{label} from"
+      value={span.from}
+      on.change={hear(Picks { ..@picks, from: value, is_until_latest: false })}
+    >
       for hour in earliest_hour..latest_hour { <option value={hour}>{hour_name(hour)}</option> }
     </select>
     "to"
-    <select aria-label="{label} until" value={span.until} on.change={on.answer(span.ending(value))}>
+    <select
+      aria-label="{label} until"
+      value={span.until}
+      on.change={hear(Picks { ..@picks, until: value, is_until_latest: true })}
+    >
       for hour in earliest_hour + 1..=latest_hour {
         <option value={hour}>{hour_name(hour)}</option>
       }
