@@ -45,3 +45,14 @@ test "an empty association opens a file without being asked" {
   choose(tab, write_file(example.book().land))
   expect tab.count(css(".thing")) == 11
 }
+
+test "a file replaces one's own fields, though another tab has gone to the example" {
+  (tab, other) = (open_own_at(7), open_tab("/"))
+  tab.click("Fields and plans")
+  choose(tab, `{"burn_association": {}}`)
+  other.click("See the example")
+  tab.click("Replace")
+  expect other.count(css("polygon.field")) == 5
+  other.click("Use my own fields")
+  expect other.is_visible("Add a field") and other.count(css(".thing")) == 0
+}

@@ -49,6 +49,18 @@ test "two tabs keep each other's answers" {
   expect windows_of(other, bluestem) == ["10 AM to 1 PM"]
 }
 
+test "a look at the example in another tab doesn't take a change to one's own plan" {
+  (tab, other) = (open_own_at(7), open_tab("/"))
+  tab.click("Fields and plans")
+  tab.click("Bluestem Eighty")
+  other.click("See the example")
+  tab.type("Strongest wind", "9")
+  other.click("Use my own fields")
+  expect tab.value("Strongest wind") == "9"
+  tab.click("This morning")
+  expect windows_of(tab, bluestem).is_empty()
+}
+
 test "a damaged save is reported" {
   tab = open_tab("/")
   expect tab.count(css(".alert")) == 0
