@@ -1,3 +1,4 @@
+import random
 import test_tabs { css, open_tab, wait }
 import ./visits { bluestem, go_to, obstacles_of, open_own_at, windows_of }
 
@@ -59,6 +60,27 @@ test "a look at the example in another tab doesn't take a change to one's own pl
   expect tab.value("Strongest wind") == "9"
   tab.click("This morning")
   expect windows_of(tab, bluestem).is_empty()
+}
+
+test "each tab stays in the association that was chosen in it, and its answers go there" {
+  set_time_limit(120s)
+  tabs = [open_own_at(7), open_tab("/")]
+  var rng = random.new(1), shows_example = [false, false], in_example = "11", in_own = "11"
+  for step in 0..40 {
+    at = rng.below(2)
+    if rng.below(2) == 0 {
+      tabs[at].click(if shows_example[at] { "Use my own fields" } else { "See the example" })
+      shows_example[at] = not shows_example[at]
+    } else {
+      tabs[at].type("Wind at 1 PM", "{step}")
+      if shows_example[at] { in_example = "{step}" } else { in_own = "{step}" }
+    }
+
+    for i, tab in tabs {
+      expect tab.is_visible("This is a made-up example,") == shows_example[i]
+      expect tab.value("Wind at 1 PM") == if shows_example[i] { in_example } else { in_own }
+    }
+  }
 }
 
 test "a damaged save is reported" {
