@@ -22,6 +22,8 @@ under the sketch shows that field's smoke at that hour. The answer can be printe
 crew.
 
 Everything stays in the browser. **Save to a file** backs up the sketch, the plans and the crew list.
+Tabs share what's saved, but each chooses for itself between the example and your own fields. A new
+or reloaded tab opens on the one that was last worked in.
 
 ## The rules that it keeps
 

@@ -83,6 +83,14 @@ test "each tab stays in the association that was chosen in it, and its answers g
   }
 }
 
+test "a new tab opens on the association that was last worked in" {
+  (tab, other) = (open_own_at(7), open_tab("/"))
+  other.click("See the example")
+  expect open_tab("/").is_visible("This is a made-up example,")
+  tab.type("Wind at 9 AM", "7")
+  expect open_tab("/").value("Wind at 9 AM") == "7"
+}
+
 test "a damaged save is reported" {
   tab = open_tab("/")
   expect tab.count(css(".alert")) == 0

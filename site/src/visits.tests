@@ -34,5 +34,6 @@ pub fn open_own_at(hour: Int) -> BrowserTab {
   tab.visit("/")
   saved = json.fill(`{"shows_example": false, "example": ?, "own": ?}`, example.book(), own)
   tab.store(:local, "burn-association", saved)
+  tab.reload()
   tab
 }

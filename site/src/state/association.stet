@@ -9,11 +9,12 @@ import ../rules/verdict { judge }
 import ./clock
 
 // The example is kept apart, on its own made-up morning, so none of it leaks into real advice.
+// `shows_example` is only where a new tab begins: in the one that was last worked in.
 data Saved { shows_example: Bool, example: Book, own: Book }
 Saved is Json
 
-fn Saved.open_book(self) -> edit Book {
-  if @shows_example { @example } else { @own }
+fn Saved.book(self, is_example: Bool) -> edit Book {
+  if is_example { @example } else { @own }
 }
 
 const first_visit = Saved {
@@ -26,9 +27,12 @@ const first_visit = Saved {
 var replacements = 0
 
 live store = storage.slot("burn-association", first_visit, on.outside_change: @replacements += 1)
-live book = @store.value.open_book()
 
-pub live is_example = @store.value.shows_example
+// This is each tab's own, so that another can't swap the book under a form that's being filled in.
+pub var is_example = @store.value.shows_example
+
+live book = @store.value.book(@is_example)
+
 pub live is_unreadable = @store.is_unreadable
 pub live today = if @is_example { example.date } else { clock.today }
 pub live land = @book.land
@@ -46,13 +50,12 @@ pub live day = Day {
 
 pub live verdicts = @land.fields.map(field => judge(@day, field))
 
-// Every change goes through here, so no answer is ever added to another day's. It goes to the book
-// that this tab is showing, even if another tab has just opened the other one.
+// Every change goes through here, so no answer is ever added to another day's.
 pub fn change<R: Owned>(make_change: pure fn(edit Book) -> R) -> R {
   (date, shows_example) = (@today, @is_example)
   @store.change(saved => {
     saved.shows_example = shows_example
-    edit open = saved.open_book()
+    edit open = saved.book(shows_example)
     open.morning = open.morning.on(date)
     make_change(edit open)
   })
@@ -60,7 +63,10 @@ pub fn change<R: Owned>(make_change: pure fn(edit Book) -> R) -> R {
 
 pub fn answer(give: pure fn(edit Morning)) { change(it => give(edit it.morning)) }
 
-pub fn show_example(is_shown: Bool) { @store.change(saved => saved.shows_example = is_shown) }
+pub fn show_example(is_shown: Bool) {
+  @is_example = is_shown
+  @store.change(saved => saved.shows_example = is_shown)
+}
 
 pub fn reset_example() {
   @store.change(saved => saved.example = example.book())
