@@ -1,4 +1,4 @@
-import test_tabs { css, open_tab }
+import test_tabs { BrowserTab, css, open_tab }
 import ./visits { go_to, open_own_at }
 
 with test_tabs
@@ -41,4 +41,36 @@ test "every screen says that it's not a permit when it's printed" {
     tab.set_printing(false)
     tab.click(button)
   }
+}
+
+// A test can't split a page into sheets, so it looks through a window the size of one.
+const sheet_height = 960
+
+fn is_on_the_sheet(tab: BrowserTab, target: Str) -> Bool {
+  tab.bounding_boxes(target).any(box => box.y >= 0.0 and box.y + box.height <= F64(sheet_height))
+}
+
+const any_warning = css(".permit, .colophon", showing: "This is advice, not a permit.")
+
+test "the middle sheet of a long answer says that it's not a permit" {
+  tab = open_tab("/")
+  tab.click("Fields and plans")
+  tab.click("Prairie View School")
+  tab.click("Remove from the sketch")
+  tab.click("This morning")
+  go_to(tab, "Water and breaks")
+  tab.type("Water on hand at Schoolhouse Forty", "300")
+  for edge in ["A (north)", "B (east)", "C (south)", "D (west)"] {
+    tab.type("Edge {edge} at Schoolhouse Forty", "30")
+  }
+
+  tab.type("Edge B (northeast) at Hansen Ridge", "30")
+  tab.type("Water on hand at Larkspur Hill", "300")
+  go_to(tab, "Answer")
+  tab.resize(740, sheet_height)
+  tab.set_printing(true)
+  tab.scroll_by(css("html"), 0.0, -10_000.0)
+  tab.scroll_by(css("html"), 0.0, F64(sheet_height))
+  expect is_on_the_sheet(tab, css(".windows strong"))
+  expect is_on_the_sheet(tab, any_warning)
 }
