@@ -44,10 +44,8 @@ test "every screen says that it's not a permit when it's printed" {
 }
 
 // A test can't split a page into sheets, so it looks through a window the size of one.
-const sheet_height = 960
-
-fn is_on_the_sheet(tab: BrowserTab, target: Str) -> Bool {
-  tab.bounding_boxes(target).any(box => box.y >= 0.0 and box.y + box.height <= F64(sheet_height))
+fn is_on_the_sheet(tab: BrowserTab, target: Str, height: F64 = 960.0) -> Bool {
+  tab.bounding_boxes(target).any(box => box.y >= 0.0 and box.y + box.height <= height + 0.5)
 }
 
 const any_warning = css(".permit, .colophon", showing: "This is advice, not a permit.")
@@ -67,10 +65,35 @@ test "the middle sheet of a long answer says that it's not a permit" {
   tab.type("Edge B (northeast) at Hansen Ridge", "30")
   tab.type("Water on hand at Larkspur Hill", "300")
   go_to(tab, "Answer")
-  tab.resize(740, sheet_height)
+  tab.resize(740, 960)
   tab.set_printing(true)
   tab.scroll_by(css("html"), 0.0, -10_000.0)
-  tab.scroll_by(css("html"), 0.0, F64(sheet_height))
+  tab.scroll_by(css("html"), 0.0, 960.0)
   expect is_on_the_sheet(tab, css(".windows strong"))
   expect is_on_the_sheet(tab, any_warning)
+}
+
+test "every sheet of every screen has the warning, and says which morning it's for" {
+  set_time_limit(120s)
+  (is_example, morning) = each((true, "made-up example"), (false, "Monday, March 1, 2027"))
+  tab = if is_example { open_tab("/") } else { open_own_at(7) }
+  tab.resize(740, 400)
+  for button in [
+    "On to the crew",
+    "On to water and breaks",
+    "See the answer",
+    "Fields and plans",
+    "This morning",
+  ] {
+    tab.set_printing(true)
+    tab.scroll_by(css("html"), 0.0, -10_000.0)
+    for _ in 0..5 {
+      expect is_on_the_sheet(tab, any_warning, height: 400.0)
+      expect is_on_the_sheet(tab, css(".banner, .colophon", showing: morning), height: 400.0)
+      tab.scroll_by(css("html"), 0.0, 400.0)
+    }
+
+    tab.set_printing(false)
+    tab.click(button)
+  }
 }
