@@ -74,8 +74,9 @@ The proofs stop at these, which are only tested:
   a faulty plan gets its own sentence, and all of the message after its first line. If a plan lacks
   more than three numbers, they're counted and not named.
 - **The page:** reading what's typed, the clock, saving, the drawings, the editor, and that each screen
-  shows what the rules worked out. Each screen has the warning, with its print styles too, and a
-  printed answer has it above the first window. How a printout splits into sheets isn't tested.
+  shows what the rules worked out. Each screen has the warning. In print it's above the first
+  window, and at the foot of every sheet with the date. The tests scroll in place of paging, so after
+  a change to the print styles, print a long answer and look at it.
 
 In site/src/rules, promise.stet says exactly what a window means, and verdict.stet is proved against
 it. The smoke's proofs are in smoke_proofs.stet, the interview's in interview_proofs.stet, and those

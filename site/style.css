@@ -136,6 +136,8 @@ h2, h3 { font-family: var(--font-heading); }
   font-size: .8125rem;
 }
 
+.print-only { display: none; }
+
 @media (max-width: 60rem) {
   .page { padding: .75rem; }
   .masthead h1 { font-size: 1.25rem; }
@@ -150,7 +152,11 @@ h2, h3 { font-family: var(--font-heading); }
 
 @media print {
   body { background: none; }
-  .page { display: block; min-height: 0; padding: 0; }
+
+  /* The colophon is repeated at the foot of every sheet, and so is the room that's left for it. */
+  .colophon { position: fixed; inset: auto 0 0; padding-top: .25rem; }
+  .page { display: block; min-height: 0; padding: 0 0 3rem; box-decoration-break: clone; }
+
   .workbench { display: block; margin-block: 1rem; }
 
   .outlook {
@@ -160,5 +166,6 @@ h2, h3 { font-family: var(--font-heading); }
     print-color-adjust: exact;
   }
 
-  .masthead nav, [role="tablist"] { display: none; }
+  .masthead nav, [role="tablist"], .screen-only { display: none; }
+  .print-only { display: inline; }
 }

@@ -3,6 +3,7 @@ import icons { Icon }
 import widgets/dialog
 import widgets/toasts
 import ./rules/briefing
+import ./state/association
 import ./state/editor
 import ./views/banner { Banner }
 import ./views/interview { Interview }
@@ -27,7 +28,9 @@ view Page() {
       if editor.is_open { <LandEditor/> } else { <Interview/> }
     </main>
     <footer class="colophon">
-      "{briefing.not_a_permit} The decision to light is the burn leader's. Everything you enter stays in this browser."
+      "{briefing.not_a_permit} The decision to light is the burn leader's. "
+      <span class="screen-only">"Everything you enter stays in this browser."</span>
+      <strong class="print-only">"{association.title}."</strong>
     </footer>
     <dialog.ConfirmDialog/>
     <toasts.ToastList/>

@@ -1,5 +1,6 @@
 // The association that's open, which is saved in the browser, and today's verdict on its fields.
 import json { Json }
+import locale
 import storage
 import ../rules/book { Book }
 import ../rules/day { Day }
@@ -35,6 +36,7 @@ live book = @store.value.book(@is_example)
 
 pub live is_unreadable = @store.is_unreadable
 pub live today = if @is_example { example.date } else { clock.today }
+pub live title = if @is_example { "A made-up example" } else { locale.date(@today, :full) }
 pub live land = @book.land
 pub live morning = @book.morning.on(@today)
 

@@ -1,6 +1,5 @@
 // The end of the interview: each field's windows, or what stands in its way.
 import icons { Icon }
-import locale
 import widgets/toasts
 import ../rules/briefing { headline, ranked, smoke_caution, standing }
 import ../rules/day { round_of }
@@ -16,13 +15,7 @@ import ../state/steps { step_for }
 action copy_message() {
   skip if running
 
-  title = if association.is_example {
-    "A made-up example"
-  } else {
-    locale.date(association.today, :full)
-  }
-
-  if await Clipboard.write(message(title, association.day, association.verdicts)) {
+  if await Clipboard.write(message(association.title, association.day, association.verdicts)) {
     toasts.show("Copied.", kind: :success)
   } else {
     toasts.show("This browser wouldn't copy it.", kind: :error)
