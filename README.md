@@ -45,8 +45,9 @@ These are proved, for every input. That the code doesn't panic on the way is onl
   any of its hours. The strip's "In a window" is on just the hours of the windows.
 - A field's windows get a caution just when the sketch has no places, or smoke in one of their hours
   may go a yard or more off the sketch.
-- A field has either a window or an obstacle to read, and never both. If it's waiting, every missing
-  hour, reply, water figure and firebreak is in the list that its sentence is made from.
+- A field has either a window or an obstacle to read, and never both, and its standing is "Candidate"
+  just when it has a window. If it's waiting, every missing hour, reply, water figure and firebreak is
+  in the list that its sentence is made from.
 - A field that later answers could give a window never drops out of the interview. It's asked about
   just while its plan is in force, and the rounds so far leave a long enough run of hours. That
   takes the sketch and the plan as they stand, and after the crew's round, the crew list too.

@@ -5,7 +5,7 @@ import ./land { Field }
 import ./morning { Hour }
 import ./problems { governing_break, round_of }
 import ./smoke { is_downwind, leaves_sketch }
-import ./verdict { Check, Outcome, Verdict }
+import ./verdict { Check, Outcome, Verdict, judge }
 import ./words { edge_name, hour_name, hours_name, listed, span_name }
 
 pub const not_a_permit = "This is advice, not a permit."
@@ -22,6 +22,13 @@ pub table standing(outcome: Outcome) -> Standing {
   :windows(_) => :candidate
   :waiting(_) => :waiting
   else        => :rejected
+}
+
+// A field is called a candidate just when it has a window.
+pub proof fn a_candidate_has_a_window(day: Day, field: Field) {
+  claim if judge(day, field) returns verdict {
+    (standing(verdict.outcome) == :candidate) != verdict.starts().is_empty()
+  }
 }
 
 pub fn ranked(verdicts: [Verdict]) -> List<Verdict> {

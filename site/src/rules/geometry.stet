@@ -141,7 +141,15 @@ pub Outline is StandIn {
   fn from_stand_in(take corners: List<Point>) -> Outline? { Outline.of(corners) }
 }
 
-pub fn Outline.edges(self) -> List<Segment> { edges_of(@corners) }
+pub fn Outline.edges(self) -> List<Segment> {
+  // Smoke and firebreaks are checked along these, so they have to go the whole way round.
+  claim result.size == @corners.size
+  claim every i, edge in result {
+    edge.from == @corners[i] and edge.to == @corners[(i + 1) % @corners.size]
+  }
+
+  edges_of(@corners)
+}
 
 pub fn Outline.acres(self) -> Int {
   (doubled_area(@corners) + square_yards_per_acre) / (2 * square_yards_per_acre)

@@ -117,7 +117,12 @@ pub fn Morning.on(self, today: Date) -> Morning {
   if @date == today { self } else { Morning { date: today, hours: @hours } }
 }
 
-pub fn Morning.reading(self, hour: Int) -> Reading { @forecast.get(hour) else Reading {} }
+pub fn Morning.reading(self, hour: Int) -> Reading {
+  // An hour is judged on its own forecast, and one that has none is never filled in for.
+  claim if @forecast.get(hour) is some(given) { result == given } else { not result.is_complete() }
+
+  @forecast.get(hour) else Reading {}
+}
 
 pub fn Morning.is_coming(self, member_id: Int, hour: Int) -> Bool {
   @replies.get(member_id) is some(:coming(span)) and span.has(hour)
