@@ -13,6 +13,26 @@ tried in Chromium.
     stet prove          # proves its claims
     stet release        # writes the site to site/dist
 
+## Questions for the owner
+
+In each of these the page follows the brief, and someone could still be hurt.
+
+1. **Should smoke be checked between one hour's wind and the next?** With SE at 10 and SW at 11, a
+   school due north is clear in both hours, and a window across the shift is offered. Given as SE-SW,
+   that hour is ruled out. The page could add the directions between to each hour's range.
+2. **Should smoke that runs off the sketch block a window?** It's offered with a caution, as it is
+   when the sketch has no places. The caution isn't on the strip, or under Water and breaks.
+3. **Should editing a plan clear its approval date?** It's kept, so a lowest humidity that's mistyped
+   as 3 in place of 30 still counts as approved.
+4. **Should a single point, or a calm, be read as a range?** S means exactly south, so a square
+   field's east and west edges need only the narrower break. At 0 mph, if the plan allows that, smoke
+   is still checked just in the direction that was given.
+5. **Should removing a field ask first?** Undo brings it back, but not after a reload or another
+   tab's save. Nor is there an undo for opening a file, which does ask, or for resetting the example,
+   which drops any fields that were drawn in it.
+6. **May two fields share a name?** They can now, and the answer may then list one as a candidate
+   and the other as "Not today".
+
 ## Using it
 
 It opens on a made-up example, which you can change freely. **Use my own fields** opens an empty
@@ -38,7 +58,8 @@ These are proved, for every input. That the code doesn't panic on the way is onl
   out. A morning's answers are blank on any other date.
 - **An offered window puts no smoke on a place, from any wind in the stated range.** In each of its
   hours, no road or home is in the field, and no smoke from the field's boundary lands on one, if it
-  strays up to 30° from the wind and goes no farther than the plan says.
+  strays up to 30° from the wind and goes no farther than the plan says. Each hour has its own range,
+  and the shift from one to the next isn't checked.
 - An edge is downwind just when some wind in the range blows out across it. Every outline runs
   clockwise.
 - A window gives the plan's hour for cleanup to begin, and lists just the edges that are downwind in
