@@ -61,6 +61,18 @@ pub fn WindRange.label(self) -> Text {
   if @width == 0 { @first.label } else { "{@first.label}-{@last().label}" }
 }
 
+// It has one of its ends in each of the two ranges.
+pub spec fn WindRange.joins(self, one: WindRange, other: WindRange) -> Bool {
+  (one.includes(@first) and other.includes(@last()))
+    or (other.includes(@first) and one.includes(@last()))
+}
+
+// A wind that has to get from one range to the other takes a shortest way, and there may be two.
+pub spec fn WindRange.is_a_way_between(self, one: WindRange, other: WindRange) -> Bool {
+  @joins(one, other)
+    and every rival: WindRange { not rival.joins(one, other) or rival.width >= @width }
+}
+
 // The range between two points, the short way round, whichever of them is given first.
 fn between(one: Compass, other: Compass) -> WindRange? {
   claim if result is some(range) { range.includes(one) and range.includes(other) }

@@ -1,6 +1,6 @@
 // What it means for a window to be on offer, written out from the brief. None of this runs: it's
 // what `verdict.judge` is proved against, so it's kept apart from the code that does the judging.
-import ./compass { Compass }
+import ./compass { Compass, WindRange }
 import ./day { Day }
 import ./land { Field }
 import ./morning { Reading }
@@ -105,4 +105,21 @@ pub spec fn does_no_harm(day: Day, field: Field, start: Int) -> Bool {
     and every hour in start..start + length {
       day.crew_at(hour) >= 1 and smoke_stays_clear(day, field, hour)
     }
+}
+
+// The wind may come from anywhere in this range during the hour. It's the one that's stated, or the
+// way from that to the one that's stated for the next hour.
+pub spec fn may_swing_through(day: Day, hour: Int, wind: WindRange) -> Bool {
+  day.morning.reading(hour).direction is some(stated)
+    and (wind == stated
+      or (hour + 1 < day.end_hour()
+        and day.morning.reading(hour + 1).direction is some(next)
+        and wind.is_a_way_between(stated, next)))
+}
+
+// The hour is in the window that begins at `start`, for burning or for cleanup.
+pub spec fn is_in_window(plan: Plan, start: Int, hour: Int) -> Bool {
+  plan.limit(:burn_hours) is some(burn)
+    and plan.limit(:cleanup_hours) is some(cleanup)
+    and start <= hour < start + burn + cleanup
 }

@@ -5,35 +5,57 @@ import ./geometry {
   Outline, Point, Segment, Vector, max_corners, sketch_height, sketch_width, stretches_of,
 }
 import ./land { Field }
-import ./smoke { Drift, Reach, SliceNumber, along, ray, ray_scale, smoke_reaches, smoky_slices }
+import ./promise { is_in_window, may_swing_through }
+import ./smoke {
+  Drift, Reach, SliceNumber, along, is_downwind, ray, ray_scale, smoke_reaches, smoky_slices,
+}
 import ./verdict { judge }
 
-// An offered window puts no smoke on a place, from any wind in the range. Take any hour of it, to
-// the end of cleanup, and any place on the sketch.
+// An offered window puts no smoke on a place. Take any hour of it, to the end of cleanup, any wind
+// that the hour may have, and any place on the sketch.
 pub proof fn a_window_puts_no_smoke_on_a_place(
   day: Day,
   field: Field,
   start: Int,
   hour: Int,
+  wind: WindRange,
   at: Int,
 ) {
   require 0 <= at < day.places.size
 
   spec place = day.places[at].points
   claim if judge(day, field) returns verdict {
-    if verdict.starts().has(start)
-        and field.plan.limit(:burn_hours) is some(burn)
-        and field.plan.limit(:cleanup_hours) is some(cleanup)
-        and start <= hour < start + burn + cleanup {
-      day.morning.reading(hour).direction is some(wind)
+    if verdict.starts().has(start) and is_in_window(field.plan, start, hour) {
+      day.morning.reading(hour).direction is not none
         and field.plan.limit(:smoke_reach) is some(reach)
-        and is_out_of_the_smoke(place, field.outline, wind, reach)
+        and if may_swing_through(day, hour, wind) {
+          is_out_of_the_smoke(place, field.outline, wind, reach)
+        }
     }
   }
 
-  if day.morning.reading(hour).direction is some(wind)
-      and field.plan.limit(:smoke_reach) is some(reach) {
+  if field.plan.limit(:smoke_reach) is some(reach) {
     a_clear_place_gets_no_smoke(place, field.outline, wind, reach)
+  }
+}
+
+// Nor does any such wind blow out across a break that's narrower than the plan asks for downwind.
+pub proof fn a_window_has_no_narrow_break_downwind(
+  day: Day,
+  field: Field,
+  start: Int,
+  hour: Int,
+  wind: WindRange,
+  edge: Segment,
+) {
+  require field.outline.edges().has(edge)
+  require may_swing_through(day, hour, wind) and is_downwind(edge, wind)
+  claim if judge(day, field) returns verdict {
+    if verdict.starts().has(start) and is_in_window(field.plan, start, hour) {
+      day.morning.break_feet.get((field.id, edge)) is some(feet)
+        and field.plan.limit(:downwind_break) is some(needed)
+        and feet >= needed
+    }
   }
 }
 
