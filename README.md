@@ -13,26 +13,6 @@ tried in Chromium.
     stet prove          # proves its claims
     stet release        # writes the site to site/dist
 
-## Questions for the owner
-
-In each of these the page follows the brief, and someone could still be hurt.
-
-1. **Should smoke be checked between one hour's wind and the next?** With SE at 10 and SW at 11, a
-   school due north is clear in both hours, and a window across the shift is offered. Given as SE-SW,
-   that hour is ruled out. The page could add the directions between to each hour's range.
-2. **Should smoke that runs off the sketch block a window?** It's offered with a caution, as it is
-   when the sketch has no places. The caution isn't on the strip, or under Water and breaks.
-3. **Should editing a plan clear its approval date?** It's kept, so a lowest humidity that's mistyped
-   as 3 in place of 30 still counts as approved.
-4. **Should a single point, or a calm, be read as a range?** S means exactly south, so a square
-   field's east and west edges need only the narrower break. At 0 mph, if the plan allows that, smoke
-   is still checked just in the direction that was given.
-5. **Should removing a field ask first?** Undo brings it back, but not after a reload or another
-   tab's save. Nor is there an undo for opening a file, which does ask, or for resetting the example,
-   which drops any fields that were drawn in it.
-6. **May two fields share a name?** They can now, and the answer may then list one as a candidate
-   and the other as "Not today".
-
 ## Using it
 
 It opens on a made-up example, which you can change freely. **Use my own fields** opens an empty
@@ -45,6 +25,18 @@ Everything stays in the browser. **Save to a file** backs up the sketch, the pla
 Tabs share what's saved, but each chooses for itself between the example and your own fields. A new
 or reloaded tab opens on the one that was last worked in.
 
+## The owner's rules
+
+- **The wind is followed as it shifts.** If an hour's range shares no direction with the next hour's,
+  the earlier hour is widened the short way round, up to the nearest direction of the next. If both
+  ways are equally long, or that makes it wider than 135°, it counts as VAR. This goes by the
+  directions as typed. The last hour asked about isn't widened, nor is one whose next is blank.
+- That wider range is the hour's for smoke, approved winds, downwind edges, firebreaks, cautions and
+  the wedge. The forecast's cells stay as typed. The hour's caption says why it's wider, and so does
+  an obstacle that the typed direction wouldn't have had, which is listed apart from the others.
+- A single point, such as S, means just that bearing.
+- Smoke that runs off the sketch is a caution, and doesn't block a window.
+
 ## The rules that it keeps
 
 These are proved, for every input. That the code doesn't panic on the way is only tested.
@@ -56,10 +48,11 @@ These are proved, for every input. That the code doesn't panic on the way is onl
 - **A missing answer blocks a field.** That's a blank in the forecast, a neighbor who hasn't replied,
   the field's water, any of its firebreaks, or any part of its plan. So does an approval that has run
   out. A morning's answers are blank on any other date.
-- **An offered window puts no smoke on a place, from any wind in the stated range.** In each of its
-  hours, no road or home is in the field, and no smoke from the field's boundary lands on one, if it
-  strays up to 30° from the wind and goes no farther than the plan says. Each hour has its own range,
-  and the shift from one to the next isn't checked.
+- **An offered window puts no smoke on a place, and has no narrow break downwind,** in any wind
+  that's stated for one of its hours, or is on a shortest way from there to the next hour's, if that
+  hour is asked about. No road or home is in the field, and no smoke from the field's boundary lands
+  on one, if it strays up to 30° from the wind and goes no farther than the plan says.
+- An hour's range is widened just as the owner's rules say, and no further.
 - An edge is downwind just when some wind in the range blows out across it. Every outline runs
   clockwise.
 - A window gives the plan's hour for cleanup to begin, and lists just the edges that are downwind in
@@ -109,7 +102,7 @@ about ids in book.stet.
 - Any blank in the hours asked about blocks every field, even if some window doesn't need that hour.
   To leave an hour out, narrow the hours. Gusts that are below the wind count as a blank.
 - A range such as W-S is read the short way round. One that's wider than 135° has to be given as VAR,
-  which means every direction. A single point, such as S, means just that bearing.
+  which means every direction.
 - Every compass point in an hour's range has to be one that the plan approves.
 - Smoke on any road or home rules an hour out. It's followed as far as the plan says.
 - An edge is downwind if any wind in the range blows out across it, however slightly. It then needs

@@ -76,7 +76,7 @@ pub fn Window.title(self) -> Text { span_name(@start, @end) }
 
 fn is_ever_downwind(day: Day, edge: Segment, from: Int, until: Int) -> Bool {
   for hour in from..until {
-    if day.morning.reading(hour).direction is some(wind) and is_downwind(edge, wind) { return true }
+    if day.wind_at(hour) is some(wind) and is_downwind(edge, wind) { return true }
   }
 
   false
@@ -87,9 +87,8 @@ pub fn downwind_edges(day: Day, field: Field, from: Int, until: Int) -> List<Int
   spec edges = field.outline.edges()
   claim every i in result { 0 <= i < edges.size }
   claim every i, edge in edges {
-    result.has(i) == any hour in from..until {
-      day.morning.reading(hour).direction is some(wind) and is_downwind(edge, wind)
-    }
+    result.has(i)
+      == any hour in from..until { day.wind_at(hour) is some(wind) and is_downwind(edge, wind) }
   }
 
   var found = List<Int>()
@@ -116,7 +115,7 @@ pub fn Window.details(self, day: Day, field: Field) -> Text {
 }
 
 fn smoke_runs_off(day: Day, field: Field, hour: Int) -> Bool {
-  day.morning.reading(hour).direction is some(wind)
+  day.wind_at(hour) is some(wind)
     and field.plan.limit(:smoke_reach) is some(reach)
     and leaves_sketch(field.outline, wind, reach)
 }
@@ -159,9 +158,9 @@ pub fn break_needed(day: Day, verdict: Verdict, edge: Segment) -> Text {
   plan = verdict.field.plan
   usual = plan.limit(:any_break) else return ""
   downwind = plan.limit(governing_break(plan, true)) else return ""
-  hours = fair_checks(verdict).map(check => check.hour).filter(hour => {
-    day.morning.reading(hour).direction is some(wind) and is_downwind(edge, wind)
-  })
+  hours = fair_checks(verdict)
+    .map(check => check.hour)
+    .filter(hour => { day.wind_at(hour) is some(wind) and is_downwind(edge, wind) })
 
   if hours.is_empty() {
     "Needs {usual} ft"

@@ -73,6 +73,62 @@ pub spec fn WindRange.is_a_way_between(self, one: WindRange, other: WindRange) -
     and every rival: WindRange { not rival.joins(one, other) or rival.width >= @width }
 }
 
+// No direction of `part` is outside it.
+pub spec fn WindRange.covers(self, part: WindRange) -> Bool {
+  @is_variable() or @first.points_to(part.first) + part.width <= @width
+}
+
+pub fn WindRange.overlaps(self, other: WindRange) -> Bool {
+  claim result == any point: Compass { @includes(point) and other.includes(point) }
+
+  @includes(other.first) or other.includes(@first)
+}
+
+// Every direction that a wind in this range may come from, by the time that it's in the next.
+pub fn WindRange.widened_toward(self, next: WindRange) -> WindRange {
+  claim result.covers(self)
+  claim every way: WindRange { not way.is_a_way_between(self, next) or result.covers(way) }
+
+  // It adds no more than the way there, unless that's in doubt or makes it over 135 degrees wide.
+  claim if @overlaps(next) { result == self }
+  claim every way: WindRange {
+    if not @overlaps(next) and way.is_a_way_between(self, next) {
+      is_in_doubt = any other: WindRange { other != way and other.is_a_way_between(self, next) }
+      result.width == if is_in_doubt or @width + way.width > 6 { 16 } else { @width + way.width }
+    }
+  }
+
+  proof there_are_two_ways_round(self, next)
+  if @overlaps(next) { return self }
+  (clockwise, back) = (@last().points_to(next.first), next.last().points_to(@first))
+  width = @width + min(clockwise, back)
+  if clockwise == back or width > widest_range { return variable_wind }
+  WindRange { first: if clockwise < back { @first } else { next.last() }, width }
+}
+
+proof fn there_are_two_ways_round(one: WindRange, other: WindRange) {
+  spec clockwise = WindRange { first: one.last(), width: one.last().points_to(other.first) }
+  spec back = WindRange { first: other.last(), width: other.last().points_to(one.first) }
+  claim if not one.overlaps(other) {
+    clockwise.is_a_way_between(one, other) == (clockwise.width <= back.width)
+      and back.is_a_way_between(one, other) == (back.width <= clockwise.width)
+  }
+
+  claim every way: WindRange {
+    if way.is_a_way_between(one, other) {
+      if one.overlaps(other) { way.width == 0 } else { way == clockwise or way == back }
+    }
+  }
+
+  prove clockwise.joins(one, other) and back.joins(one, other)
+  spec shared = WindRange {
+    first: if one.includes(other.first) { other.first } else { one.first },
+    width: 0,
+  }
+
+  prove if one.overlaps(other) { shared.joins(one, other) }
+}
+
 // The range between two points, the short way round, whichever of them is given first.
 fn between(one: Compass, other: Compass) -> WindRange? {
   claim if result is some(range) { range.includes(one) and range.includes(other) }

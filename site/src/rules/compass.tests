@@ -27,3 +27,21 @@ expect points_of(each("", "S-", "-S", "S-SW-W", "180", "southish")) == "unreadab
 test "a range reads back from its label" (range: WindRange) {
   if range.width <= widest_range { expect read_wind_range(range.label()) == range }
 }
+
+fn widened(typed: Str, next: Str) -> Text? {
+  (try read_wind_range(typed)).widened_toward(try read_wind_range(next)).label()
+}
+
+test "a range is widened the short way round, as far as the nearest direction of the next" {
+  expect widened("SE", "SW-W") == "SE-SW" and widened("SW-W", "SE") == "SE-W"
+  expect widened("NW", "NNE-E") == "NW-NNE" and widened("NNE", "W-NNW") == "NNW-NNE"
+  expect widened("S-SW", "WSW") == "S-WSW"
+}
+
+expect widened("S-SW", each("SW-W", "SSW", "SE-W", "VAR")) == "S-SW"
+
+test "a shift that could go either way round, or makes a range of over 135 degrees, is variable" {
+  expect widened("S", "NW") == "S-NW"
+  expect widened("S", each("NNW", "N", "NW-NE")) == "VAR"
+  expect widened("SE-SW", "WNW") == "VAR" and widened("VAR", "S") == "VAR"
+}

@@ -1,4 +1,5 @@
 // Everything that a field is judged against, and what's still to be asked about it.
+import ./compass { WindRange }
 import ./land { Field, Member, Place }
 import ./morning { Hour, Morning }
 
@@ -21,6 +22,34 @@ pub fn Day.end_hour(self) -> Hour { @morning.hours.until }
 
 pub fn Day.hours(self) -> List<Int> {
   List.filled_by(@end_hour() - @first_hour(), i => @first_hour() + i)
+}
+
+// Why an hour's wind may come from more directions than were typed for it.
+pub type Widening = shift(from: WindRange, to: WindRange)
+
+pub fn Day.widening(self, hour: Int) -> Widening? {
+  typed = try @morning.reading(hour).direction
+  if hour >= @end_hour() - 1 { return none }
+  next = try @morning.reading(hour + 1).direction
+  if typed.overlaps(next) { none } else { :shift(typed, next) }
+}
+
+// The range that an hour is judged and drawn by. Only the forecast's cells show what was typed.
+pub fn Day.wind_at(self, hour: Int) -> WindRange? {
+  claim if @morning.reading(hour).direction is some(typed) {
+    if hour + 1 < @end_hour() and @morning.reading(hour + 1).direction is some(next) {
+      result == typed.widened_toward(next)
+    } else {
+      result == typed
+    }
+  } else {
+    result is none
+  }
+
+  match @widening(hour) {
+    some(:shift(from, to)) => from.widened_toward(to)
+    none => @morning.reading(hour).direction
+  }
 }
 
 pub fn Day.crew_at(self, hour: Int) -> Int {

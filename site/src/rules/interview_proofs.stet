@@ -7,6 +7,8 @@ import ./problems {
   break_problems, crew_problems, direction_problems, problems_at, smoke_problems, weather_problems,
 }
 import ./promise { can_be_judged, hour_meets_plan, may_light }
+import ./smoke { a_wider_wind_keeps_an_edge_downwind, is_downwind, smoke_reaches }
+import ./smoke_proofs { a_wider_wind_keeps_a_place_in_the_smoke }
 import ./verdict { Check, is_still_possible, judge, passes, run_passes }
 
 // Gusts that are below the wind count as a blank, so they may be given again.
@@ -87,14 +89,30 @@ pub proof fn a_problem_stays(day: Day, later: Day, field: Field, round: Round, h
 }
 
 proof fn the_forecast_was_clear(day: Day, later: Day, field: Field, hour: Int) {
-  require fills_in(later.morning.reading(hour), day.morning.reading(hour))
+  require keeps_the_forecast(later, day)
   require later.morning.reading(hour).is_complete() and hour_meets_plan(later, field, hour)
-  require identical(later.places, day.places)
 
   spec given = day.morning.reading(hour)
   claim if weather_problems(field.plan, given) returns found { found.is_empty() }
-  claim if direction_problems(field.plan, given) returns found { found.is_empty() }
+  claim if direction_problems(day, field.plan, hour) returns found { found.is_empty() }
   claim if smoke_problems(day, field, hour) returns found { found.is_empty() }
+
+  the_wind_only_widens(day, later, hour)
+  if day.wind_at(hour) is some(was)
+      and later.wind_at(hour) is some(now)
+      and field.plan.limit(:smoke_reach) is some(reach) {
+    prove every place in day.places {
+      not smoke_reaches(field.outline, was, reach, place.points)
+    } by {
+      a_wider_wind_keeps_a_place_in_the_smoke(place.points, field.outline, reach, was, now)
+    }
+  }
+}
+
+// Filling in a blank may widen an hour's range, and never narrows it.
+proof fn the_wind_only_widens(day: Day, later: Day, hour: Int) {
+  require keeps_the_forecast(later, day)
+  claim if day.wind_at(hour) is some(was) { later.wind_at(hour) is some(now) and now.covers(was) }
 }
 
 proof fn the_crew_was_not_short(day: Day, later: Day, field: Field, hour: Int) {
@@ -122,8 +140,17 @@ proof fn only_the_undecided_join(was: Morning, now: Morning, members: [Member], 
 }
 
 proof fn no_break_was_narrow(day: Day, later: Day, field: Field, hour: Int) {
-  require fills_in(later.morning.reading(hour), day.morning.reading(hour))
+  require keeps_the_forecast(later, day)
   require keeps_the_site(later, day, field.id)
     and promise.breaks_are_wide_enough(later, field, hour)
   claim if break_problems(day, field, hour) returns found { passes(found, :site) }
+
+  the_wind_only_widens(day, later, hour)
+  if day.wind_at(hour) is some(was) and later.wind_at(hour) is some(now) {
+    prove every edge in field.outline.edges() {
+      not is_downwind(edge, was) or is_downwind(edge, now)
+    } by {
+      a_wider_wind_keeps_an_edge_downwind(edge, was, now)
+    }
+  }
 }

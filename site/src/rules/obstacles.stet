@@ -1,17 +1,38 @@
 // Why a field was turned down, in sentences.
 import ./compass { Compass }
-import ./day { Day, Gap }
-import ./land { Field }
+import ./day { Day, Gap, Widening }
+import ./land { Field, Place }
 import ./plan { Flaw, Plan, Term }
 import ./problems { Problem, round_of }
+import ./smoke { is_downwind, smoke_reaches }
 import ./verdict { Check, Verdict, judge }
 import ./words { amount, edge_name, hours_name, listed }
 
 // `when` is empty if the time of day makes no difference.
 pub data Obstacle { what: Text, when: Text = "" }
 
-// One kind of problem over a run of hours, with the worst figure that any of them had.
-data Trouble { problem: Problem, hours: List<Int> }
+// One kind of problem over a run of hours, with the worst figure that any of them had. What only a
+// widening causes is kept apart from what the forecast's cells show.
+data Trouble { problem: Problem, cause: Widening?, hours: List<Int> }
+
+fn smoky_place(day: Day, id: Int) -> Place {
+  day.places.first_where(it => it.id == id) else panic("smoke only falls on a place")
+}
+
+// The hour's widening, if the direction that was typed wouldn't have had this problem.
+fn cause_of(day: Day, field: Field, hour: Int, problem: Problem) -> Widening? {
+  widening = try day.widening(hour)
+  typed = try day.morning.reading(hour).direction
+  is_there_as_typed = match problem {
+    :wind_from(point) => typed.includes(point)
+    :smoke_on(id) => field.plan.limit(:smoke_reach) is some(reach)
+      and smoke_reaches(field.outline, typed, reach, smoky_place(day, id).points)
+    :narrow_break(edge, :downwind_break, _) => is_downwind(field.outline.edges()[edge], typed)
+    :narrow_break(_, _, _) | :outside(_, _) => true
+  }
+
+  if is_there_as_typed { none } else { widening }
+}
 
 fn is_same_kind(one: Problem, other: Problem) -> Bool {
   match (one, other) {
@@ -29,20 +50,23 @@ fn excess(plan: Plan, problem: Problem) -> Int {
   }
 }
 
-fn troubles_in(plan: Plan, run: [Check]) -> List<Trouble> {
+fn troubles_in(day: Day, field: Field, run: [Check]) -> List<Trouble> {
   claim if run.any(check => not check.problems.is_empty()) { not result.is_empty() }
 
   var troubles = List<Trouble>()
   for check in run {
     for problem in check.problems {
-      at = troubles.find_where(known => is_same_kind(known.problem, problem)) else {
-        troubles.push(Trouble { problem, hours: [check.hour] })
+      cause = cause_of(day, field, check.hour, problem)
+      at = troubles.find_where(it => it.cause == cause and is_same_kind(it.problem, problem)) else {
+        troubles.push(Trouble { problem, cause, hours: [check.hour] })
         continue
       }
 
       edit trouble = troubles[at]
       if not trouble.hours.has(check.hour) { trouble.hours.push(check.hour) }
-      if excess(plan, problem) > excess(plan, trouble.problem) { trouble.problem = problem }
+      if excess(field.plan, problem) > excess(field.plan, trouble.problem) {
+        trouble.problem = problem
+      }
     }
   }
 
@@ -65,34 +89,43 @@ fn limit_of(plan: Plan, term: Term) -> Text {
   amount(plan.limit(term) else panic("only a limit that's given can be broken"), term.unit)
 }
 
-fn describe(day: Day, field: Field, run: [Check], problem: Problem) -> Text {
-  match problem {
+pub fn describe_widening(widening: Widening) -> Text {
+  match widening {
+    :shift(from, to) => "The wind is shifting from {from.label()} to {to.label()}."
+  }
+}
+
+fn describe(day: Day, field: Field, run: [Check], trouble: Trouble) -> Text {
+  sentence = match trouble.problem {
     :outside(term, found) => {
       (opening, verb) = shortfall(term)
       stuff = if term == :water { " of water" } else { "" }
       "{opening} {amount(found, term.unit)}{stuff}, and the plan {verb} {limit_of(field.plan, term)}."
     }
     :wind_from(_) => {
-      refused = Compass.all.filter(point => run.any(check => check.problems.has(:wind_from(point))))
+      refused = Compass.all.filter(point => run.any(check => {
+        check.problems.has(:wind_from(point))
+          and cause_of(day, field, check.hour, :wind_from(point)) == trouble.cause
+      }))
+
       names = listed(refused.map(point => Text(point.label)), last_word: "or")
       "The wind may come from {names}, which the plan doesn't approve."
     }
-    :smoke_on(id) => {
-      place = day.places.first_where(it => it.id == id) else panic("smoke only falls on a place")
-      "Smoke may reach {place.title()}."
-    }
+    :smoke_on(id) => "Smoke may reach {smoky_place(day, id).title()}."
     :narrow_break(edge, term, feet) => {
       state = if feet == 0 { "isn't mowed" } else { "is mowed {feet} ft wide" }
       lie = if term == :downwind_break { " lies downwind and" } else { "" }
       "Edge {edge_name(field.outline, edge)}{lie} {state}. The plan needs {limit_of(field.plan, term)}."
     }
   }
+
+  if trouble.cause is some(cause) { "{sentence} {describe_widening(cause)}" } else { sentence }
 }
 
 // What's wrong in one hour.
 pub fn obstacles_at(day: Day, field: Field, check: Check) -> List<Text> {
   run = [check]
-  troubles_in(field.plan, run).map(trouble => describe(day, field, run, trouble.problem))
+  troubles_in(day, field, run).map(trouble => describe(day, field, run, trouble))
 }
 
 fn timing(plan: Plan, run: [Check], trouble: Trouble) -> Text {
@@ -210,8 +243,8 @@ pub fn obstacles(day: Day, verdict: Verdict) -> List<Obstacle> {
         },
       ]
     }
-    :ruled_out(run) => troubles_in(field.plan, run).map(trouble => Obstacle {
-      what: describe(day, field, run, trouble.problem),
+    :ruled_out(run) => troubles_in(day, field, run).map(trouble => Obstacle {
+      what: describe(day, field, run, trouble),
       when: timing(field.plan, run, trouble),
     })
   }

@@ -52,6 +52,26 @@ test "the weather comes first, then the crew, then the site" {
   ]
 }
 
+test "just what a shift adds is put down to it" {
+  var day = short_day()
+  day.morning.break_feet[(1, square().edges()[2])] = 5
+  for (hour, typed) in [(9, "S"), (10, "SW-WSW"), (11, "WNW")] {
+    change_hour(edit day, hour, it => it.direction = wind(typed))
+  }
+
+  expect said(day) == [
+    "Smoke may reach Olson home. The wind is shifting from S to SW-WSW. 9 AM to 10 AM",
+    "The wind may come from WSW or WNW, which the plan doesn't approve. 10 AM to 12 PM",
+    "The wind may come from W or WNW, which the plan doesn't approve. The wind is shifting from SW-WSW to WNW. 10 AM to 11 AM",
+    "Smoke may reach Olson home. 10 AM to 11 AM",
+    "Edge B (east) lies downwind and is mowed 10 ft wide. The plan needs 30 ft. The wind is shifting from S to SW-WSW. 9 AM to 10 AM",
+    "Edge C (south) is mowed 5 ft wide. The plan needs 10 ft.",
+    "Edge B (east) lies downwind and is mowed 10 ft wide. The plan needs 30 ft. 10 AM to 12 PM",
+    "Edge C (south) lies downwind and is mowed 5 ft wide. The plan needs 30 ft. The wind is shifting from SW-WSW to WNW. 10 AM to 11 AM",
+    "Edge C (south) lies downwind and is mowed 5 ft wide. The plan needs 30 ft. 11 AM to 12 PM, during cleanup",
+  ]
+}
+
 test "each missing answer is named" {
   var day = short_day()
   day.morning = day.morning.on(day.morning.date.plus_days(-1) else panic("there was a yesterday"))

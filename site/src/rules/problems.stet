@@ -52,12 +52,12 @@ pub fn weather_problems(plan: Plan, reading: Reading) -> List<Problem> {
   problems
 }
 
-pub fn direction_problems(plan: Plan, reading: Reading) -> List<Problem> {
-  claim if reading.is_complete() {
-    result.is_empty() == promise.winds_are_approved(plan, reading)
+pub fn direction_problems(day: Day, plan: Plan, hour: Int) -> List<Problem> {
+  claim if day.morning.reading(hour).is_complete() {
+    result.is_empty() == promise.winds_are_approved(day, plan, hour)
   }
 
-  wind = reading.direction else return []
+  wind = day.wind_at(hour) else return []
   refused = Compass.all.filter(point => wind.includes(point) and not plan.winds.has(point))
   refused.map(point => Problem.wind_from(point))
 }
@@ -67,7 +67,7 @@ pub fn smoke_problems(day: Day, field: Field, hour: Int) -> List<Problem> {
     result.is_empty() == promise.smoke_stays_clear(day, field, hour)
   }
 
-  wind = day.morning.reading(hour).direction else return []
+  wind = day.wind_at(hour) else return []
   reach = field.plan.limit(:smoke_reach) else return []
   smoky = day.places.filter(place => smoke_reaches(field.outline, wind, reach, place.points))
   smoky.map(place => Problem.smoke_on(place.id))
@@ -87,9 +87,7 @@ spec fn is_a_narrow_break(problem: Problem, day: Day, field: Field, hour: Int) -
     and field.plan.limit(term) is some(needed)
     and feet < needed
     and (term == :any_break
-      or (term == :downwind_break
-        and day.morning.reading(hour).direction is some(wind)
-        and is_downwind(edge, wind)))
+      or (term == :downwind_break and day.wind_at(hour) is some(wind) and is_downwind(edge, wind)))
 }
 
 pub fn break_problems(day: Day, field: Field, hour: Int) -> List<Problem> {
@@ -99,7 +97,7 @@ pub fn break_problems(day: Day, field: Field, hour: Int) -> List<Problem> {
 
   claim every problem in result { is_a_narrow_break(problem, day, field, hour) }
 
-  wind = day.morning.reading(hour).direction
+  wind = day.wind_at(hour)
   var problems = List<Problem>()
   for i, edge in field.outline.edges() {
     feet = day.morning.break_feet.get((field.id, edge)) else continue
@@ -125,9 +123,8 @@ pub fn problems_at(day: Day, field: Field, hour: Int) -> List<Problem> {
     result.is_empty() == promise.hour_meets_plan(day, field, hour)
   }
 
-  reading = day.morning.reading(hour)
-  var problems = weather_problems(field.plan, reading)
-  problems += direction_problems(field.plan, reading)
+  var problems = weather_problems(field.plan, day.morning.reading(hour))
+  problems += direction_problems(day, field.plan, hour)
   problems += smoke_problems(day, field, hour)
   problems += crew_problems(day, field.plan, hour)
   problems += under(field.plan, :water, day.morning.gallons.get(field.id))

@@ -62,3 +62,14 @@ test "an hour that has begun is no longer asked about" {
   expect Day { ..fine_day(), now: 12 * 60 + 1 }.hours() == [13, 14]
   expect Day { ..fine_day(), now: 23 * 60 + 59 }.hours().is_empty()
 }
+
+test "an hour is widened toward what's typed for the next, if that's given and asked about" {
+  var day = fine_day()
+  for (hour, typed) in [(10, "SW"), (11, "SE"), (15, "N")] {
+    change_hour(edit day, hour, it => it.direction = wind(typed))
+  }
+
+  change_hour(edit day, 12, it => it.direction = none)
+  expect day.hours().map(hour => day.wind_at(hour)?.label() else "-").join(" ")
+    == "S-SW SE-SW SE - S S"
+}

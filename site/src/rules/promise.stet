@@ -46,19 +46,19 @@ pub spec fn weather_is_allowed(plan: Plan, reading: Reading) -> Bool {
     and at_most(reading.gusts, plan, :max_gusts)
 }
 
-pub spec fn winds_are_approved(plan: Plan, reading: Reading) -> Bool {
-  reading.direction is some(wind)
+pub spec fn winds_are_approved(day: Day, plan: Plan, hour: Int) -> Bool {
+  day.wind_at(hour) is some(wind)
     and every point in Compass.all { not wind.includes(point) or plan.winds.has(point) }
 }
 
 pub spec fn smoke_stays_clear(day: Day, field: Field, hour: Int) -> Bool {
-  day.morning.reading(hour).direction is some(wind)
+  day.wind_at(hour) is some(wind)
     and field.plan.limit(:smoke_reach) is some(reach)
     and every place in day.places { not smoke_reaches(field.outline, wind, reach, place.points) }
 }
 
 pub spec fn breaks_are_wide_enough(day: Day, field: Field, hour: Int) -> Bool {
-  day.morning.reading(hour).direction is some(wind) and every edge in field.outline.edges() {
+  day.wind_at(hour) is some(wind) and every edge in field.outline.edges() {
     feet = day.morning.break_feet.get((field.id, edge))
     at_least(feet, field.plan, :any_break)
       and (not is_downwind(edge, wind) or at_least(feet, field.plan, :downwind_break))
@@ -67,7 +67,7 @@ pub spec fn breaks_are_wide_enough(day: Day, field: Field, hour: Int) -> Bool {
 
 pub spec fn hour_meets_plan(day: Day, field: Field, hour: Int) -> Bool {
   weather_is_allowed(field.plan, day.morning.reading(hour))
-    and winds_are_approved(field.plan, day.morning.reading(hour))
+    and winds_are_approved(day, field.plan, hour)
     and smoke_stays_clear(day, field, hour)
     and at_least(day.crew_at(hour), field.plan, :crew)
     and at_least(day.morning.gallons.get(field.id), field.plan, :water)

@@ -160,6 +160,26 @@ pub fn is_downwind(edge: Segment, wind: WindRange) -> Bool {
   false
 }
 
+// A wider range of wind only adds to the edges that are downwind.
+pub proof fn a_wider_wind_keeps_an_edge_downwind(edge: Segment, part: WindRange, whole: WindRange) {
+  claim if whole.covers(part) and is_downwind(edge, part) { is_downwind(edge, whole) }
+
+  prove every breeze: Breeze {
+    if whole.covers(part) and breeze.is_in(part) and breeze.blows_out_across(edge) {
+      is_downwind(edge, whole)
+    }
+  } by {
+    spec same = Breeze {
+      ..breeze,
+      step: first_heading(whole) + (breeze.step - first_heading(whole)).floor_mod(slice_count),
+    }
+
+    prove ray(same.step) == ray(breeze.step) and ray(same.step + 1) == ray(breeze.step + 1)
+    prove if whole.covers(part) and breeze.is_in(part) { same.is_in(whole) }
+    prove same.blows_out_across(edge) == breeze.blows_out_across(edge)
+  }
+}
+
 // A breeze only blows out across an edge if one of its rays does.
 proof fn rays_are_enough(breeze: Breeze, edge: Segment, wind: WindRange) {
   claim if breeze.is_in(wind) and breeze.blows_out_across(edge) {

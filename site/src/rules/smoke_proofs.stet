@@ -7,7 +7,8 @@ import ./geometry {
 import ./land { Field }
 import ./promise { is_in_window, may_swing_through }
 import ./smoke {
-  Drift, Reach, SliceNumber, along, is_downwind, ray, ray_scale, smoke_reaches, smoky_slices,
+  Drift, Reach, SliceNumber, a_wider_wind_keeps_an_edge_downwind, along, is_downwind, slice_count,
+  ray, ray_scale, smoke_reaches, smoky_slices,
 }
 import ./verdict { judge }
 
@@ -35,6 +36,10 @@ pub proof fn a_window_puts_no_smoke_on_a_place(
   }
 
   if field.plan.limit(:smoke_reach) is some(reach) {
+    if day.wind_at(hour) is some(judged) {
+      a_wider_wind_keeps_a_place_in_the_smoke(place, field.outline, reach, wind, judged)
+    }
+
     a_clear_place_gets_no_smoke(place, field.outline, wind, reach)
   }
 }
@@ -55,6 +60,58 @@ pub proof fn a_window_has_no_narrow_break_downwind(
       day.morning.break_feet.get((field.id, edge)) is some(feet)
         and field.plan.limit(:downwind_break) is some(needed)
         and feet >= needed
+    }
+  }
+
+  if day.wind_at(hour) is some(judged) { a_wider_wind_keeps_an_edge_downwind(edge, wind, judged) }
+}
+
+// A wider range of wind only adds to the smoke.
+pub proof fn a_wider_wind_keeps_a_place_in_the_smoke(
+  place: [Point],
+  field: Outline,
+  reach: Reach,
+  part: WindRange,
+  whole: WindRange,
+) {
+  require place.size <= max_corners
+  claim if whole.covers(part) and smoke_reaches(field, part, reach, place) {
+    smoke_reaches(field, whole, reach, place)
+  }
+
+  // Each slice of the narrower range is one of the wider's, though its number may be 48 off.
+  if whole.covers(part) and not smoke_reaches(field, whole, reach, place) {
+    prove every slice in smoky_slices(part) { slice_misses(field, slice, reach, place) } by {
+      spec slices = smoky_slices(whole)
+      spec same = slices[(slice - slices[0]).floor_mod(slice_count)]
+      prove slice_misses(field, same, reach, place)
+      a_full_turn_changes_nothing(field, slice, same, reach, place)
+    }
+  }
+}
+
+spec fn slice_misses(field: Outline, slice: SliceNumber, reach: Reach, place: [Point]) -> Bool {
+  opaque
+  every edge in field.edges() {
+    every stretch in stretches_of(place) { Drift { edge, slice, reach }.misses(stretch) }
+  }
+}
+
+proof fn a_full_turn_changes_nothing(
+  field: Outline,
+  slice: SliceNumber,
+  same: SliceNumber,
+  reach: Reach,
+  place: [Point],
+) {
+  require place.size <= max_corners and (slice - same).floor_mod(slice_count) == 0
+  claim slice_misses(field, slice, reach, place) == slice_misses(field, same, reach, place)
+
+  prove ray(same) == ray(slice) and ray(same + 1) == ray(slice + 1)
+  prove every edge: Segment {
+    every stretch: Segment {
+      Drift { edge, slice, reach }.misses(stretch)
+        == Drift { edge, slice: same, reach }.misses(stretch)
     }
   }
 }

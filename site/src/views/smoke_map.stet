@@ -4,7 +4,7 @@ import ../rules/briefing { downwind_edges, edge_names, standing }
 import ../rules/compass { WindRange }
 import ../rules/geometry { Point, sketch_height, sketch_width }
 import ../rules/land { Field }
-import ../rules/obstacles { obstacles_at }
+import ../rules/obstacles { describe_widening, obstacles_at }
 import ../rules/plume { fan, path_of, plume }
 import ../rules/smoke { leaves_sketch, smoky_slices }
 import ../rules/verdict { Check, Verdict }
@@ -15,11 +15,7 @@ import ./sketch { EdgeLetters, FieldLabel, Ground, PlaceMark, points_text }
 
 live check = spotlight.verdict?.checks.first_where(it => it.hour == spotlight.hour)
 
-live wind = if spotlight.hour is some(hour) {
-  association.morning.reading(hour).direction
-} else {
-  none
-}
+live wind = if spotlight.hour is some(hour) { association.day.wind_at(hour) } else { none }
 
 live reach = spotlight.verdict?.field.plan.limit(:smoke_reach)
 
@@ -125,6 +121,9 @@ view HourSummary(field: Field, checked: Check) {
     </p>
   } else {
     <p>"There's no wind direction for this hour yet, so its smoke hasn't been checked."</p>
+  }
+  if association.day.widening(checked.hour) is some(widening) {
+    <p>{describe_widening(widening)}</p>
   }
   if @reach is none {
     <p>"The plan has no smoke distance, so its smoke hasn't been checked."</p>
