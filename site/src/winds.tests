@@ -1,5 +1,6 @@
 // Hours in which the wind may come from more directions than were typed.
 import test_tabs { BrowserTab, css }
+import ./rules/example
 import ./visits { go_to, north, north_in_any_wind, obstacles_of, open_winds, school, windows_of }
 
 with test_tabs
@@ -71,4 +72,30 @@ test "a plan that approves every wind can burn as it turns right round, with eve
 
   all_four = "A (north), B (east), C (south) and D (west)."
   expect downwind_in_each_window(tab) == [all_four, all_four, all_four, "C (south)."]
+}
+
+test "no window is offered in a calm that could let smoke drift over a school" {
+  var field = north_in_any_wind()
+  field.plan.set_limit(:min_wind, 0)
+  field.plan.approved_until = example.date
+  tab = open_winds("SE SE SE SE SE SE", fields: [field], places: [school()])
+  expect windows_of(tab, north) == every_window
+
+  go_to(tab, "Forecast")
+  tab.type("Wind at 9 AM", "0")
+  expect windows_of(tab, north) == ["10 AM to 1 PM", "11 AM to 2 PM", "12 PM to 3 PM"]
+  expect tab.texts(css(".caption p")) == [
+    "Wind from any direction. Downwind: A (north), B (east), C (south) and D (west).",
+    "The air is calm.",
+    "Smoke may reach the school. The air is calm.",
+  ]
+
+  go_to(tab, "Forecast")
+  expect tab.value("Direction at 9 AM") == "SE"
+  tab.type("Forecast until", "12 PM")
+  expect obstacles_of(tab, north) == ["Smoke may reach the school. The air is calm."]
+
+  go_to(tab, "Forecast")
+  tab.type("Direction at 9 AM", "")
+  expect obstacles_of(tab, north) == ["The forecast isn't complete for 9 AM to 10 AM."]
 }
