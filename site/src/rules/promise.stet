@@ -108,10 +108,11 @@ pub spec fn does_no_harm(day: Day, field: Field, start: Int) -> Bool {
 }
 
 // The wind may come from anywhere in this range during the hour. It's the one that's stated, or the
-// way from that to the one that's stated for the next hour.
+// way from that to the one that's stated for the next hour. In a calm, it's any range at all.
 pub spec fn may_swing_through(day: Day, hour: Int, wind: WindRange) -> Bool {
   day.morning.reading(hour).direction is some(stated)
     and (wind == stated
+      or day.morning.reading(hour).wind == 0
       or (hour + 1 < day.end_hour()
         and day.morning.reading(hour + 1).direction is some(next)
         and wind.is_a_way_between(stated, next)))
