@@ -31,6 +31,8 @@ or reloaded tab opens on the one that was last worked in.
   the earlier hour is widened the short way round, up to the nearest direction of the next. If both
   ways are equally long, or that makes it wider than 135°, it counts as VAR. This goes by the
   directions as typed. The last hour asked about isn't widened, nor is one whose next is blank.
+- **An hour with 0 mph of wind counts as VAR,** whatever was typed, and whether or not it shifts. A
+  blank direction is still a missing answer.
 - That wider range is the hour's for smoke, approved winds, downwind edges, firebreaks, cautions and
   the wedge. The forecast's cells stay as typed. The hour's caption says why it's wider, and so does
   an obstacle that the typed direction wouldn't have had, which is listed apart from the others.
@@ -50,8 +52,9 @@ These are proved, for every input. That the code doesn't panic on the way is onl
   out. A morning's answers are blank on any other date.
 - **An offered window puts no smoke on a place, and has no narrow break downwind,** in any wind
   that's stated for one of its hours, or is on a shortest way from there to the next hour's, if that
-  hour is asked about. No road or home is in the field, and no smoke from the field's boundary lands
-  on one, if it strays up to 30° from the wind and goes no farther than the plan says.
+  hour is asked about. In a calm, that's any wind at all. No road or home is in the field, and no
+  smoke from the field's boundary lands on one, if it strays up to 30° from the wind and goes no
+  farther than the plan says.
 - An hour's range is widened just as the owner's rules say, and no further.
 - An edge is downwind just when some wind in the range blows out across it. Every outline runs
   clockwise.

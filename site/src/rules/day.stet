@@ -1,5 +1,5 @@
 // Everything that a field is judged against, and what's still to be asked about it.
-import ./compass { WindRange }
+import ./compass { WindRange, variable_wind }
 import ./land { Field, Member, Place }
 import ./morning { Hour, Morning }
 
@@ -25,10 +25,11 @@ pub fn Day.hours(self) -> List<Int> {
 }
 
 // Why an hour's wind may come from more directions than were typed for it.
-pub type Widening = shift(from: WindRange, to: WindRange)
+pub type Widening = calm | shift(from: WindRange, to: WindRange)
 
 pub fn Day.widening(self, hour: Int) -> Widening? {
   typed = try @morning.reading(hour).direction
+  if @morning.reading(hour).wind == 0 { return :calm }
   if hour >= @end_hour() - 1 { return none }
   next = try @morning.reading(hour + 1).direction
   if typed.overlaps(next) { none } else { :shift(typed, next) }
@@ -37,7 +38,9 @@ pub fn Day.widening(self, hour: Int) -> Widening? {
 // The range that an hour is judged and drawn by. Only the forecast's cells show what was typed.
 pub fn Day.wind_at(self, hour: Int) -> WindRange? {
   claim if @morning.reading(hour).direction is some(typed) {
-    if hour + 1 < @end_hour() and @morning.reading(hour + 1).direction is some(next) {
+    if @morning.reading(hour).wind == 0 {
+      result == variable_wind
+    } else if hour + 1 < @end_hour() and @morning.reading(hour + 1).direction is some(next) {
       result == typed.widened_toward(next)
     } else {
       result == typed
@@ -47,6 +50,7 @@ pub fn Day.wind_at(self, hour: Int) -> WindRange? {
   }
 
   match @widening(hour) {
+    some(:calm) => variable_wind
     some(:shift(from, to)) => from.widened_toward(to)
     none => @morning.reading(hour).direction
   }

@@ -91,6 +91,7 @@ fn limit_of(plan: Plan, term: Term) -> Text {
 
 pub fn describe_widening(widening: Widening) -> Text {
   match widening {
+    :calm => "The air is calm."
     :shift(from, to) => "The wind is shifting from {from.label()} to {to.label()}."
   }
 }

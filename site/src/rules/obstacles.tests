@@ -72,6 +72,18 @@ test "just what a shift adds is put down to it" {
   ]
 }
 
+test "just what a calm adds is put down to it, and not to a shift in the same hour" {
+  var day = short_day(), field = forty()
+  field.plan.winds = Compass.all.list()
+  for edge in square().edges()[1..3] { day.morning.break_feet[(1, edge)] = 30 }
+  change_hour(edit day, 9, it => (it.wind, it.direction) = (0, wind("SW")))
+  expect said(day, field: field) == [
+    "The wind is as light as 0 mph, and the plan needs at least 5 mph. 9 AM to 10 AM",
+    "Smoke may reach Olson home. 9 AM to 10 AM",
+    "Edge D (west) lies downwind and is mowed 10 ft wide. The plan needs 30 ft. The air is calm. 9 AM to 10 AM",
+  ]
+}
+
 test "each missing answer is named" {
   var day = short_day()
   day.morning = day.morning.on(day.morning.date.plus_days(-1) else panic("there was a yesterday"))

@@ -73,3 +73,13 @@ test "an hour is widened toward what's typed for the next, if that's given and a
   expect day.hours().map(hour => day.wind_at(hour)?.label() else "-").join(" ")
     == "S-SW SE-SW SE - S S"
 }
+
+test "a calm counts as variable, even in the last hour, and the hour before goes by what's typed" {
+  var day = fine_day()
+  change_hour(edit day, 11, it => (it.wind, it.direction) = (0, wind("SW")))
+  change_hour(edit day, 12, it => it.wind = 1)
+  change_hour(edit day, 13, it => (it.wind, it.direction) = (0, none))
+  change_hour(edit day, 14, it => it.wind = 0)
+  expect day.hours().map(hour => day.wind_at(hour)?.label() else "-").join(" ")
+    == "S S-SW VAR S - VAR"
+}
