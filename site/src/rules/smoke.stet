@@ -20,15 +20,15 @@ const spread_slices = 4
 // A ray stands for one yard of travel, in ten-thousandths of a yard. It's a little long, so that
 // the straight end of a slice never falls short of the circle.
 pub const ray_scale = 10_000
-const ray_length = 10_025.0
+const ray_length = 10_025
 
 pub type Ray = Vector where -10_025 <= it.x <= 10_025 and -10_025 <= it.y <= 10_025
 
 const rays: List<Ray> = List.filled_by(slice_count, step => {
   angle = (F64(step) * 360.0 / F64(slice_count)).to_radians()
-  east = (angle.sin() * ray_length).round().to_int() else panic("a sine is finite")
-  north = (angle.cos() * ray_length).round().to_int() else panic("a cosine is finite")
-  Vector { x: east, y: -north }
+  eastward = (angle.sin() * F64(ray_length)).round().to_int() else panic("a sine is finite")
+  northward = (angle.cos() * F64(ray_length)).round().to_int() else panic("a cosine is finite")
+  Vector { x: eastward, y: -northward }
 })
 
 // Slice n lies between ray n and ray n + 1.
@@ -51,6 +51,9 @@ pub type Reach = Int where 0 <= it <= 8800
 // One slice of smoke, rising from anywhere along one edge and traveling `reach` yards.
 pub data Drift { edge: Segment, slice: SliceNumber, reach: Reach }
 
+pub const east = Vector { x: 1, y: 0 }
+pub const south = Vector { x: 0, y: 1 }
+
 pub fn along(axis: Vector, point: Point) -> Int { axis.x * point.x + axis.y * point.y }
 
 // Whether all of the stretch lies farther along the axis than any of the smoke does.
@@ -62,14 +65,46 @@ pub fn Drift.stops_short(self, stretch: Segment, axis: Vector) -> Bool {
 }
 
 // Two convex shapes that don't meet can be parted by a line that's parallel to one of their sides.
+// Any other line that parts them will do too, and `is_out_of_reach` goes by the last two.
 pub fn Drift.axes(self, stretch: Segment) -> List<Vector> {
   (one, other) = (ray(@slice), ray(@slice + 1))
   end = Vector { x: other.x - one.x, y: other.y - one.y }
-  [end.left(), one.left(), other.left(), @edge.run().left(), stretch.run().left()]
+  [end.left(), one.left(), other.left(), @edge.run().left(), stretch.run().left(), east, south]
 }
 
 pub fn Drift.misses(self, stretch: Segment) -> Bool {
-  @axes(stretch).any(axis => @stops_short(stretch, axis) or @stops_short(stretch, axis.reversed()))
+  claim result == any axis in @axes(stretch) { @is_parted(stretch, axis) }
+
+  // A stretch is usually off to one side of the slice, so that's tried first.
+  @stops_short(stretch, ray(@slice).left())
+    or @stops_short(stretch, ray(@slice + 1).left().reversed())
+    or @axes(stretch).any(axis => @is_parted(stretch, axis))
+}
+
+fn Drift.is_parted(self, stretch: Segment, axis: Vector) -> Bool {
+  @stops_short(stretch, axis) or @stops_short(stretch, axis.reversed())
+}
+
+// How far apart two spans of one line are. It's negative if they overlap.
+fn gap_between(a: Int, b: Int, c: Int, d: Int) -> Int {
+  max(min(c, d) - max(a, b), min(a, b) - max(c, d))
+}
+
+// Most places are too far off for any wind, which spares trying each slice of a wide range.
+fn is_out_of_reach(edge: Segment, stretch: Segment, reach: Reach) -> Bool {
+  claim if result {
+    every slice: SliceNumber { Drift { edge, slice, reach }.misses(stretch) }
+  }
+
+  across = gap_between(edge.from.x, edge.to.x, stretch.from.x, stretch.to.x)
+  down = gap_between(edge.from.y, edge.to.y, stretch.from.y, stretch.to.y)
+  prove every slice: SliceNumber {
+    drift = Drift { edge, slice, reach }
+    (across * ray_scale <= reach * ray_length or drift.is_parted(stretch, east))
+      and (down * ray_scale <= reach * ray_length or drift.is_parted(stretch, south))
+  }
+
+  max(across, down) * ray_scale > reach * ray_length
 }
 
 // Whether smoke from the field may reach a place, which is one point or a line through several.
@@ -82,9 +117,10 @@ pub fn smoke_reaches(field: Outline, wind: WindRange, reach: Reach, place: [Poin
     })
 
   if place.any(point => field.encloses(point)) { return true }
-  (edges, stretches) = (field.edges(), stretches_of(place))
-  smoky_slices(wind).any(slice => edges.any(edge => {
-    stretches.any(stretch => not Drift { edge, slice, reach }.misses(stretch))
+  (slices, stretches) = (smoky_slices(wind), stretches_of(place))
+  field.edges().any(edge => stretches.any(stretch => {
+    not is_out_of_reach(edge, stretch, reach)
+      and slices.any(slice => not Drift { edge, slice, reach }.misses(stretch))
   }))
 }
 
@@ -129,9 +165,9 @@ spec fn Breeze.is_in(self, wind: WindRange) -> Bool {
 // Whether it carries an ember to the left of someone who walks along the edge. An Outline runs
 // clockwise, so that's out of the field.
 spec fn Breeze.blows_out_across(self, edge: Segment) -> Bool {
-  east = @near * ray(@step).x + @far * ray(@step + 1).x
-  south = @near * ray(@step).y + @far * ray(@step + 1).y
-  east * (edge.to.y - edge.from.y) > south * (edge.to.x - edge.from.x)
+  eastward = @near * ray(@step).x + @far * ray(@step + 1).x
+  southward = @near * ray(@step).y + @far * ray(@step + 1).y
+  eastward * (edge.to.y - edge.from.y) > southward * (edge.to.x - edge.from.x)
 }
 
 spec fn ray_blows_out(edge: Segment, step: SliceNumber) -> Bool {

@@ -7,8 +7,8 @@ import ./geometry {
 import ./land { Field }
 import ./promise { is_in_window, may_swing_through }
 import ./smoke {
-  Drift, Reach, SliceNumber, a_wider_wind_keeps_an_edge_downwind, along, is_downwind, slice_count,
-  ray, ray_scale, smoke_reaches, smoky_slices,
+  Drift, Reach, SliceNumber, a_wider_wind_keeps_an_edge_downwind, along, east, south, is_downwind,
+  slice_count, ray, ray_scale, smoke_reaches, smoky_slices,
 }
 import ./verdict { judge }
 
@@ -225,9 +225,6 @@ spec fn travel(puff: Puff, slice: SliceNumber, axis: Vector) -> Int {
 spec fn arrives(puff: Puff, drift: Drift, stretch: Segment, axis: Vector) -> Bool {
   gap(puff, drift.edge, stretch, axis) * ray_scale == travel(puff, drift.slice, axis)
 }
-
-const east = Vector { x: 1, y: 0 }
-const south = Vector { x: 0, y: 1 }
 
 // A miss is a real miss: no puff that stays within its reach lands anywhere on the stretch.
 pub proof fn a_miss_leaves_no_smoke(drift: Drift, stretch: Segment, puff: Puff) {
