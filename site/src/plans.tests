@@ -1,14 +1,7 @@
-import test_tabs { BrowserTab, css, open_tab }
-import ./visits { bluestem, go_to, obstacles_of, windows_of }
+import test_tabs { css, open_tab }
+import ./visits { bluestem, go_to, obstacles_of, open_plan, windows_of }
 
 with test_tabs
-
-fn open_plan(field: Str) -> BrowserTab {
-  tab = open_tab("/")
-  tab.click("Fields and plans")
-  tab.click(field)
-  tab
-}
 
 test "a longer cleanup runs into the afternoon's smoke" {
   tab = open_plan("Bluestem Eighty")

@@ -1,6 +1,6 @@
 // Steps that the page tests share.
 import json
-import test_tabs { BrowserTab, css, open_blank_tab }
+import test_tabs { BrowserTab, css, open_blank_tab, open_tab }
 import time { Date }
 import ./rules/book { Book }
 import ./rules/compass { Compass }
@@ -10,6 +10,13 @@ import ./rules/land { Field, Land, Member, Place }
 import ./rules/morning { Morning, Reading, Span }
 
 pub fn go_to(tab: BrowserTab, step: Str) { tab.click(css("[role=tab]", showing: step)) }
+
+pub fn open_plan(field: Str) -> BrowserTab {
+  tab = open_tab("/")
+  tab.click("Fields and plans")
+  tab.click(field)
+  tab
+}
 
 // Each of these goes to the last step, and reads back what it says of one field.
 pub fn windows_of(tab: BrowserTab, field_id: Int) -> List<Text> {
