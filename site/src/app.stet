@@ -2,12 +2,18 @@
 import icons { Icon }
 import widgets/dialog
 import widgets/toasts
+import ./rules/book { Book }
 import ./rules/briefing
 import ./state/association
 import ./state/editor
+import ./state/history
 import ./views/banner { Banner }
 import ./views/interview { Interview }
 import ./views/land_editor { LandEditor }
+
+// Every edit goes through Book.revise, so that none can keep the approval of a plan that it
+// changes.
+claim never uses Book.redraw except [Book.revise, history.step_back, history.step_forward]
 
 view Page() {
   <div class="page">

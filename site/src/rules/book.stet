@@ -11,6 +11,20 @@ pub type Book { pub readonly land: Land, pub morning: Morning, next_id: Int }
   claim has_sound_ids(@land, @next_id)
   // An id that has been handed out is never taken back.
   claim every method { @next_id >= old @next_id }
+  // No approval outlasts a change to its plan. Only an undo brings back figures with their date.
+  claim every method except [redraw] { has_sound_approvals(@land, old @land, old @next_id) }
+
+// A field that has an approval date has just come from a file, or has the numbers and winds that it
+// had before.
+spec fn has_sound_approvals(land: Land, before: Land, first_new_id: Int) -> Bool {
+  every field in land.fields {
+    field.plan.approved_until is none or field.id >= first_new_id or any was in before.fields {
+      was.id == field.id
+        and was.plan.limits == field.plan.limits
+        and was.plan.winds == field.plan.winds
+    }
+  }
+}
 
 fn holders(land: Land, id: Int) -> Int {
   land.fields.count(it => it.id == id)
@@ -101,6 +115,9 @@ pub fn Book.redraw(edit self, sketch: Land) -> Bool {
   @land = land
   true
 }
+
+// Takes an edited sketch.
+pub fn Book.revise(edit self, sketch: Land) -> Bool { @redraw(sketch) }
 
 // Returns false if someone of that name is already listed, since they'd be counted twice.
 pub fn Book.add_member(edit self, name: Str) -> Bool {

@@ -44,7 +44,7 @@ pub fn change(make_change: pure fn(edit Land), typed_in: Text? = none) {
   record(book => {
     var edited = copy book.land
     make_change(edit edited)
-    if not book.redraw(edited) { panic("an edit can't make up an id") }
+    if not book.revise(edited) { panic("an edit can't make up an id") }
   }, typed_in)
 }
 
