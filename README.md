@@ -36,6 +36,10 @@ or reloaded tab opens on the one that was last worked in.
 - That wider range is the hour's for smoke, approved winds, downwind edges, firebreaks, cautions and
   the wedge. The forecast's cells stay as typed. The hour's caption says why it's wider, and so does
   an obstacle that the typed direction wouldn't have had, which is listed apart from the others.
+- **Changing any number or wind of a plan clears its approval date,** even if the change is stricter,
+  and the field is blocked until a date is entered again. The form says so first. Afterwards a notice
+  gives the date that was cleared, until there's a new one or the form is left. One Undo brings back
+  the figure and the date. Renaming a field, moving its outline or opening a file keeps the date.
 - A single point, such as S, means just that bearing.
 - Smoke that runs off the sketch is a caution, and doesn't block a window.
 
@@ -68,6 +72,8 @@ These are proved, for every input. That the code doesn't panic on the way is onl
 - A field that later answers could give a window never drops out of the interview. It's asked about
   just while its plan is in force, and the rounds so far leave a long enough run of hours. That
   takes the sketch and the plan as they stand, and after the crew's round, the crew list too.
+- **An edit that changes a plan's numbers or winds clears its date,** and no other edit does. Only
+  undo and redo get past that, and a file's plans are taken as they are.
 - No two things share an id. A new field, place or neighbor gets one that was never handed out and has
   no answers, and so does everything from an opened file.
 - The message for the crew always begins "This is advice, not a permit."
@@ -86,8 +92,8 @@ The proofs stop at these, which are only tested:
   that smoke isn't reported where it can't go.
 - **Inside and outside:** whether a spot is in a field, whether two edges touch, that the outside is
   to the left of each clockwise edge, and smoke that rises from within the boundary.
-- **Undo.** That its steps never reach another book is tested. It starts afresh when the example is
-  reset, or another tab saves a change.
+- **Undo.** That it brings back a plan's figures and date together is tested, and so is that its steps
+  never reach another book. It starts afresh when the example is reset, or another tab saves a change.
 - **Words.** How lists, hours, edges and figures are spelled, that each problem of a rejected field or
   a faulty plan gets its own sentence, and all of the message after its first line. If a plan lacks
   more than three numbers, they're counted and not named.
@@ -119,8 +125,8 @@ about ids in book.stet.
 
 The wedge is a screening sketch, and not a smoke model. The page knows nothing of mixing height, fuel
 moisture, terrain, the night after the burn, burn bans, or anything that isn't on the sketch. It says
-when smoke runs off the sketch, but still offers the window. It takes an approval date on trust, even
-after the plan has been edited.
+when smoke runs off the sketch, but still offers the window. It takes on trust an approval date that's
+typed in, saved earlier or read from a file.
 
 ## Stet's parts
 

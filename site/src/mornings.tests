@@ -56,6 +56,7 @@ test "a look at the example in another tab doesn't take a change to one's own pl
   tab.click("Bluestem Eighty")
   other.click("See the example")
   tab.type("Strongest wind", "9")
+  tab.type("Approved through", "2027-05-15")
   other.click("Use my own fields")
   expect tab.value("Strongest wind") == "9"
   tab.click("This morning")

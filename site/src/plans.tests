@@ -6,6 +6,7 @@ with test_tabs
 test "a longer cleanup runs into the afternoon's smoke" {
   tab = open_plan("Bluestem Eighty")
   tab.type("Time to clean up", "2")
+  tab.type("Approved through", "2027-05-15")
   tab.click("This morning")
   expect windows_of(tab, bluestem) == ["10 AM to 2 PM"]
 }
@@ -13,6 +14,7 @@ test "a longer cleanup runs into the afternoon's smoke" {
 test "a direction that's taken out of the plan rules out the hours that may have it" {
   tab = open_plan("Bluestem Eighty")
   tab.click("SSE")
+  tab.type("Approved through", "2027-05-15")
   tab.click("This morning")
   expect windows_of(tab, bluestem) == ["11 AM to 2 PM"]
 }
@@ -66,8 +68,8 @@ test "from an empty sketch to a window" {
   tab = open_tab("/")
   tab.click("Use my own fields")
   tab.click("Add a field")
-  for (label, text) in whole_plan { tab.type(label, text) }
   tab.click("W")
+  for (label, text) in whole_plan { tab.type(label, text) }
   expect tab.count(css(".flaw")) == 0
 
   tab.click("This morning")

@@ -102,7 +102,7 @@ pub fn Book.draw(edit self, kind: PlaceKind?) -> Int {
   id
 }
 
-// Takes the fields and places of an edited or an earlier sketch. Neither makes anything new, so a
+// Takes the fields and places of a revised or an earlier sketch. Neither makes anything new, so a
 // sketch is refused if an id in it is shared, or wasn't handed out.
 pub fn Book.redraw(edit self, sketch: Land) -> Bool {
   spec wanted = Land { ..sketch, members: old @land.members }
@@ -116,8 +116,31 @@ pub fn Book.redraw(edit self, sketch: Land) -> Bool {
   true
 }
 
-// Takes an edited sketch.
-pub fn Book.revise(edit self, sketch: Land) -> Bool { @redraw(sketch) }
+// Takes an edited sketch, and clears the approval date of each plan that the edit has changed.
+pub fn Book.revise(edit self, sketch: Land) -> Bool {
+  claim if not result { identical(@land, old @land) }
+  claim if result {
+    identical(@land.places, sketch.places)
+      and @land.fields.size == sketch.fields.size
+      and every i, field in sketch.fields {
+        is_as_approved = any was in old @land.fields {
+          was.id == field.id
+            and was.plan.limits == field.plan.limits
+            and was.plan.winds == field.plan.winds
+        }
+
+        identical(@land.fields[i], if is_as_approved { field } else { field.unapproved() })
+      }
+  }
+
+  fields = sketch.fields.map(field => {
+    is_unchanged =
+      @land.fields.any(was => was.id == field.id and was.plan.has_same_terms(field.plan))
+    if is_unchanged { field } else { field.unapproved() }
+  })
+
+  @redraw(Land { ..sketch, fields })
+}
 
 // Returns false if someone of that name is already listed, since they'd be counted twice.
 pub fn Book.add_member(edit self, name: Str) -> Bool {

@@ -26,6 +26,10 @@ pub fn Field.title(self) -> Text {
   if @name.is_blank() { "Unnamed field" } else { @name }
 }
 
+pub fn Field.unapproved(self) -> Field {
+  Field { ..self, plan: Plan { ..@plan, approved_until: none } }
+}
+
 pub fn Place.title(self) -> Text {
   if @name.is_blank() { "Unnamed {@kind.name}" } else { @name }
 }

@@ -52,6 +52,11 @@ pub fn Plan.toggle_wind(edit self, point: Compass) {
   if @winds.has(point) { @winds.retain(other => other != point) } else { @winds.push(point) }
 }
 
+// An approval is for a plan's numbers and winds.
+pub fn Plan.has_same_terms(self, other: Plan) -> Bool {
+  @limits == other.limits and @winds == other.winds
+}
+
 // Why a plan can't be used, whatever the weather.
 pub type Flaw = blank(Term) | no_winds | not_approved | expired(Date)
 

@@ -101,5 +101,5 @@ view Details(id: Int) {
       </div>
     </div>
   }
-  if @field is some(it) { <PlanForm field={it}/> }
+  if @field is some(it) { <PlanForm key={it.id} field={it}/> }
 }

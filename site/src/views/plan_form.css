@@ -7,6 +7,7 @@ h4 {
   text-transform: uppercase;
 }
 
+.forewarning { margin: 0; color: var(--wait); font-size: .875rem; }
 .copy { justify-self: start; }
 
 .limits {

@@ -1,5 +1,7 @@
 // A field's approved plan, to be copied from the paper.
+import locale
 import time { Date }
+import widgets/toasts
 import ../rules/compass { Compass }
 import ../rules/land { Field }
 import ../rules/obstacles { describe_flaws }
@@ -26,8 +28,28 @@ fn copy_limits(id: Int, from: Plan) {
 pub view PlanForm(field: Field) {
   live others = editor.land.fields.filter(it => it.id != field.id and not it.plan.limits.is_empty())
 
+  // The plan as it was when its date last changed.
+  var dated = field.plan
+
+  // The date is far below most of the numbers. So a notice says that an edit has cleared it, and
+  // stays until there's a date again, or the form is left.
+  task tell_of_clearing {
+    restart on field.plan.approved_until
+
+    was = replace(edit @dated, field.plan)
+    last_day = was.approved_until else return
+    if field.plan.approved_until is not none or field.plan.has_same_terms(was) { return }
+    notice = "The approval date was cleared. It was {locale.date(last_day, :long)}."
+    if await toasts.show_with_button(notice, "Enter a date", kind: :warning, duration: 0s) {
+      Window.focus("approval")
+    }
+  }
+
   <div class="field-card">
     <h3>"The approved plan"</h3>
+    <p class="forewarning">
+      "Changing any number or wind clears the approval date, even if the change is stricter."
+    </p>
     if field.plan.limits.is_empty() and @others.last() is some(other) {
       <button class="small copy" on.click={copy_limits(field.id, other.plan)}>
         "Start from the plan for {other.title()}"
@@ -39,6 +61,7 @@ pub view PlanForm(field: Field) {
     <label class="approval">
       "Approved through"
       <input
+        id="approval"
         type="date"
         value={field.plan.approved_until.map(day => "{day}") else ""}
         on.input={change_plan(
