@@ -6,7 +6,13 @@ import ./morning { Hour, Morning }
 // Minutes since midnight.
 pub type Minute = Int where 0 <= it < 24 * 60
 
-pub data Day { morning: Morning, now: Minute, places: List<Place>, members: List<Member> }
+pub data Day {
+  morning: Morning,
+  now: Minute,
+  fields: List<Field>,
+  places: List<Place>,
+  members: List<Member>,
+}
 
 // An hour that has begun is too late to light in, so it's no longer asked about.
 pub fn Day.first_hour(self) -> Hour {

@@ -1,5 +1,6 @@
 // What it means for a window to be on offer, written out from the brief. None of this runs: it's
 // what `verdict.judge` is proved against, so it's kept apart from the code that does the judging.
+import unicode
 import ./compass { Compass, WindRange }
 import ./day { Day }
 import ./land { Field }
@@ -21,6 +22,13 @@ pub spec fn is_whole(plan: Plan) -> Bool {
 
 pub spec fn plan_is_in_force(day: Day, plan: Plan) -> Bool {
   is_whole(plan) and plan.approved_until is some(last_day) and day.morning.date <= last_day
+}
+
+// No other field goes by the name that the crew reads, whatever its capitals and outer spaces.
+pub spec fn has_its_own_name(day: Day, field: Field) -> Bool {
+  every other in day.fields {
+    other.id == field.id or unicode.name_key(other.title()) != unicode.name_key(field.title())
+  }
 }
 
 pub spec fn all_is_answered(day: Day, field: Field) -> Bool {

@@ -3,7 +3,9 @@ import ./day { Day, Gap, Round }
 import ./land { Field }
 import ./plan { Flaw }
 import ./problems { Problem, problems_at, round_of }
-import ./promise { can_be_judged, does_no_harm, hour_meets_plan, may_light, plan_is_in_force }
+import ./promise {
+  can_be_judged, does_no_harm, has_its_own_name, hour_meets_plan, may_light, plan_is_in_force,
+}
 
 pub data Check { key hour: Int, problems: List<Problem> }
 
@@ -188,6 +190,9 @@ pub fn judge(day: Day, field: Field) -> Verdict {
 
   // Whatever the plan says, no fire is offered that would be left alone or put smoke on a place.
   claim every start in result.starts() { does_no_harm(day, field, start) }
+
+  // Nor is one offered under a name that could send the crew to another field.
+  claim result.starts().is_empty() or has_its_own_name(day, field)
 
   // A field is never turned down without a reason.
   claim match result.outcome {

@@ -46,6 +46,7 @@ pub live edition = (@is_example, @replacements)
 pub live day = Day {
   morning: @morning,
   now: if @is_example { example.minute } else { clock.minute },
+  fields: @land.fields,
   places: @land.places,
   members: @land.members,
 }
