@@ -40,6 +40,9 @@ or reloaded tab opens on the one that was last worked in.
   and the field is blocked until a date is entered again. The form says so first. Afterwards a notice
   gives the date that was cleared, until there's a new one or the form is left. One Undo brings back
   the figure and the date. Renaming a field, moving its outline or opening a file keeps the date.
+- **Fields that share a name are all "Not today"** until they differ, ignoring capitals and spaces at
+  either end. Two unnamed fields share one. That's their only obstacle, and it says to rename one, as
+  does the editor. Their answers and approvals are kept, and a saved sketch that has them still opens.
 - A single point, such as S, means just that bearing.
 - Smoke that runs off the sketch is a caution, and doesn't block a window.
 
@@ -49,11 +52,12 @@ These are proved, for every input. That the code doesn't panic on the way is onl
 
 - **A window is offered only if every hour of it, cleanup included, meets that field's plan,** for
   temperature, humidity, wind, gusts, wind direction, smoke, crew, water and firebreaks. Every window
-  that does is offered, if it lies in the hours asked about and hasn't begun, and the next rule doesn't
-  block its field.
+  that does is offered, if it lies in the hours asked about and hasn't begun, and the next two rules
+  don't block its field.
 - **A missing answer blocks a field.** That's a blank in the forecast, a neighbor who hasn't replied,
   the field's water, any of its firebreaks, or any part of its plan. So does an approval that has run
   out. A morning's answers are blank on any other date.
+- **No field is offered a window while another has its name.**
 - **An offered window puts no smoke on a place, and has no narrow break downwind,** in any wind
   that's stated for one of its hours, or is on a shortest way from there to the next hour's, if that
   hour is asked about. In a calm, that's any wind at all. No road or home is in the field, and no
@@ -70,8 +74,9 @@ These are proved, for every input. That the code doesn't panic on the way is onl
   just when it has a window. If it's waiting, every missing hour, reply, water figure and firebreak is
   in the list that its sentence is made from.
 - A field that later answers could give a window never drops out of the interview. It's asked about
-  just while its plan is in force, and the rounds so far leave a long enough run of hours. That
-  takes the sketch and the plan as they stand, and after the crew's round, the crew list too.
+  just while its name is its own, its plan is in force, and the rounds so far leave a long enough run
+  of hours. That takes the sketch and the plan as they stand, and after the crew's round, the crew
+  list too.
 - **An edit that changes a plan's numbers or winds clears its date,** and no other edit does. Only
   undo and redo get past that, and a file's plans are taken as they are.
 - No two things share an id. A new field, place or neighbor gets one that was never handed out and has
@@ -94,7 +99,8 @@ The proofs stop at these, which are only tested:
   to the left of each clockwise edge, and smoke that rises from within the boundary.
 - **Undo.** That it brings back a plan's figures and date together is tested, and so is that its steps
   never reach another book. It starts afresh when the example is reset, or another tab saves a change.
-- **Words.** How lists, hours, edges and figures are spelled, that each problem of a rejected field or
+- **Names.** Which spellings count as the same name.
+- **Words.** Which obstacles are put down to a shift or a calm, how lists, hours, edges and figures are spelled, that each problem of a rejected field or
   a faulty plan gets its own sentence, and all of the message after its first line. If a plan lacks
   more than three numbers, they're counted and not named.
 - **The page:** reading what's typed, the clock, saving, the drawings, the editor, and that each screen

@@ -120,6 +120,8 @@ h2, h3 { font-family: var(--font-heading); }
   overflow-wrap: anywhere;
 }
 
+.flaw { margin: 0; color: var(--stop); font-size: .875rem; }
+
 .standing {
   flex: none;
   color: var(--standing);

@@ -1,4 +1,5 @@
 // Everything that a field is judged against, and what's still to be asked about it.
+import unicode
 import ./compass { WindRange, variable_wind }
 import ./land { Field, Member, Place }
 import ./morning { Hour, Morning }
@@ -71,6 +72,12 @@ pub fn Day.crew_at(self, hour: Int) -> Int {
   })
 
   @members.count(member => @morning.is_coming(member.id, hour))
+}
+
+// The crew knows a field by its title, so two with no name share one.
+pub fn Day.has_namesake(self, field: Field) -> Bool {
+  name = unicode.name_key(field.title())
+  @fields.any(other => other.id != field.id and unicode.name_key(other.title()) == name)
 }
 
 pub fn Day.undecided(self) -> List<Member> {

@@ -24,6 +24,7 @@ spec fn keeps_the_forecast(later: Day, day: Day) -> Bool {
   later.morning.date == day.morning.date
     and later.morning.hours == day.morning.hours
     and later.now >= day.now
+    and identical(later.fields, day.fields)
     and identical(later.places, day.places)
     and every hour: Int {
       fills_in(later.morning.reading(hour), day.morning.reading(hour))

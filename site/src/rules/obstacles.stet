@@ -218,12 +218,14 @@ pub fn describe_flaws(flaws: [Flaw]) -> List<Text> {
   sentences
 }
 
+pub const rename_one = "Another field has the same name. Rename one of them."
+
 pub fn obstacles(day: Day, verdict: Verdict) -> List<Obstacle> {
   claim match verdict.outcome {
     :windows(_) => result.is_empty()
     :waiting(gaps) => gaps.is_empty() or not result.is_empty()
     :ruled_out(run) => not run.any(check => not check.problems.is_empty()) or not result.is_empty()
-    :too_few_hours(_) => not result.is_empty()
+    :too_few_hours(_) | :shared_name => not result.is_empty()
     :unusable_plan(flaws) => flaws.is_empty() or not result.is_empty()
   }
 
@@ -236,6 +238,7 @@ pub fn obstacles(day: Day, verdict: Verdict) -> List<Obstacle> {
     :windows(_) => []
     :waiting(gaps) => describe_gaps(field, gaps).map(what => Obstacle { what })
     :unusable_plan(flaws) => describe_flaws(flaws).map(what => Obstacle { what })
+    :shared_name => [Obstacle { what: rename_one }]
     :too_few_hours(needed) => {
       left = amount(verdict.checks.size, "hours")
       [

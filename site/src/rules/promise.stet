@@ -85,7 +85,8 @@ pub spec fn hour_meets_plan(day: Day, field: Field, hour: Int) -> Bool {
 // The field may be lit at the hour `start`: that hasn't passed, nothing is unanswered, and every
 // hour to the end of cleanup is in the forecast and meets the plan.
 pub spec fn may_light(day: Day, field: Field, start: Int) -> Bool {
-  plan_is_in_force(day, field.plan)
+  has_its_own_name(day, field)
+    and plan_is_in_force(day, field.plan)
     and all_is_answered(day, field)
     and field.plan.limit(:burn_hours) is some(burn)
     and field.plan.limit(:cleanup_hours) is some(cleanup)

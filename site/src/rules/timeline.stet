@@ -36,7 +36,7 @@ pub fn Mark.is_problem(self) -> Bool { self is not :in_window | :no_window | :un
 // An hour with several problems shows its first.
 pub fn mark(verdict: Verdict, check: Check) -> Mark {
   if check.problems.first() is some(problem) { return mark_of(problem) }
-  if verdict.outcome is :unusable_plan(_) | :waiting(_) { return :unknown }
+  if verdict.outcome is :unusable_plan(_) | :shared_name | :waiting(_) { return :unknown }
   if is_in_a_window(verdict, check.hour) { :in_window } else { :no_window }
 }
 

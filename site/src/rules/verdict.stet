@@ -18,6 +18,7 @@ pub type Outcome =
   | ruled_out(closest: List<Check>)
   | too_few_hours(needed: Int)
   | unusable_plan(List<Flaw>)
+  | shared_name
 
 pub data Verdict { field: Field, checks: List<Check>, outcome: Outcome }
 
@@ -130,7 +131,8 @@ fn closest_run(checks: [Check], length: Int) -> Int {
 
 pub spec fn is_still_possible(day: Day, field: Field, checks: [Check], round: Round) -> Bool {
   opaque
-  plan_is_in_force(day, field.plan)
+  has_its_own_name(day, field)
+    and plan_is_in_force(day, field.plan)
     and field.plan.hours_needed() is some(length)
     and any first: Int { run_passes(checks, first, length, round) }
 }
@@ -151,6 +153,9 @@ fn decide(day: Day, field: Field, checks: [Check]) -> Outcome {
   }
 
   claim if result is :waiting(open) { day.lacks_only(open, field) }
+  claim (result is :shared_name) != has_its_own_name(day, field)
+
+  if day.has_namesake(field) { return :shared_name }
 
   flaws = field.plan.flaws(day.morning.date)
   if not flaws.is_empty() { return :unusable_plan(flaws) }
@@ -201,6 +206,7 @@ pub fn judge(day: Day, field: Field) -> Verdict {
     :ruled_out(run) => run.any(check => not check.problems.is_empty())
     :too_few_hours(needed) => needed > day.end_hour() - day.first_hour()
     :unusable_plan(flaws) => not flaws.is_empty()
+    :shared_name => not has_its_own_name(day, field)
   }
 
   claim if result.outcome is :waiting(gaps) { day.lacks_only(gaps, field) }
@@ -223,7 +229,7 @@ pub fn Verdict.survives(self, round: Round) -> Bool {
 
   match @outcome {
     :windows(_) | :waiting(_) => true
-    :too_few_hours(_) | :unusable_plan(_) => false
+    :too_few_hours(_) | :unusable_plan(_) | :shared_name => false
     :ruled_out(run) => Round.all[..=Int(round)].all(asked => hours_lost(run, asked) == 0)
   }
 }

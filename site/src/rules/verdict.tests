@@ -73,3 +73,16 @@ test "a field stays in the interview while those who haven't replied could make 
   day.morning.replies[2] = :away
   expect judge(day, forty()).survives(:forecast) and not judge(day, forty()).survives(:crew)
 }
+
+fn is_blocked(name: Str, other_name: Str) -> Bool {
+  field = Field { ..forty(), name }
+  day = Day { ..fine_day(), fields: [Field { ..forty(), id: 7, name: other_name }, field] }
+  judge(day, field).outcome == :shared_name
+}
+
+test "names are compared as the crew reads them, ignoring capitals and spaces at either end" {
+  expect is_blocked("North", " NORTH  ") and is_blocked("Étang", "étang")
+  expect is_blocked("", "  ") and is_blocked("", "unnamed field")
+  expect not is_blocked("North", "North Two") and not is_blocked("North", "")
+  expect not is_blocked("Olson home", "Forty")
+}

@@ -33,6 +33,11 @@ fn open_plan(field_id: Int) {
   editor.set_open(true)
 }
 
+fn open_name(field_id: Int) {
+  open_plan(field_id)
+  Window.focus("name")
+}
+
 pub view Answer() {
   <hgroup>
     <h2>{headline(association.verdicts)}</h2>
@@ -132,6 +137,13 @@ view NextMove(verdict: Verdict) {
         on.click={open_plan(@id)}
       >
         "Open the plan"
+      </button>
+      :shared_name => <button
+        class="link"
+        aria-label="Rename it: {@name}"
+        on.click={open_name(@id)}
+      >
+        "Rename it"
       </button>
       :too_few_hours(_) => <button
         class="link"

@@ -2,6 +2,7 @@
 import icons { Icon }
 import ../rules/drawing { remove_corner, rename }
 import ../rules/land { Field, Land, PlaceKind }
+import ../rules/obstacles { rename_one }
 import ../rules/words { edge_letter }
 import ../state/association
 import ../state/editor
@@ -90,6 +91,9 @@ view Details(id: Int) {
           on.input={history.change(it => rename(edit it, id, value), typed_in: "name {id}")}
         />
       </label>
+      if @field is some(it) and association.day.has_namesake(it) {
+        <p class="flaw" role="status">{rename_one}</p>
+      }
       if @field is some(it) { <p class="help size">{measurements(it)}</p> }
       <div class="row">
         <button class="small" on.click={editor.remove(id)}>

@@ -28,7 +28,6 @@ h4 {
 .limit > :global(:not(small)) { grid-column: auto; }
 .approval { margin-top: .4rem; }
 .approval input { width: 11rem; }
-.flaw { margin: 0; color: var(--stop); font-size: .875rem; }
 
 .rose {
   position: relative;
