@@ -1,5 +1,8 @@
 // Undo doesn't outlast a reload, so nothing takes a field or its plan away without a yes.
-import test_tabs { css, open_tab }
+import json { Json }
+import test_tabs { BrowserTab, css, open_tab }
+import ./rules/book { Book }
+import ./rules/plan { Term }
 import ./visits { go_to, open_plan }
 
 with test_tabs
@@ -47,4 +50,39 @@ test "a reset doesn't ask if only the morning's answers have changed" {
   expect tab.count(css("dialog")) == 0
   go_to(tab, "Forecast")
   expect tab.value("Wind at 9 AM") == "6"
+}
+
+data Stored { example: Book }
+Stored is Json
+
+fn saved_numbers(tab: BrowserTab) -> List<(Int, Map<Term, Int>)> {
+  stored = json.decode<Stored>(tab.stored(:local, "burn-association") else panic("nothing's saved"))
+  stored.example.land.fields.map(field => (field.id, field.plan.limits))
+}
+
+// It finds the buttons on the screen, so one that's added later is tried too.
+test "no one press of a button in the editor loses a field or its plan's numbers" {
+  set_time_limit(120s)
+  tab = open_plan("Add a field")
+  tab.click("Start from the plan for Larkspur Hill")
+  tab.reload()
+  (saved, drawn) = (tab.stored(:local, "burn-association"), saved_numbers(tab))
+  tab.click("Fields and plans")
+  tab.click("Unnamed field")
+  labels = tab.texts(css("button:enabled")).filter(label => not label.is_empty())
+  expect drawn.size == 6 and labels.size > 30
+
+  var harmful = List<Text>()
+  for label in labels {
+    tab.click(css("button", text: label))
+    left = saved_numbers(tab)
+    if not drawn.all(field => left.has(field)) { harmful.push(label) }
+
+    tab.store(:local, "burn-association", saved)
+    tab.reload()
+    tab.click("Fields and plans")
+    tab.click("Unnamed field")
+  }
+
+  expect harmful == []
 }
