@@ -43,6 +43,8 @@ or reloaded tab opens on the one that was last worked in.
 - **Fields that share a name are all "Not today"** until they differ, ignoring capitals and spaces at
   either end. Two unnamed fields share one. That's their only obstacle, and it says to rename one, as
   does the editor. Their answers and approvals are kept, and a saved sketch that has them still opens.
+- **Removing a field asks first,** and names it. Undo still brings it back. **Reset the example** asks
+  first if the example's sketch or plans have been changed.
 - A single point, such as S, means just that bearing.
 - Smoke that runs off the sketch is a caution, and doesn't block a window.
 

@@ -130,6 +130,7 @@ test "undo brings back a removed field, with its plan and its answers" {
   expect tab.is_disabled("Undo")
   tab.click("Bluestem Eighty")
   tab.click("Remove from the sketch")
+  tab.click("Remove")
   tab.click("Undo")
   tab.click("Redo")
   expect not tab.is_visible("Bluestem Eighty")
@@ -172,9 +173,12 @@ test "redo doesn't reach across a reset of the example, in this tab or another" 
 
 test "undo doesn't bring the example's fields into one's own, though both sketches are empty" {
   tab = open_editor()
-  for name in tab.texts(css(".thing")) {
+  for i, name in tab.texts(css(".thing")) {
     tab.click(name)
     tab.click("Remove from the sketch")
+
+    // The five fields come first, and only they are asked about.
+    if i < 5 { tab.click("Remove") }
   }
 
   expect not tab.is_disabled("Undo")

@@ -53,6 +53,10 @@ pub live day = Day {
 
 pub live verdicts = @land.fields.map(field => judge(@day, field))
 
+// Whether a reset would lose anything that was drawn, or copied into a plan.
+pub live is_example_redrawn = @store.value.example.land.fields != first_visit.example.land.fields
+  or @store.value.example.land.places != first_visit.example.land.places
+
 // Every change goes through here, so no answer is ever added to another day's.
 pub fn change<R: Owned>(make_change: pure fn(edit Book) -> R) -> R {
   (date, shows_example) = (@today, @is_example)

@@ -1,5 +1,6 @@
 // Says whose fields these are, and what day it is.
 import locale
+import widgets/dialog
 import ../state/association
 import ../state/editor
 
@@ -8,6 +9,24 @@ fn switch_to(is_example: Bool) {
   association.show_example(is_example)
   editor.select(none)
   editor.set_open(association.land.fields.is_empty())
+}
+
+action reset_example() {
+  skip if running
+
+  if association.is_example_redrawn {
+    detail = "Your changes to its sketch and plans will be lost, and that can't be undone."
+    if not await dialog.confirm(
+      "Reset the example?",
+      detail: detail,
+      accept: "Reset",
+      is_destructive: true,
+    ) {
+      return
+    }
+  }
+
+  association.reset_example()
 }
 
 pub view Banner() {
@@ -22,9 +41,7 @@ pub view Banner() {
         <strong>"This is a made-up example,"</strong>
         " at 7 AM on an April morning. Change any answer, and watch the smoke and the windows follow."
       </p>
-      <button class="small ghost" on.click={association.reset_example()}>
-        "Reset the example"
-      </button>
+      <button class="small ghost" on.click={reset_example()}>"Reset the example"</button>
       <button class="small switch" on.click={switch_to(false)}>"Use my own fields"</button>
     </div>
   } else {

@@ -1,5 +1,6 @@
 // Where an association draws its fields, and the roads and homes that smoke has to stay off.
 import icons { Icon }
+import widgets/dialog
 import ../rules/drawing { remove_corner, rename }
 import ../rules/land { Field, Land, PlaceKind }
 import ../rules/obstacles { rename_one }
@@ -14,6 +15,24 @@ import ./sketch_editor { SketchEditor }
 fn add(kind: PlaceKind?) {
   editor.add(kind)
   Window.focus("name")
+}
+
+action remove(id: Int) {
+  skip if running
+
+  if association.land.field(id) is some(field) {
+    detail = "Its plan goes with it. Undo brings both back, but not after a reload."
+    if not await dialog.confirm(
+      "Remove {field.title()}?",
+      detail: detail,
+      accept: "Remove",
+      is_destructive: true,
+    ) {
+      return
+    }
+  }
+
+  editor.remove(id)
 }
 
 fn can_lose_corner(take land: Land, id: Int, at: Int) -> Bool {
@@ -96,7 +115,7 @@ view Details(id: Int) {
       }
       if @field is some(it) { <p class="help size">{measurements(it)}</p> }
       <div class="row">
-        <button class="small" on.click={editor.remove(id)}>
+        <button class="small" on.click={remove(id)}>
           <Icon name={icons.trash}/>"Remove from the sketch"
         </button>
         if editor.corner is some(at) and can_lose_corner(editor.land, id, at) {
