@@ -1,6 +1,6 @@
 // Reads back what's drawn, since a picture can be wrong while every sentence beside it is right.
 import test_tabs { BrowserTab, css, open_tab }
-import ./visits { go_to }
+import ./visits { creek, go_to }
 
 with test_tabs
 
@@ -71,4 +71,13 @@ test "good hours that are too few for a window aren't marked as one" {
   tab.type("Gusts at 1 PM", "25")
   expect tab.is_visible("Bluestem Eighty at 12 PM: In a window")
   expect tab.is_visible("Bluestem Eighty at 2 PM: Too short a spell")
+}
+
+const zoom_buttons: List<Text> = ["Zoom in", "Zoom out", "Show all"]
+
+test "on a phone, the zoom buttons don't cover Creek Bottom" {
+  tab = open_tab("/")
+  tab.resize(390, 800)
+  field = tab.bounding_box(css("polygon[data-field='{creek}']"))
+  expect zoom_buttons.all(button => not tab.bounding_box(button).overlaps(field))
 }
