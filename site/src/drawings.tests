@@ -81,3 +81,17 @@ test "on a phone, the zoom buttons don't cover Creek Bottom" {
   field = tab.bounding_box(css("polygon[data-field='{creek}']"))
   expect zoom_buttons.all(button => not tab.bounding_box(button).overlaps(field))
 }
+
+// A field may be drawn anywhere, and zooming moves any part of the sketch to any part of its frame.
+test "the zoom buttons are outside the sketch's frame, on either screen and at any width" {
+  tab = open_tab("/")
+  for screen in ["This morning", "Fields and plans"] {
+    tab.click(screen)
+    for width in [320, 390, 768, 1300] {
+      tab.resize(width, 800)
+      frame = tab.bounding_box(css(".zoomable-frame"))
+      expect (frame.height - tab.bounding_box(css(".sketch")).height).abs() < 1.0
+      expect zoom_buttons.filter(button => tab.bounding_box(button).overlaps(frame)) == []
+    }
+  }
+}
