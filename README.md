@@ -45,6 +45,7 @@ or reloaded tab opens on the one that was last worked in.
   does the editor. Their answers and approvals are kept, and a saved sketch that has them still opens.
 - **Removing a field asks first,** and names it. Undo still brings it back. **Reset the example** asks
   first if the example's sketch or plans have been changed.
+- The zoom buttons are under the sketch, and never over it.
 - A single point, such as S, means just that bearing.
 - Smoke that runs off the sketch is a caution, and doesn't block a window.
 

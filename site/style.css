@@ -32,7 +32,7 @@ h2, h3 { font-family: var(--font-heading); }
   display: flex;
   flex-direction: column;
   gap: 1rem;
-  max-width: clamp(77rem, 150dvh - 4rem, 100rem);
+  max-width: clamp(77rem, 150dvh - 8rem, 100rem);
   min-height: 100dvh;
   margin: 0 auto;
   padding: .9rem 1.5rem;
@@ -96,6 +96,15 @@ h2, h3 { font-family: var(--font-heading); }
 }
 
 .map .sketch { display: block; width: 100%; height: auto; }
+
+/* A field may be drawn in any corner, so the buttons have a row of their own. */
+.map .zoomable-buttons {
+  position: static;
+  justify-content: end;
+  padding: .25rem;
+  border-top: 1px solid var(--border);
+  background: var(--card);
+}
 
 .field-card {
   display: grid;
@@ -168,6 +177,6 @@ h2, h3 { font-family: var(--font-heading); }
     print-color-adjust: exact;
   }
 
-  .masthead nav, [role="tablist"], .screen-only { display: none; }
+  .masthead nav, [role="tablist"], .map .zoomable-buttons, .screen-only { display: none; }
   .print-only { display: inline; }
 }
