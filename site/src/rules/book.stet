@@ -118,6 +118,7 @@ pub fn Book.redraw(edit self, sketch: Land) -> Bool {
 
 // Takes an edited sketch, and clears the approval date of each plan that the edit has changed.
 pub fn Book.revise(edit self, sketch: Land) -> Bool {
+  claim result == has_sound_ids(Land { ..sketch, members: old @land.members }, old @next_id)
   claim if not result { identical(@land, old @land) }
   claim if result {
     identical(@land.places, sketch.places)

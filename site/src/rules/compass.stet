@@ -46,7 +46,11 @@ pub const variable_wind = WindRange { first: :n, width: compass_points }
 
 pub fn WindRange.is_variable(self) -> Bool { @width == compass_points }
 
-pub fn WindRange.last(self) -> Compass { @first.turned(@width) }
+pub fn WindRange.last(self) -> Compass {
+  claim Int(result) == (Int(@first) + @width) % 16
+
+  @first.turned(@width)
+}
 
 pub fn WindRange.includes(self, point: Compass) -> Bool {
   // The second case is a range that has carried on past north.
