@@ -205,14 +205,13 @@ pub proof fn a_wider_wind_keeps_an_edge_downwind(edge: Segment, part: WindRange,
       is_downwind(edge, whole)
     }
   } by {
+    // The wider range has the same breeze, though its number may be a full turn off.
     spec same = Breeze {
       ..breeze,
       step: first_heading(whole) + (breeze.step - first_heading(whole)).floor_mod(slice_count),
     }
 
     prove ray(same.step) == ray(breeze.step) and ray(same.step + 1) == ray(breeze.step + 1)
-    prove if whole.covers(part) and breeze.is_in(part) { same.is_in(whole) }
-    prove same.blows_out_across(edge) == breeze.blows_out_across(edge)
   }
 }
 
