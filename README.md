@@ -38,8 +38,9 @@ or reloaded tab opens on the one that was last worked in.
   an obstacle that the typed direction wouldn't have had, which is listed apart from the others.
 - **Changing any number or wind of a plan clears its approval date,** even if the change is stricter,
   and the field is blocked until a date is entered again. The form says so first. Afterwards a notice
-  gives the date that was cleared, until there's a new one or the form is left. One Undo brings back
-  the figure and the date. Renaming a field, moving its outline or opening a file keeps the date.
+  gives the date that was cleared, until it's dismissed, there's a date again, or the form is left. One
+  Undo brings back the figure and the date. Renaming a field, moving its outline or opening a file
+  keeps the date.
 - **Fields that share a name are all "Not today"** until they differ, ignoring capitals and spaces at
   either end. Two unnamed fields share one. That's their only obstacle, and it says to rename one, as
   does the editor. Their answers and approvals are kept, and a saved sketch that has them still opens.
@@ -103,17 +104,17 @@ The proofs stop at these, which are only tested:
 - **Undo.** That it brings back a plan's figures and date together is tested, and so is that its steps
   never reach another book. It starts afresh when the example is reset, or another tab saves a change.
 - **Names.** Which spellings count as the same name.
-- **Words.** Which obstacles are put down to a shift or a calm, how lists, hours, edges and figures are spelled, that each problem of a rejected field or
-  a faulty plan gets its own sentence, and all of the message after its first line. If a plan lacks
-  more than three numbers, they're counted and not named.
-- **The page:** reading what's typed, the clock, saving, the drawings, the editor, and that each screen
-  shows what the rules worked out. Each screen has the warning. In print it's above the first
-  window, and at the foot of every sheet with the date. The tests scroll in place of paging, so after
-  a change to the print styles, print a long answer and look at it.
+- **Words.** How lists, hours, edges and figures are spelled, that each problem of a rejected field or
+  a faulty plan gets its own sentence, which of them are put down to a shift or a calm, and all of the
+  message after its first line. If a plan lacks more than three numbers, they're counted and not named.
+- **The page:** reading what's typed, the clock, saving, the drawings, the editor, its notice and its
+  questions, and that each screen shows what the rules worked out. Each screen has the warning. In
+  print it's above the first window, and at the foot of every sheet with the date. The tests scroll in
+  place of paging, so after a change to the print styles, print a long answer and look at it.
 
 In site/src/rules, promise.stet says exactly what a window means, and verdict.stet is proved against
-it. The smoke's proofs are in smoke_proofs.stet, the interview's in interview_proofs.stet, and those
-about ids in book.stet.
+it. The smoke's proofs are in smoke_proofs.stet, the interview's in interview_proofs.stet, those about
+a shift in compass.stet, and those about ids and approvals in book.stet.
 
 ## What the brief left open
 

@@ -160,7 +160,7 @@ pub fn break_needed(day: Day, verdict: Verdict, edge: Segment) -> Text {
   downwind = plan.limit(governing_break(plan, true)) else return ""
   hours = fair_checks(verdict)
     .map(check => check.hour)
-    .filter(hour => { day.wind_at(hour) is some(wind) and is_downwind(edge, wind) })
+    .filter(hour => day.wind_at(hour) is some(wind) and is_downwind(edge, wind))
 
   if hours.is_empty() {
     "Needs {usual} ft"

@@ -7,8 +7,8 @@ import ./geometry {
 import ./land { Field }
 import ./promise { is_in_window, may_swing_through }
 import ./smoke {
-  Drift, Reach, SliceNumber, a_wider_wind_keeps_an_edge_downwind, along, east, south, is_downwind,
-  slice_count, ray, ray_scale, smoke_reaches, smoky_slices,
+  Drift, Reach, SliceNumber, a_wider_wind_keeps_an_edge_downwind, along, east, is_downwind, ray,
+  ray_scale, slice_count, smoke_reaches, smoky_slices, south,
 }
 import ./verdict { judge }
 
