@@ -34,8 +34,8 @@ or reloaded tab opens on the one that was last worked in.
 - **An hour with 0 mph of wind counts as VAR,** whatever was typed, and whether or not it shifts. A
   blank direction is still a missing answer.
 - That wider range is the hour's for smoke, approved winds, downwind edges, firebreaks, cautions and
-  the wedge. The forecast's cells stay as typed. The hour's caption says why it's wider, and so does
-  an obstacle that the typed direction wouldn't have had, which is listed apart from the others.
+  the wedge. The forecast's cells stay as typed. The hour's caption says once why it's wider. So does
+  each obstacle in the Answer that the typed direction wouldn't have had, which is listed apart.
 - **Changing any number or wind of a plan clears its approval date,** even if the change is stricter,
   and the field is blocked until a date is entered again. The form says so first. Afterwards a notice
   gives the date that was cleared, until it's dismissed, there's a date again, or the form is left. One
@@ -49,6 +49,34 @@ or reloaded tab opens on the one that was last worked in.
 - The zoom buttons are under the sketch, and never over it.
 - A single point, such as S, means just that bearing.
 - Smoke that runs off the sketch is a caution, and doesn't block a window.
+
+### The schedule, and what's been burned
+
+- **Last burned** is a date on each field. A blank means never, and isn't a missing answer. Changing it
+  keeps the plan's approval. If it's fewer than 180 days ago, today or later, the field stands as
+  "Burned": it shows the date, has no window, and isn't asked about.
+- **Time to move** between fields is 0 to 3 whole hours, and 1 at first. It and the dates are kept
+  overnight, and in saved files.
+- **The suggested schedule** has at most one offered window for each field. The next lighting is no
+  sooner than the end of cleanup plus the time to move. Candidates are ranked by Last burned: never
+  first, then oldest, with ties in the order of the list. Going down the ranks, a field is taken if it
+  can fit with all those already taken, using any of their windows. Then each, in rank order, gets its
+  earliest window that lets the rest fit.
+- The burns are listed by time, each with its hours, cleanup, downwind edges, any caution, and who's
+  there. The schedule says why each other candidate is left off, and names any field whose answer may
+  change it. The strip marks the scheduled hours.
+- **You can choose one offered window for a field, or leave the field out,** and take either back.
+  Choices are placed before the ranks, newest first. One that isn't offered just now, or clashes with a
+  newer one that was placed, is set aside, and the schedule says so. Its field is then ranked as usual,
+  and the choice returns when it can.
+- **Any field can be marked as lit.** That sets Last burned to today, and unmarking puts the old date
+  back. The mark has an hour when the crew will be done, which can be changed. It begins as the time
+  now plus the plan's burn and cleanup, rounded up, or midnight if that's sooner or either is blank. No
+  window begins before the latest such hour plus the time to move, and a field that only this rules out
+  says where the crew is, and until when. Lit fields head the schedule. Undo leaves a mark alone.
+- Choices, leaving out and marks are blank on any other date.
+- The message and the printout give the schedule after the warning and the date. Every field follows,
+  with its windows called alternatives.
 
 ## The rules that it keeps
 
