@@ -29,7 +29,7 @@ test "a shifting hour's wedge is drawn for the whole shift, and its cell stays a
   expect tab.texts(css(".caption p")) == [
     "Wind from SE-SW. Downwind: A (north), B (east) and D (west).",
     "The wind is shifting from SE to SW.",
-    "Smoke may reach the school. The wind is shifting from SE to SW.",
+    "Smoke may reach the school.",
   ]
   expect tab.texts(css(".in-smoke")) == ["the school"]
   expect tab.value("Direction at 10 AM") == "SE"
@@ -87,7 +87,7 @@ test "no window is offered in a calm that could let smoke drift over a school" {
   expect tab.texts(css(".caption p")) == [
     "Wind from any direction. Downwind: A (north), B (east), C (south) and D (west).",
     "The air is calm.",
-    "Smoke may reach the school. The air is calm.",
+    "Smoke may reach the school.",
   ]
 
   go_to(tab, "Forecast")
@@ -98,4 +98,11 @@ test "no window is offered in a calm that could let smoke drift over a school" {
   go_to(tab, "Forecast")
   tab.type("Direction at 9 AM", "")
   expect obstacles_of(tab, north) == ["The forecast isn't complete for 9 AM to 10 AM."]
+}
+
+test "a caption gives a shift once, however many problems it causes" {
+  tab = open_winds("S S S N N N", places: [school()])
+  tab.click("Show 11 AM")
+  expect tab.count(css(".caption .problem")) == 2
+  expect tab.texts(css(".caption p")).count(it => it.contains("The wind is shifting")) == 1
 }

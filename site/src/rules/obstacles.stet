@@ -97,7 +97,7 @@ pub fn describe_widening(widening: Widening) -> Text {
 }
 
 fn describe(day: Day, field: Field, run: [Check], trouble: Trouble) -> Text {
-  sentence = match trouble.problem {
+  match trouble.problem {
     :outside(term, found) => {
       (opening, verb) = shortfall(term)
       stuff = if term == :water { " of water" } else { "" }
@@ -119,11 +119,14 @@ fn describe(day: Day, field: Field, run: [Check], trouble: Trouble) -> Text {
       "Edge {edge_name(field.outline, edge)}{lie} {state}. The plan needs {limit_of(field.plan, term)}."
     }
   }
+}
 
+fn describe_with_cause(day: Day, field: Field, run: [Check], trouble: Trouble) -> Text {
+  sentence = describe(day, field, run, trouble)
   if trouble.cause is some(cause) { "{sentence} {describe_widening(cause)}" } else { sentence }
 }
 
-// What's wrong in one hour.
+// What's wrong in one hour. Its caption has already said why the wind is wider.
 pub fn obstacles_at(day: Day, field: Field, check: Check) -> List<Text> {
   run = [check]
   troubles_in(day, field, run).map(trouble => describe(day, field, run, trouble))
@@ -248,7 +251,7 @@ pub fn obstacles(day: Day, verdict: Verdict) -> List<Obstacle> {
       ]
     }
     :ruled_out(run) => troubles_in(day, field, run).map(trouble => Obstacle {
-      what: describe(day, field, run, trouble),
+      what: describe_with_cause(day, field, run, trouble),
       when: timing(field.plan, run, trouble),
     })
   }
