@@ -1,5 +1,5 @@
 // Reads back what's drawn, since a picture can be wrong while every sentence beside it is right.
-import test_tabs { BrowserTab, css, open_tab }
+import test_tabs { BoundingBox, BrowserTab, css, open_tab }
 import ./visits { creek, go_to }
 
 with test_tabs
@@ -31,6 +31,31 @@ test "an edge's letter is just outside that edge" {
 
   // The east edge is at 3,700.
   expect tab.attribute(css(".edge text", text: "B"), "x")?.to_float() == 3795.0
+}
+
+test "Creek Bottom's letters stand apart, on either screen and on a phone" {
+  tab = open_tab("/")
+  for (screen, button) in [
+    ("This morning", "Show Creek Bottom"), ("Fields and plans", "Creek Bottom"),
+  ] {
+    tab.click(screen)
+    tab.click(button)
+    for width in [390, 1300] {
+      tab.resize(width, 800)
+      letters = tab.bounding_boxes(css(".edge text"))
+      expect letters.size == 6
+      for i, letter in letters {
+        // There's room for half a letter between any two.
+        padded = BoundingBox {
+          ..letter,
+          x: letter.x - letter.width / 2.0,
+          width: letter.width * 2.0,
+        }
+
+        expect not letters[..i].any(other => other.overlaps(padded))
+      }
+    }
+  }
 }
 
 test "the wedge begins its swing at the first direction of the range" {

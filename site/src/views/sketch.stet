@@ -1,6 +1,7 @@
 // The parts of the sketch that both the smoke map and the editor draw. Lengths are in yards.
 import ../rules/geometry { Outline, Point, sketch_height, sketch_width, yards_per_mile }
 import ../rules/land { Field, Place }
+import ../rules/lettering { letter_spots }
 import ../rules/words { edge_letter }
 
 const half_mile = yards_per_mile / 2
@@ -82,15 +83,12 @@ pub view FieldLabel(field: Field) {
   </text>
 }
 
-// Each edge's letter goes just outside the middle of it.
 pub view EdgeLetters(outline: Outline, downwind: [Int] = [], gap: F64 = 95.0) {
+  spots = letter_spots(outline, gap)
   for i, edge in outline.edges() key i {
-    outward = edge.outward()
-    x = F64(edge.middle().x) + F64(outward.x) * gap / outward.length()
-    y = F64(edge.middle().y) + F64(outward.y) * gap / outward.length()
     <g class="edge" class.downwind={downwind.has(i)}>
       <polyline points={points_text([edge.from, edge.to])}/>
-      <text x={x} y={y + 27.0}>{edge_letter(i)}</text>
+      <text x={spots[i].x} y={spots[i].y + 27.0}>{edge_letter(i)}</text>
     </g>
   }
 }
