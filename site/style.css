@@ -23,6 +23,7 @@
 [data-standing="candidate"] { --standing: var(--go); }
 [data-standing="waiting"] { --standing: var(--wait); }
 [data-standing="rejected"] { --standing: var(--stop); }
+[data-standing="burned"] { --standing: var(--road); }
 
 body { background: var(--paper); }
 h2, h3 { font-family: var(--font-heading); }

@@ -29,6 +29,19 @@ pub fn obstacles_of(tab: BrowserTab, field_id: Int) -> List<Text> {
   tab.texts(css(".verdict[data-field='{field_id}'] .obstacles span"))
 }
 
+pub fn standing_of(tab: BrowserTab, field_id: Int) -> Text {
+  go_to(tab, "Answer")
+  tab.texts(css(".verdict[data-field='{field_id}'] .standing")).join("")
+}
+
+// Enters a field's date in the editor, and comes back.
+pub fn set_last_burned(tab: BrowserTab, field: Str, date: Str) {
+  tab.click("Fields and plans")
+  tab.click(field)
+  tab.type("Last burned", date)
+  tab.click("This morning")
+}
+
 pub const bluestem = 1
 pub const schoolhouse = 2
 pub const creek = 3

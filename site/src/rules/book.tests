@@ -79,3 +79,13 @@ test "what the first version of the page saved is read as it was" {
   saved = `{"land":{"fields":[],"places":[],"members":[{"id":4,"name":"Ada"}]},"morning":{"date":"2027-04-06","hours":{"from":9,"until":18},"forecast":[],"replies":[[4,"away"]],"gallons":[],"break_feet":[]},"next_id":5}`
   expect json.encode(json.decode<Book>(saved)) == saved
 }
+
+// The page wrote this before fields had dates.
+const older_file = `{"burn_association":{"fields":[{"id":1,"name":"Bluestem Eighty","outline":[{"x":480,"y":2500},{"x":1330,"y":2440},{"x":1400,"y":2900},{"x":520,"y":2980}],"plan":{"limits":[["min_temperature",40],["max_temperature",80],["min_humidity",30],["max_humidity",60],["min_wind",5],["max_wind",15],["max_gusts",20],["burn_hours",2],["cleanup_hours",1],["crew",6],["water",300],["downwind_break",30],["any_break",10],["smoke_reach",880]],"winds":["se","sse","s","ssw","sw"],"approved_until":"2027-05-15"}}],"places":[],"members":[{"id":2,"name":"Ada"}]}}`
+
+test "an older file opens, and its fields have never been burned" {
+  expect read_file(older_file) == Land {
+    fields: [Field { ..example.book().land.fields[0], last_burned: none }],
+    members: [Member { id: 2, name: "Ada" }],
+  }
+}

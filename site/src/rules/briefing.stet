@@ -16,11 +16,13 @@ pub table Standing | label: Str {
   candidate        | "Candidate"
   waiting          | "Needs an answer"
   rejected         | "Not today"
+  burned           | "Burned"
 }
 
 pub table standing(outcome: Outcome) -> Standing {
   :windows(_) => :candidate
   :waiting(_) => :waiting
+  :burned(_)  => :burned
   else        => :rejected
 }
 

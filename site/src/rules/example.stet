@@ -18,6 +18,12 @@ const usual_limits: List<(Term, Int)> = [
   (:crew, 6), (:water, 300), (:downwind_break, 30), (:any_break, 10), (:smoke_reach, 880),
 ]
 
+table last_burned(field_id: Int) -> Date? {
+  1    => Date { year: 2024, month: 4, day: 12 }
+  5    => Date { year: 2023, month: 4, day: 20 }
+  else => none
+}
+
 fn field(id: Int, name: Str, corners: [(Int, Int)], own_limits: [(Term, Int)]) -> Field {
   var plan = Plan {
     winds: [:se, :sse, :s, :ssw, :sw],
@@ -26,7 +32,7 @@ fn field(id: Int, name: Str, corners: [(Int, Int)], own_limits: [(Term, Int)]) -
 
   for (term, number) in usual_limits + own_limits { plan.set_limit(term, number) }
   outline = Outline.of(points(corners)) else panic("an example field crosses itself")
-  Field { id, name, outline, plan }
+  Field { id, name, outline, plan, last_burned: last_burned(id) }
 }
 
 fn fields() -> List<Field> {

@@ -1,10 +1,20 @@
 // What an association keeps from one day to the next: its fields, the places that smoke has to stay
 // off, and its members.
 import json { Json }
+import time { Date }
 import ./geometry { Outline, Point, max_corners }
 import ./plan { Plan }
 
-pub data Field { key id: Int, name: Text, outline: Outline, plan: Plan = Plan {} }
+pub const rest_days = 180
+
+pub data Field {
+  key id: Int,
+  name: Text,
+  outline: Outline,
+  plan: Plan = Plan {},
+  // None means never.
+  last_burned: Date? = none,
+}
 
 pub table PlaceKind | label: Str {
   home              | "Home"
@@ -28,6 +38,12 @@ pub fn Field.title(self) -> Text {
 
 pub fn Field.unapproved(self) -> Field {
   Field { ..self, plan: Plan { ..@plan, approved_until: none } }
+}
+
+// When it was last burned, if that's too recent for it to burn again, or is still to come.
+pub fn Field.recent_burn(self, today: Date) -> Date? {
+  date = try @last_burned
+  if today.day_number() - date.day_number() < rest_days { date } else { none }
 }
 
 pub fn Place.title(self) -> Text {

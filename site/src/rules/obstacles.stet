@@ -6,7 +6,7 @@ import ./plan { Flaw, Plan, Term }
 import ./problems { Problem, round_of }
 import ./smoke { is_downwind, smoke_reaches }
 import ./verdict { Check, Verdict, judge }
-import ./words { amount, edge_name, hours_name, listed }
+import ./words { amount, date_name, edge_name, hours_name, listed }
 
 // `when` is empty if the time of day makes no difference.
 pub data Obstacle { what: Text, when: Text = "" }
@@ -228,7 +228,7 @@ pub fn obstacles(day: Day, verdict: Verdict) -> List<Obstacle> {
     :windows(_) => result.is_empty()
     :waiting(gaps) => gaps.is_empty() or not result.is_empty()
     :ruled_out(run) => not run.any(check => not check.problems.is_empty()) or not result.is_empty()
-    :too_few_hours(_) | :shared_name => not result.is_empty()
+    :too_few_hours(_) | :shared_name | :burned(_) => not result.is_empty()
     :unusable_plan(flaws) => flaws.is_empty() or not result.is_empty()
   }
 
@@ -242,6 +242,7 @@ pub fn obstacles(day: Day, verdict: Verdict) -> List<Obstacle> {
     :waiting(gaps) => describe_gaps(field, gaps).map(what => Obstacle { what })
     :unusable_plan(flaws) => describe_flaws(flaws).map(what => Obstacle { what })
     :shared_name => [Obstacle { what: rename_one }]
+    :burned(date) => [Obstacle { what: "Last burned {date_name(date)}." }]
     :too_few_hours(needed) => {
       left = amount(verdict.checks.size, "hours")
       [

@@ -31,6 +31,11 @@ pub spec fn has_its_own_name(day: Day, field: Field) -> Bool {
   }
 }
 
+// It has never been burned, or that was at least 180 days ago.
+pub spec fn has_rested(day: Day, field: Field) -> Bool {
+  if field.last_burned is some(date) { date.day_number() + 180 <= day.morning.date.day_number() }
+}
+
 pub spec fn all_is_answered(day: Day, field: Field) -> Bool {
   answers = day.morning
   (every hour in day.first_hour()..day.end_hour() { answers.reading(hour).is_complete() })
@@ -85,7 +90,8 @@ pub spec fn hour_meets_plan(day: Day, field: Field, hour: Int) -> Bool {
 // The field may be lit at the hour `start`: that hasn't passed, nothing is unanswered, and every
 // hour to the end of cleanup is in the forecast and meets the plan.
 pub spec fn may_light(day: Day, field: Field, start: Int) -> Bool {
-  has_its_own_name(day, field)
+  has_rested(day, field)
+    and has_its_own_name(day, field)
     and plan_is_in_force(day, field.plan)
     and all_is_answered(day, field)
     and field.plan.limit(:burn_hours) is some(burn)

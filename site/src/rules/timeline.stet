@@ -10,6 +10,7 @@ pub table Mark | label: Str {
   in_window    | "In a window"
   no_window    | "Too short a spell"
   unknown      | "Not known yet"
+  burned       | "Burned"
   temperature  | "Temperature"
   humidity     | "Humidity"
   wind         | "Wind speed"
@@ -31,10 +32,11 @@ table mark_of(problem: Problem) -> Mark {
   :narrow_break(_, _, _) => :firebreak
 }
 
-pub fn Mark.is_problem(self) -> Bool { self is not :in_window | :no_window | :unknown }
+pub fn Mark.is_problem(self) -> Bool { self is not :in_window | :no_window | :unknown | :burned }
 
 // An hour with several problems shows its first.
 pub fn mark(verdict: Verdict, check: Check) -> Mark {
+  if verdict.outcome is :burned(_) { return :burned }
   if check.problems.first() is some(problem) { return mark_of(problem) }
   if verdict.outcome is :unusable_plan(_) | :shared_name | :waiting(_) { return :unknown }
   if is_in_a_window(verdict, check.hour) { :in_window } else { :no_window }

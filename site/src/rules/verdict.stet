@@ -1,10 +1,12 @@
 // Whether a field can burn today, and when.
+import time { Date }
 import ./day { Day, Gap, Round }
 import ./land { Field }
 import ./plan { Flaw }
 import ./problems { Problem, problems_at, round_of }
 import ./promise {
-  can_be_judged, does_no_harm, has_its_own_name, hour_meets_plan, may_light, plan_is_in_force,
+  can_be_judged, does_no_harm, has_its_own_name, has_rested, hour_meets_plan, may_light,
+  plan_is_in_force,
 }
 
 pub data Check { key hour: Int, problems: List<Problem> }
@@ -19,6 +21,7 @@ pub type Outcome =
   | too_few_hours(needed: Int)
   | unusable_plan(List<Flaw>)
   | shared_name
+  | burned(Date)
 
 pub data Verdict { field: Field, checks: List<Check>, outcome: Outcome }
 
@@ -131,7 +134,8 @@ fn closest_run(checks: [Check], length: Int) -> Int {
 
 pub spec fn is_still_possible(day: Day, field: Field, checks: [Check], round: Round) -> Bool {
   opaque
-  has_its_own_name(day, field)
+  has_rested(day, field)
+    and has_its_own_name(day, field)
     and plan_is_in_force(day, field.plan)
     and field.plan.hours_needed() is some(length)
     and any first: Int { run_passes(checks, first, length, round) }
@@ -153,8 +157,11 @@ fn decide(day: Day, field: Field, checks: [Check]) -> Outcome {
   }
 
   claim if result is :waiting(open) { day.lacks_only(open, field) }
-  claim (result is :shared_name) != has_its_own_name(day, field)
+  claim (result is :shared_name) == (has_rested(day, field) and not has_its_own_name(day, field))
+  claim (result is :burned(_)) != has_rested(day, field)
+  claim if result is :burned(date) { field.last_burned == date }
 
+  if field.recent_burn(day.morning.date) is some(date) { return :burned(date) }
   if day.has_namesake(field) { return :shared_name }
 
   flaws = field.plan.flaws(day.morning.date)
@@ -199,6 +206,9 @@ pub fn judge(day: Day, field: Field) -> Verdict {
   // Nor is one offered under a name that could send the crew to another field.
   claim result.starts().is_empty() or has_its_own_name(day, field)
 
+  // A field stands as burned just while it hasn't rested, whatever else is wrong with it.
+  claim (result.outcome is :burned(_)) != has_rested(day, field)
+
   // A field is never turned down without a reason.
   claim match result.outcome {
     :windows(starts) => not starts.is_empty()
@@ -207,6 +217,7 @@ pub fn judge(day: Day, field: Field) -> Verdict {
     :too_few_hours(needed) => needed > day.end_hour() - day.first_hour()
     :unusable_plan(flaws) => not flaws.is_empty()
     :shared_name => not has_its_own_name(day, field)
+    :burned(date) => field.last_burned == date
   }
 
   claim if result.outcome is :waiting(gaps) { day.lacks_only(gaps, field) }
@@ -229,7 +240,7 @@ pub fn Verdict.survives(self, round: Round) -> Bool {
 
   match @outcome {
     :windows(_) | :waiting(_) => true
-    :too_few_hours(_) | :unusable_plan(_) | :shared_name => false
+    :too_few_hours(_) | :unusable_plan(_) | :shared_name | :burned(_) => false
     :ruled_out(run) => Round.all[..=Int(round)].all(asked => hours_lost(run, asked) == 0)
   }
 }

@@ -1,5 +1,6 @@
 import ./helpers { change_hour, fine_day, forty, outline, today, wind }
 import ./morning { Span }
+import ./plan { Plan }
 
 fn outcome(day: Day) -> Outcome { judge(day, forty()).outcome }
 
@@ -85,4 +86,10 @@ test "names are compared as the crew reads them, ignoring capitals and spaces at
   expect is_blocked("", "  ") and is_blocked("", "unnamed field")
   expect not is_blocked("North", "North Two") and not is_blocked("North", "")
   expect not is_blocked("Olson home", "Forty")
+}
+
+test "a recent burn comes before any other obstacle, and a namesake is still blocked" {
+  burned = Field { ..forty(), id: 7, plan: Plan {}, last_burned: today }
+  day = Day { ..fine_day(), fields: [forty(), burned] }
+  expect judge(day, burned).outcome == :burned(today) and outcome(day) == :shared_name
 }

@@ -1,5 +1,9 @@
-// How hours, amounts and edges are written for the burn leader.
+// How dates, hours, amounts and edges are written for the burn leader.
+import time { Date }
+import zone
 import ./geometry { Outline, Segment }
+
+pub fn date_name(date: Date) -> Text { zone.format("%B %-d, %Y", date.start_of_day()) }
 
 pub fn hour_name(hour: Int) -> Text {
   "{(hour + 11) % 12 + 1} {if hour % 24 < 12 { "AM" } else { "PM" }}"

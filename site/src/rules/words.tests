@@ -38,3 +38,7 @@ test "any hours read back from their name" (bits: u32) {
 
   expect found == hours
 }
+
+test "any date can be named" (date: Date) {
+  expect date_name(date).ends_with(" {date.day}, {date.year.zero_pad(4)}")
+}

@@ -3,6 +3,7 @@ import icons { Icon }
 import widgets/toasts
 import ../rules/briefing { headline, ranked, smoke_caution, standing }
 import ../rules/day { round_of }
+import ../rules/land { rest_days }
 import ../rules/message { message }
 import ../rules/obstacles { obstacles }
 import ../rules/verdict { Verdict }
@@ -33,9 +34,9 @@ fn open_plan(field_id: Int) {
   editor.set_open(true)
 }
 
-fn open_name(field_id: Int) {
+fn open_box(field_id: Int, box_id: Str) {
   open_plan(field_id)
-  Window.focus("name")
+  Window.focus(box_id)
 }
 
 pub view Answer() {
@@ -141,10 +142,20 @@ view NextMove(verdict: Verdict) {
       :shared_name => <button
         class="link"
         aria-label="Rename it: {@name}"
-        on.click={open_name(@id)}
+        on.click={open_box(@id, "name")}
       >
         "Rename it"
       </button>
+      :burned(_) => {
+        "A field rests for {rest_days} days. "
+        <button
+          class="link"
+          aria-label="Change the date, for {@name}"
+          on.click={open_box(@id, "last-burned")}
+        >
+          "Change the date"
+        </button>
+      }
       :too_few_hours(_) => <button
         class="link"
         aria-label="Change the hours, for {@name}"

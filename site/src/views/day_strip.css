@@ -56,7 +56,7 @@
   color: var(--paper);
 }
 
-.square[data-mark="no_window"] {
+.square[data-mark="no_window"], .square[data-mark="burned"] {
   background: color-mix(in srgb, var(--foreground) 8%, transparent);
   color: var(--muted-foreground);
 }

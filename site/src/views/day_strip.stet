@@ -97,6 +97,7 @@ view MarkIcon(kind: Mark) {
     :in_window => <Icon name={icons.flame}/>
     :no_window => <Icon name={icons.minus}/>
     :unknown => "?"
+    :burned => <Icon name={icons.sprout}/>
     :temperature => <Icon name={icons.thermometer}/>
     :humidity => <Icon name={icons.percent}/>
     :wind => <Icon name={icons.wind}/>

@@ -1,5 +1,6 @@
 // Where an association draws its fields, and the roads and homes that smoke has to stay off.
 import icons { Icon }
+import time { Date }
 import widgets/dialog
 import ../rules/drawing { remove_corner, rename }
 import ../rules/land { Field, Land, PlaceKind }
@@ -38,6 +39,15 @@ action remove(id: Int) {
 fn can_lose_corner(take land: Land, id: Int, at: Int) -> Bool {
   var trial = land
   remove_corner(edit trial, id, at)
+}
+
+fn set_last_burned(id: Int, date: Date?) {
+  history.change(
+    land => for edit field in land.fields {
+      if field.id == id { field.last_burned = date }
+    },
+    typed_in: "last burned {id}",
+  )
 }
 
 fn measurements(field: Field) -> Text {
@@ -113,7 +123,10 @@ view Details(id: Int) {
       if @field is some(it) and association.day.has_namesake(it) {
         <p class="flaw" role="status">{rename_one}</p>
       }
-      if @field is some(it) { <p class="help size">{measurements(it)}</p> }
+      if @field is some(it) {
+        <p class="help size">{measurements(it)}</p>
+        <LastBurned field={it}/>
+      }
       <div class="row">
         <button class="small" on.click={remove(id)}>
           <Icon name={icons.trash}/>"Remove from the sketch"
@@ -125,4 +138,20 @@ view Details(id: Int) {
     </div>
   }
   if @field is some(it) { <PlanForm key={it.id} field={it}/> }
+}
+
+// Without `max`, a year may run to six digits, and that would be read as never.
+view LastBurned(field: Field) {
+  <label class="last-burned">
+    "Last burned"
+    <input
+      id="last-burned"
+      type="date"
+      max="9999-12-31"
+      aria-label="Last burned"
+      value={field.last_burned.map(day => "{day}") else ""}
+      on.input={set_last_burned(field.id, Date.parse(value))}
+    />
+    <small>"Leave it blank for never. Changing it keeps the plan's approval."</small>
+  </label>
 }

@@ -85,6 +85,7 @@ pub view FieldLabel(field: Field) {
 
 pub view EdgeLetters(outline: Outline, downwind: [Int] = [], gap: F64 = 95.0) {
   spots = letter_spots(outline, gap)
+
   for i, edge in outline.edges() key i {
     <g class="edge" class.downwind={downwind.has(i)}>
       <polyline points={points_text([edge.from, edge.to])}/>
