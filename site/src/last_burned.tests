@@ -1,5 +1,7 @@
 // A field that was burned lately isn't offered again.
+import json
 import test_tabs { css, open_tab }
+import ./rules/example
 import ./visits {
   bluestem, go_to, obstacles_of, open_plan, set_last_burned, standing_of, windows_of,
 }
@@ -54,5 +56,33 @@ test "a new field has never been burned, though it starts from another's plan" {
   expect tab.value("Last burned") == "2023-04-20"
   tab.click("Add a field")
   tab.click("Start from the plan for Larkspur Hill")
+  expect tab.value("Last burned") == ""
+}
+
+test "an older save's example gains its dates just once, and one's own fields get none" {
+  older = json.encode(example.book())
+    .replace(`,"last_burned":"2024-04-12"`, "")
+    .replace(`,"last_burned":"2023-04-20"`, "")
+  expect not older.contains("last_burned")
+  tab = open_tab("/")
+  tab.store(
+    :local,
+    "burn-association",
+    `{"shows_example":true,"example":` + older + `,"own":` + older + "}",
+  )
+  tab.reload()
+  tab.click("Fields and plans")
+  tab.click("Larkspur Hill")
+  expect tab.value("Last burned") == "2023-04-20" and tab.value("Approved through") == "2027-05-15"
+
+  set_last_burned(tab, "Bluestem Eighty", "")
+  tab.reload()
+  tab.click("Fields and plans")
+  tab.click("Bluestem Eighty")
+  expect tab.value("Last burned") == ""
+
+  tab.click("Use my own fields")
+  tab.click("Fields and plans")
+  tab.click("Larkspur Hill")
   expect tab.value("Last burned") == ""
 }

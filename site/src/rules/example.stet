@@ -119,3 +119,12 @@ pub fn book() -> Book {
   answer_site(edit book.morning, book.land.fields[4], none, [40, 30, 30, 30, 30])
   book
 }
+
+pub fn add_dates(edit saved: Book) {
+  var land = copy saved.land
+  for edit it in land.fields {
+    if it.last_burned is none { it.last_burned = last_burned(it.id) }
+  }
+
+  if not saved.revise(land) { panic("a date can't make up an id") }
+}

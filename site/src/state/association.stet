@@ -11,7 +11,7 @@ import ./clock
 
 // The example is kept apart, on its own made-up morning, so none of it leaks into real advice.
 // `shows_example` is only where a new tab begins: in the one that was last worked in.
-data Saved { shows_example: Bool, example: Book, own: Book }
+data Saved { shows_example: Bool, example: Book, own: Book, is_example_dated: Bool = false }
 Saved is Json
 
 fn Saved.book(self, is_example: Bool) -> edit Book {
@@ -22,12 +22,22 @@ const first_visit = Saved {
   shows_example: true,
   example: example.book(),
   own: Book(Morning { date: example.date }),
+  is_example_dated: true,
 }
 
 // How often what's saved has been replaced, by another tab or by a reset of the example.
 var replacements = 0
 
 live store = storage.slot("burn-association", first_visit, on.outside_change: @replacements += 1)
+
+// An example that was saved before fields had dates gains them, once.
+task date_the_example {
+  if @store.value.is_example_dated { return }
+  @store.change(saved => {
+    example.add_dates(edit saved.example)
+    saved.is_example_dated = true
+  })
+}
 
 // This is each tab's own, so that another can't swap the book under a form that's being filled in.
 pub var is_example = @store.value.shows_example
