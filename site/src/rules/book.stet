@@ -2,7 +2,7 @@
 import json { Json }
 import unicode
 import ./drawing { new_field, new_place }
-import ./land { Field, Land, Member, Place, PlaceKind }
+import ./land { Field, HoursToMove, Land, Member, Place, PlaceKind }
 import ./morning { Morning }
 
 // Answers are kept by id, so an id is never used twice. Only this file can change the land.
@@ -105,12 +105,12 @@ pub fn Book.draw(edit self, kind: PlaceKind?) -> Int {
 // Takes the fields and places of a revised or an earlier sketch. Neither makes anything new, so a
 // sketch is refused if an id in it is shared, or wasn't handed out.
 pub fn Book.redraw(edit self, sketch: Land) -> Bool {
-  spec wanted = Land { ..sketch, members: old @land.members }
+  spec wanted = Land { ..old @land, fields: sketch.fields, places: sketch.places }
   claim result == has_sound_ids(wanted, old @next_id)
   claim identical(@land, if result { wanted } else { old @land })
   claim identical(@morning, old @morning)
 
-  land = Land { ..sketch, members: @land.members }
+  land = Land { ..@land, fields: sketch.fields, places: sketch.places }
   if not check_ids(land, @next_id) { return false }
   @land = land
   true
@@ -162,6 +162,8 @@ pub fn Book.add_member(edit self, name: Str) -> Bool {
 
 pub fn Book.remove_member(edit self, id: Int) { @land.members.retain(member => member.id != id) }
 
+pub fn Book.set_hours_to_move(edit self, hours: HoursToMove) { @land.hours_to_move = hours }
+
 // The file that an association backs up to, or passes to the next burn leader. It has no answers.
 data Backup { burn_association: Land }
 Backup is Json { is_saved = true }
@@ -189,7 +191,9 @@ pub fn Book.replace_land(edit self, land: Land) {
   claim @land.places.size == land.places.size
     and every i, place in @land.places { place == Place { ..land.places[i], id: place.id } }
 
-  @land = Land {}
+  claim @land.hours_to_move == land.hours_to_move
+
+  @land = Land { hours_to_move: land.hours_to_move }
   for field in land.fields {
     id = @new_id()
     @land.fields.push(Field { ..field, id })

@@ -77,7 +77,8 @@ test "a save whose ids clash keeps its fields, and asks about them again" {
 
 test "what the first version of the page saved is read as it was" {
   saved = `{"land":{"fields":[],"places":[],"members":[{"id":4,"name":"Ada"}]},"morning":{"date":"2027-04-06","hours":{"from":9,"until":18},"forecast":[],"replies":[[4,"away"]],"gallons":[],"break_feet":[]},"next_id":5}`
-  expect json.encode(json.decode<Book>(saved)) == saved
+  expect json.encode(json.decode<Book>(saved))
+    == saved.replace(`"Ada"}]`, `"Ada"}],"hours_to_move":1`)
 }
 
 // The page wrote this before fields had dates.
@@ -88,4 +89,13 @@ test "an older file opens, and its fields have never been burned" {
     fields: [Field { ..example.book().land.fields[0], last_burned: none }],
     members: [Member { id: 2, name: "Ada" }],
   }
+}
+
+test "the time to move is kept by an edit, an undo and a file" {
+  var book = example.book(), opened = Book(Morning { date: today })
+  book.set_hours_to_move(3)
+  expect book.revise(Land {}) and book.redraw(example.book().land)
+  opened.replace_land(read_file(write_file(book.land)) else panic("a file reads back"))
+  expect opened.land.hours_to_move == 3
+  expect read_file(write_file(book.land).replace(`"hours_to_move":3`, `"hours_to_move":4`)) is none
 }

@@ -1,7 +1,7 @@
 // Everything that a field is judged against, and what's still to be asked about it.
 import unicode
 import ./compass { WindRange, variable_wind }
-import ./land { Field, Member, Place }
+import ./land { Field, HoursToMove, Member, Place }
 import ./morning { Hour, Morning }
 
 // Minutes since midnight.
@@ -13,6 +13,7 @@ pub data Day {
   fields: List<Field>,
   places: List<Place>,
   members: List<Member>,
+  hours_to_move: HoursToMove,
 }
 
 // An hour that has begun is too late to light in, so it's no longer asked about.

@@ -96,7 +96,7 @@ pub fn fine_day() -> Day {
   }
 
   home = Place { id: 4, name: "Olson home", kind: :home, points: points([(2940, 1700)]) }
-  Day { morning, now: 7 * 60, fields: [forty()], places: [home], members }
+  Day { morning, now: 7 * 60, fields: [forty()], places: [home], members, hours_to_move: 1 }
 }
 
 pub fn change_hour(edit day: Day, hour: Int, change: fn(edit Reading)) {

@@ -1,5 +1,5 @@
 // What an association keeps from one day to the next: its fields, the places that smoke has to stay
-// off, and its members.
+// off, its members, and how long they take to get from one field to another.
 import json { Json }
 import time { Date }
 import ./geometry { Outline, Point, max_corners }
@@ -28,7 +28,17 @@ pub data Place { key id: Int, name: Text, kind: PlaceKind, points: List<Point> }
 
 pub data Member { key id: Int, name: Text }
 
-pub data Land { fields: List<Field> = [], places: List<Place> = [], members: List<Member> = [] }
+pub const max_hours_to_move = 3
+
+pub type HoursToMove = Int where 0 <= it <= max_hours_to_move
+
+pub data Land {
+  fields: List<Field> = [],
+  places: List<Place> = [],
+  members: List<Member> = [],
+  hours_to_move: HoursToMove = 1,
+}
+
 pub Land is Json
 
 // A name can be rubbed out, and a sentence still needs something to call the thing.

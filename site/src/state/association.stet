@@ -59,6 +59,7 @@ pub live day = Day {
   fields: @land.fields,
   places: @land.places,
   members: @land.members,
+  hours_to_move: @land.hours_to_move,
 }
 
 pub live verdicts = @land.fields.map(field => judge(@day, field))

@@ -1,5 +1,5 @@
-// Undo and redo, for the sketch and the plans. The crew list and the morning's answers aren't in
-// it.
+// Undo and redo, for the sketch and the plans. The crew list, the time to move and the morning's
+// answers aren't in it.
 import extra/undo
 import ../rules/book { Book }
 import ../rules/land { Land, PlaceKind }
