@@ -89,16 +89,13 @@ pub fn school() -> Place {
   Place { id: 9, name: "the school", kind: :school, points: points([(2640, 1060)]) }
 }
 
-// Opens at 7 AM, with every answer given and fair weather from 9 AM to 3 PM. `directions` has a
-// word for each of those hours.
-pub fn open_winds(
-  directions: Str,
-  fields: List<Field> = [north_field()],
-  places: List<Place> = [],
-) -> BrowserTab {
-  var morning = Morning { date: example.date, hours: Span { from: 9, until: 15 } }
-  for i, typed in directions.words().list() {
-    morning.forecast[9 + i] = Reading {
+// Every answer is given, the weather is fair, and six people come all day. `directions` has a word
+// for each hour, beginning with `from`.
+pub fn fair_book(from: Int, directions: Str, fields: List<Field>, places: List<Place> = []) -> Book {
+  winds = directions.words().list()
+  var morning = Morning { date: example.date, hours: Span { from, until: from + winds.size } }
+  for i, typed in winds {
+    morning.forecast[from + i] = Reading {
       temperature: 60,
       humidity: 45,
       wind: 10,
@@ -107,12 +104,56 @@ pub fn open_winds(
     }
   }
 
-  members = List.filled_by(6, i => Member { id: 10 + i, name: "Neighbor {i + 1}" })
+  members = List.filled_by(6, i => Member { id: 100 + i, name: "Neighbor {i + 1}" })
   for member in members { morning.replies[member.id] = :coming(morning.hours) }
   for field in fields {
     morning.gallons[field.id] = 400
     for edge in field.outline.edges() { morning.break_feet[(field.id, edge)] = 30 }
   }
 
-  open_own_at(7, book: Book(morning, land: Land { fields, places, members }, next_id: 16))
+  Book(morning, land: Land { fields, places, members }, next_id: 106)
+}
+
+// Opens at 7 AM, on such a morning from 9 AM.
+pub fn open_winds(
+  directions: Str,
+  fields: List<Field> = [north_field()],
+  places: List<Place> = [],
+) -> BrowserTab {
+  open_own_at(7, book: fair_book(9, directions, fields, places: places))
+}
+
+pub const west = 1
+pub const middle = 2
+pub const east = 3
+
+// Three fields that could each burn from 9 AM to 6 PM, but East needs Gil, who leaves at noon.
+pub fn three_fields() -> Book {
+  var fields = List<Field>()
+  for i, name in ["West", "Middle", "East"] {
+    x = 1500 + 1000 * i
+    fields.push(Field {
+      ..north_field(),
+      id: west + i,
+      name,
+      outline: outline([(x, 1660), (x + 200, 1660), (x + 200, 1860), (x, 1860)]),
+      last_burned: Date { year: 2022 + i, month: 4, day: 1 },
+    })
+  }
+
+  fields[2].plan.set_limit(:crew, 7)
+  var book = fair_book(9, "S ".repeat(9), fields)
+  _ = book.add_member("Gil")
+  book.morning.replies[book.land.members[6].id] = :coming(Span { from: 9, until: 12 })
+  book
+}
+
+pub fn schedule_of(tab: BrowserTab) -> List<Text> {
+  go_to(tab, "Answer")
+  tab.texts(css(".schedule li strong"))
+}
+
+pub fn notes_of(tab: BrowserTab) -> List<Text> {
+  go_to(tab, "Answer")
+  tab.texts(css(".schedule .note"))
 }

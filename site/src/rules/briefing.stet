@@ -128,6 +128,9 @@ pub fn is_in_a_window(verdict: Verdict, hour: Hour) -> Bool {
   verdict.starts().any(start => start <= hour and start > hour - length)
 }
 
+const nothing_drawn = "The sketch has no roads or homes, so smoke was checked against nothing."
+const smoke_beyond = "Smoke may run off the sketch, and nothing out there was checked."
+
 // Smoke is only checked against what's drawn, so a window says when that may not be enough.
 pub fn smoke_caution(day: Day, verdict: Verdict) -> Str? {
   claim (result is not none)
@@ -137,14 +140,25 @@ pub fn smoke_caution(day: Day, verdict: Verdict) -> Str? {
       }))
 
   if verdict.starts().is_empty() { return none }
-  if day.places.is_empty() {
-    return "The sketch has no roads or homes, so smoke was checked against nothing."
-  }
+  if day.places.is_empty() { return nothing_drawn }
 
   for hour in day.first_hour()..day.end_hour() {
     if is_in_a_window(verdict, hour) and smoke_runs_off(day, verdict.field, hour) {
-      return "Smoke may run off the sketch, and nothing out there was checked."
+      return smoke_beyond
     }
+  }
+
+  none
+}
+
+// The same caution, for one window by itself.
+pub fn Window.caution(self, day: Day, field: Field) -> Str? {
+  claim (result is not none)
+    == (day.places.is_empty() or any hour in @start..@end { smoke_runs_off(day, field, hour) })
+
+  if day.places.is_empty() { return nothing_drawn }
+  for hour in @start..@end {
+    if smoke_runs_off(day, field, hour) { return smoke_beyond }
   }
 
   none

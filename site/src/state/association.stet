@@ -6,6 +6,7 @@ import ../rules/book { Book }
 import ../rules/day { Day }
 import ../rules/example
 import ../rules/morning { Morning }
+import ../rules/schedule { schedule }
 import ../rules/verdict { judge }
 import ./clock
 
@@ -63,6 +64,7 @@ pub live day = Day {
 }
 
 pub live verdicts = @land.fields.map(field => judge(@day, field))
+pub live burns = schedule(@day, @verdicts)
 
 // Whether a reset would lose anything that was drawn, or copied into a plan.
 pub live is_example_redrawn = @store.value.example.land.fields != first_visit.example.land.fields

@@ -39,6 +39,8 @@ small { display: block; color: var(--muted-foreground); }
 .windows strong { font-size: 1.1rem; }
 .caution { margin: 0; color: var(--wait); font-size: .875rem; }
 
+.left-off { margin: 0; font-size: .875rem; }
+
 .next-move {
   margin: 0;
   color: var(--muted-foreground);

@@ -1,6 +1,7 @@
-// The end of the interview: each field's windows, or what stands in its way.
+// The end of the interview: the schedule, and then each field's windows, or what stands in its way.
 import icons { Icon }
 import widgets/toasts
+import ../rules/agenda { why_left_off }
 import ../rules/briefing { headline, ranked, smoke_caution, standing }
 import ../rules/day { round_of }
 import ../rules/land { rest_days }
@@ -12,6 +13,7 @@ import ../state/association
 import ../state/editor
 import ../state/spotlight
 import ../state/steps { step_for }
+import ./schedule_card { ScheduleCard }
 
 action copy_message() {
   skip if running
@@ -40,16 +42,17 @@ fn open_box(field_id: Int, box_id: Str) {
 }
 
 pub view Answer() {
-  <hgroup>
-    <h2>{headline(association.verdicts)}</h2>
-    <p>
-      "A window is listed only if every hour of it, cleanup included, meets that field's plan. Windows are choices for one crew, and not a schedule."
-    </p>
-  </hgroup>
   <p class="permit">
     <Icon name={icons.triangle_alert}/>
     <span><strong>{briefing.not_a_permit}</strong>" {briefing.before_lighting}"</span>
   </p>
+  <ScheduleCard/>
+  <hgroup>
+    <h2>{headline(association.verdicts)}</h2>
+    <p>
+      "A window is listed only if every hour of it, cleanup included, meets that field's plan. Windows are alternatives, and may need the same crew."
+    </p>
+  </hgroup>
   for verdict in ranked(association.verdicts) key verdict.field.id {
     <FieldAnswer verdict={verdict}/>
   }
@@ -79,6 +82,7 @@ view FieldAnswer(verdict: Verdict) {
 }
 
 view Windows(verdict: Verdict) {
+  if why_left_off(verdict, association.burns) is some(reason) { <p class="left-off">{reason}</p> }
   <ul class="windows">
     for window in briefing.windows(verdict) {
       <li>

@@ -1,0 +1,69 @@
+// The schedule, as the burn leader and the crew read it.
+import ./briefing { standing, windows }
+import ./day { Day }
+import ./fitting { Burn, has_field }
+import ./morning { Span }
+import ./verdict { Verdict }
+import ./words { hour_name, listed }
+
+pub const heading = "Suggested schedule"
+pub const no_burn = "No burn is scheduled."
+
+// All that's said of one burn.
+pub data Item { key field_id: Int, title: Text, details: Text, crew: Text, caution: Text? }
+
+// Those who are there throughout, and then a sentence for each who's there for only part.
+fn crew_during(day: Day, hours: Span) -> Text {
+  var throughout = List<Text>(), sentences = List<Text>()
+  for member in day.members {
+    some(:coming(there)) = day.morning.replies.get(member.id) else continue
+    if there.until <= hours.from or there.from >= hours.until { continue }
+    from = if there.from > hours.from { " from {hour_name(there.from)}" } else { "" }
+    until = if there.until < hours.until { " until {hour_name(there.until)}" } else { "" }
+    if from.is_empty() and until.is_empty() {
+      throughout.push(member.name)
+    } else {
+      sentences.push("{member.name}{from}{until}.")
+    }
+  }
+
+  if not throughout.is_empty() { sentences.insert(0, "{listed(throughout)}.") }
+  "Crew: {sentences.join(" ")}"
+}
+
+pub fn items(day: Day, verdicts: [Verdict], burns: [Burn]) -> List<Item> {
+  burns.map(burn => {
+    verdict = verdicts.first_where(it => it.field.id == burn.field_id)
+      else panic("only a field is scheduled")
+    window = windows(verdict).first_where(it => it.start == burn.hours.from)
+      else panic("only a window is scheduled")
+    Item {
+      field_id: burn.field_id,
+      title: "{verdict.field.title()}, {window.title()}",
+      details: window.details(day, verdict.field),
+      crew: crew_during(day, burn.hours),
+      caution: window.caution(day, verdict.field).map(it => Text(it)),
+    }
+  })
+}
+
+// Why a candidate isn't on the schedule.
+pub fn why_left_off(verdict: Verdict, burns: [Burn]) -> Text? {
+  claim (result is none)
+    == (verdict.outcome is not :windows(_) or has_field(burns, verdict.field.id))
+
+  if standing(verdict.outcome) != :candidate or has_field(burns, verdict.field.id) { return none }
+  "{verdict.field.title()} is left off for want of room."
+}
+
+// What's off the schedule, and what may yet change it.
+pub fn notes(verdicts: [Verdict], burns: [Burn]) -> List<Text> {
+  var sentences = verdicts.filter_map(it => why_left_off(it, burns))
+  waiting = verdicts.filter(it => standing(it.outcome) == :waiting).map(it => it.field.title())
+  if not waiting.is_empty() {
+    needs = if waiting.size == 1 { "needs an answer" } else { "need answers" }
+    sentences.push("{listed(waiting)} still {needs}, which may change the schedule.")
+  }
+
+  sentences
+}
