@@ -19,7 +19,7 @@ test "the printed answer says that it's not a permit, above its first window" {
 test "the printed answer has the date, and all that the screen says of each field" {
   tab = open_own_at(7)
   go_to(tab, "Answer")
-  advice = css(".verdict h3, .standing, .windows li, .caution, .obstacles li")
+  advice = css(".verdict h3, .standing, .windows .plain, .caution, .obstacles li")
   on_screen = tab.texts(advice)
   tab.set_printing(true)
   expect on_screen.size == 17 and tab.texts(advice) == on_screen

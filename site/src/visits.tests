@@ -91,7 +91,12 @@ pub fn school() -> Place {
 
 // Every answer is given, the weather is fair, and six people come all day. `directions` has a word
 // for each hour, beginning with `from`.
-pub fn fair_book(from: Int, directions: Str, fields: List<Field>, places: List<Place> = []) -> Book {
+pub fn fair_book(
+  from: Int,
+  directions: Str,
+  fields: List<Field>,
+  places: List<Place> = [],
+) -> Book {
   winds = directions.words().list()
   var morning = Morning { date: example.date, hours: Span { from, until: from + winds.size } }
   for i, typed in winds {

@@ -3,6 +3,7 @@ import ./briefing { standing, windows }
 import ./day { Day }
 import ./fitting { Burn, has_field }
 import ./morning { Span }
+import ./schedule { is_chosen_by }
 import ./verdict { Verdict }
 import ./words { hour_name, listed }
 
@@ -48,17 +49,35 @@ pub fn items(day: Day, verdicts: [Verdict], burns: [Burn]) -> List<Item> {
 }
 
 // Why a candidate isn't on the schedule.
-pub fn why_left_off(verdict: Verdict, burns: [Burn]) -> Text? {
+pub fn why_left_off(day: Day, verdict: Verdict, burns: [Burn]) -> Text? {
   claim (result is none)
     == (verdict.outcome is not :windows(_) or has_field(burns, verdict.field.id))
 
   if standing(verdict.outcome) != :candidate or has_field(burns, verdict.field.id) { return none }
-  "{verdict.field.title()} is left off for want of room."
+  if day.morning.left_out.has(verdict.field.id) {
+    "{verdict.field.title()} is left out by choice."
+  } else {
+    "{verdict.field.title()} is left off for want of room."
+  }
+}
+
+// Why the window that was chosen for a field isn't on the schedule.
+pub fn why_set_aside(day: Day, verdict: Verdict, burns: [Burn]) -> Text? {
+  choice = try day.morning.choices.first_where(it => it.field_id == verdict.field.id)
+  if burns.any(it => is_chosen_by(it, choice)) { return none }
+  reason = if verdict.starts().has(choice.start) {
+    "it clashes with a newer choice"
+  } else {
+    "that window isn't offered just now"
+  }
+
+  "The choice of {hour_name(choice.start)} for {verdict.field.title()} is set aside, since {reason}."
 }
 
 // What's off the schedule, and what may yet change it.
-pub fn notes(verdicts: [Verdict], burns: [Burn]) -> List<Text> {
-  var sentences = verdicts.filter_map(it => why_left_off(it, burns))
+pub fn notes(day: Day, verdicts: [Verdict], burns: [Burn]) -> List<Text> {
+  var sentences = verdicts.filter_map(it => why_set_aside(day, it, burns))
+  sentences += verdicts.filter_map(it => why_left_off(day, it, burns))
   waiting = verdicts.filter(it => standing(it.outcome) == :waiting).map(it => it.field.title())
   if not waiting.is_empty() {
     needs = if waiting.size == 1 { "needs an answer" } else { "need answers" }

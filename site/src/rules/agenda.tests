@@ -37,6 +37,6 @@ test "a burn's caution goes by its own hours, cleanup included" {
 
 test "every field that needs an answer is named" {
   fields = [Field { ..forty(), id: 8, name: "Eighty" }, Field { ..forty(), id: 9, name: "Ridge" }]
-  expect notes(fields.map(it => judge(fine_day(), it)), [])
+  expect notes(fine_day(), fields.map(it => judge(fine_day(), it)), [])
     == ["Eighty and Ridge still need answers, which may change the schedule."]
 }

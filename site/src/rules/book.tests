@@ -78,7 +78,9 @@ test "a save whose ids clash keeps its fields, and asks about them again" {
 test "what the first version of the page saved is read as it was" {
   saved = `{"land":{"fields":[],"places":[],"members":[{"id":4,"name":"Ada"}]},"morning":{"date":"2027-04-06","hours":{"from":9,"until":18},"forecast":[],"replies":[[4,"away"]],"gallons":[],"break_feet":[]},"next_id":5}`
   expect json.encode(json.decode<Book>(saved))
-    == saved.replace(`"Ada"}]`, `"Ada"}],"hours_to_move":1`)
+    == saved
+      .replace(`"Ada"}]`, `"Ada"}],"hours_to_move":1`)
+      .replace(`"break_feet":[]`, `"break_feet":[],"choices":[],"left_out":[]`)
 }
 
 // The page wrote this before fields had dates.

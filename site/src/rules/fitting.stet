@@ -33,14 +33,27 @@ fn extended(ways: [Way], options: [Burn], hours_to_move: HoursToMove) -> List<Wa
   longer
 }
 
-// Goes down the ranking, and takes each field that can fit with those before it, in any of their
-// offered burns. Each then has the first of its burns that lets the rest fit.
-pub fn fit(ranking: [Int], offered: [Burn], hours_to_move: HoursToMove) -> List<Burn> {
+// Adds one of these burns of a field to each way that has room. If none has, or the field is
+// already in them, they're left as they were.
+fn try_to_add(edit ways: List<Way>, field_id: Int, options: [Burn], hours_to_move: HoursToMove) {
+  if has_field(ways[0].burns, field_id) { return }
+  longer = extended(ways, options, hours_to_move)
+  if not longer.is_empty() { ways = longer }
+}
+
+// Places each chosen burn that fits with those before it. Then goes down the ranking, and takes
+// each field that can fit with the rest, in any of their offered burns. Each gets the first of its
+// burns that lets the others fit.
+pub fn fit(
+  chosen: [Burn],
+  ranking: [Int],
+  offered: [Burn],
+  hours_to_move: HoursToMove,
+) -> List<Burn> {
   var ways: List<Way> = [Way { burns: [], busy: 0 }]
+  for burn in chosen { try_to_add(edit ways, burn.field_id, [burn], hours_to_move) }
   for id in ranking {
-    if has_field(ways[0].burns, id) { continue }
-    longer = extended(ways, offered.filter(it => it.field_id == id), hours_to_move)
-    if not longer.is_empty() { ways = longer }
+    try_to_add(edit ways, id, offered.filter(it => it.field_id == id), hours_to_move)
   }
 
   ways[0].burns

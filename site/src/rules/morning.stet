@@ -89,6 +89,9 @@ pub fn Picks.span(self) -> Span {
 
 pub type Reply = away | coming(Span)
 
+// The burn leader wants this field lit at this hour.
+pub data Choice { field_id: Int, start: Hour }
+
 pub data Morning {
   date: Date,
   hours: Span = Span { from: 9, until: 18 },
@@ -98,6 +101,9 @@ pub data Morning {
   gallons: Map<Int, Int> = Map(),
   // A width belongs to an edge as it was drawn, so moving that edge asks the question again.
   break_feet: Map<(Int, Segment), Int> = Map(),
+  // The newest is first. A field has a choice, or is left out of the schedule, or neither.
+  choices: List<Choice> = [],
+  left_out: List<Int> = [],
 }
 
 pub Morning is Json
@@ -112,6 +118,8 @@ pub fn Morning.on(self, today: Date) -> Morning {
       and result.replies.is_empty()
       and result.gallons.is_empty()
       and result.break_feet.is_empty()
+      and result.choices.is_empty()
+      and result.left_out.is_empty()
   }
 
   if @date == today { self } else { Morning { date: today, hours: @hours } }
@@ -129,7 +137,27 @@ pub fn Morning.is_coming(self, member_id: Int, hour: Int) -> Bool {
 }
 
 pub spec fn Morning.has_answer_for(self, id: Int) -> Bool {
-  @replies.has(id) or @gallons.has(id) or any edge: Segment { @break_feet.has((id, edge)) }
+  @replies.has(id)
+    or @gallons.has(id)
+    or @left_out.has(id)
+    or (any choice in @choices { choice.field_id == id })
+    or any edge: Segment { @break_feet.has((id, edge)) }
+}
+
+// Leaves a field to be ranked as usual.
+pub fn Morning.take_back(edit self, field_id: Int) {
+  @choices.retain(choice => choice.field_id != field_id)
+  @left_out.retain(id => id != field_id)
+}
+
+pub fn Morning.choose(edit self, choice: Choice) {
+  @take_back(choice.field_id)
+  @choices.insert(0, choice)
+}
+
+pub fn Morning.leave_out(edit self, field_id: Int) {
+  @take_back(field_id)
+  @left_out.push(field_id)
 }
 
 // Drops all that has been said of one field or member.
@@ -137,6 +165,7 @@ pub fn Morning.forget(edit self, id: Int) {
   _ = @replies.swap_remove(id)
   _ = @gallons.swap_remove(id)
   @break_feet.retain((key, _) => key.0 != id)
+  @take_back(id)
 }
 
 // Gives an answer, or takes it back.

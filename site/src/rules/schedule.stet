@@ -3,7 +3,7 @@ import ./briefing { windows }
 import ./day { Day }
 import ./fitting { Burn, fit }
 import ./land { Field }
-import ./morning { Span }
+import ./morning { Choice, Span }
 import ./verdict { Verdict }
 
 // Each field's windows, earliest first.
@@ -21,7 +21,14 @@ fn ranking(verdicts: [Verdict]) -> List<Int> {
   verdicts.sorted_by(it => burn_order(it.field)).map(it => it.field.id)
 }
 
+pub fn is_chosen_by(burn: Burn, choice: Choice) -> Bool {
+  burn.field_id == choice.field_id and burn.hours.from == choice.start
+}
+
 // The suggested burns, by time.
 pub fn schedule(day: Day, verdicts: [Verdict]) -> List<Burn> {
-  fit(ranking(verdicts), offered_burns(verdicts), day.hours_to_move).sorted_by(it => it.hours.from)
+  offered = offered_burns(verdicts).filter(it => not day.morning.left_out.has(it.field_id))
+  chosen =
+    day.morning.choices.filter_map(choice => offered.first_where(it => is_chosen_by(it, choice)))
+  fit(chosen, ranking(verdicts), offered, day.hours_to_move).sorted_by(it => it.hours.from)
 }

@@ -22,8 +22,19 @@ fn can_fit(placed: [Lighting], rest: [Entry], move: Int) -> Bool {
   lightings(entry).any(it => can_add(placed, it, move) and can_fit(placed + [it], rest[1..], move))
 }
 
-fn by_hand(entries: [Entry], move: Int) -> List<Lighting> {
+fn by_hand(all: [Entry], day: Day) -> List<Lighting> {
+  move = day.hours_to_move
   var placed = List<Lighting>(), taken = List<Entry>()
+  for choice in day.morning.choices {
+    for it in all.flat_map(lightings) {
+      if (it.id, it.start) == (choice.field_id, choice.start) and can_add(placed, it, move) {
+        placed.push(it)
+      }
+    }
+  }
+
+  entries =
+    all.filter(it => not day.morning.left_out.has(it.id) and placed.all(other => other.id != it.id))
   for year in [none, some(2021), some(2022), some(2023)] {
     for entry in entries {
       if entry.year == year and can_fit(placed, taken + [entry], move) { taken.push(entry) }
@@ -79,9 +90,19 @@ fn any_entries(edit rng: random.Rng) -> List<Entry> {
 test "the schedule is the one that's worked out by hand" (seed: u32) {
   var rng = random.new(seed)
   for _ in 0..5 {
-    day = Day { ..fine_day(), hours_to_move: rng.below(4) }
+    var day = Day { ..fine_day(), hours_to_move: rng.below(4) }
     entries = any_entries(edit rng)
-    expect scheduled(day, entries) == by_hand(entries, day.hours_to_move)
+    for _ in 0..6 {
+      expect scheduled(day, entries) == by_hand(entries, day)
+
+      // This may be a field that has gone, or a window that isn't offered.
+      field_id = 1 + rng.below(6)
+      match rng.below(6) {
+        0 => day.morning.leave_out(field_id)
+        1 => day.morning.take_back(field_id)
+        else => day.morning.choose(Choice { field_id, start: 8 + rng.below(8) })
+      }
+    }
   }
 }
 

@@ -26,16 +26,19 @@ ul {
 li { margin: 0; }
 small { display: block; color: var(--muted-foreground); }
 
-.windows button {
+.windows li { display: flex; align-items: center; gap: .4rem; }
+
+.windows .plain {
   display: block;
-  width: 100%;
+  flex: 1;
+  min-width: 0;
   padding: .5rem .75rem;
   border-radius: var(--radius);
   background: var(--go-wash);
   text-align: left;
 }
 
-.windows button:hover { box-shadow: inset 0 0 0 1px var(--go); }
+.windows .plain:hover { box-shadow: inset 0 0 0 1px var(--go); }
 .windows strong { font-size: 1.1rem; }
 .caution { margin: 0; color: var(--wait); font-size: .875rem; }
 

@@ -13,6 +13,7 @@ import ../state/association
 import ../state/editor
 import ../state/spotlight
 import ../state/steps { step_for }
+import ./choices { ChooseButton, FieldChoices }
 import ./schedule_card { ScheduleCard }
 
 action copy_message() {
@@ -78,11 +79,14 @@ view FieldAnswer(verdict: Verdict) {
       <Obstacles verdict={verdict}/>
       <NextMove verdict={verdict}/>
     }
+    <FieldChoices verdict={verdict}/>
   </article>
 }
 
 view Windows(verdict: Verdict) {
-  if why_left_off(verdict, association.burns) is some(reason) { <p class="left-off">{reason}</p> }
+  if why_left_off(association.day, verdict, association.burns) is some(reason) {
+    <p class="left-off">{reason}</p>
+  }
   <ul class="windows">
     for window in briefing.windows(verdict) {
       <li>
@@ -94,6 +98,7 @@ view Windows(verdict: Verdict) {
           <strong>{window.title()}</strong>
           <small>{window.details(association.day, verdict.field)}</small>
         </button>
+        <ChooseButton field={verdict.field} start={window.start} title={window.title()}/>
       </li>
     }
   </ul>

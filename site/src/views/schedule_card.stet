@@ -4,7 +4,9 @@ import ../rules/land { HoursToMove, max_hours_to_move }
 import ../rules/words { amount }
 import ../state/association
 
-fn set_hours_to_move(hours: HoursToMove) { association.change(book => book.set_hours_to_move(hours)) }
+fn set_hours_to_move(hours: HoursToMove) {
+  association.change(book => book.set_hours_to_move(hours))
+}
 
 pub view ScheduleCard() {
   live items = agenda.items(association.day, association.verdicts, association.burns)
@@ -18,7 +20,7 @@ pub view ScheduleCard() {
         for item in @items { <ScheduledBurn item={item}/> }
       </ol>
     }
-    for i, note in agenda.notes(association.verdicts, association.burns) key i {
+    for i, note in agenda.notes(association.day, association.verdicts, association.burns) key i {
       <p class="note">{note}</p>
     }
     <label class="pick">
