@@ -48,8 +48,12 @@ test "the sketch shows the smoke of the field that's chosen" {
 test "the strip marks each hour, and a square shows that hour's smoke" {
   tab = open_tab("/")
   for (hour, label) in [
-    ("9 AM", "Humidity"), ("10 AM", "In a window"), ("1 PM", "In a window"), ("2 PM", "Smoke"),
-    ("3 PM", "Humidity"), ("5 PM", "Wind direction"),
+    ("9 AM", "Humidity"),
+    ("10 AM", "In a window, and scheduled"),
+    ("1 PM", "In a window"),
+    ("2 PM", "Smoke"),
+    ("3 PM", "Humidity"),
+    ("5 PM", "Wind direction"),
   ] {
     expect tab.is_visible("Bluestem Eighty at {hour}: {label}")
   }

@@ -94,7 +94,7 @@ test "good hours that are too few for a window aren't marked as one" {
   tab.type("Gusts at 3 PM", "18")
   tab.type("Direction at 3 PM", "S")
   tab.type("Gusts at 1 PM", "25")
-  expect tab.is_visible("Bluestem Eighty at 12 PM: In a window")
+  expect tab.is_visible("Bluestem Eighty at 12 PM: In a window, and scheduled")
   expect tab.is_visible("Bluestem Eighty at 2 PM: Too short a spell")
 }
 

@@ -1,5 +1,6 @@
 import test_tabs { css, open_tab }
 import ./rules/land { Field }
+import ./rules/words { hour_name }
 import ./visits {
   east, fair_book, go_to, north_field, notes_of, open_own_at, schedule_of, set_last_burned,
   standing_of, three_fields,
@@ -37,6 +38,18 @@ test "the schedule leaves the time to move" {
   tab.type(time_to_move, "3 hours")
   tab.reload()
   expect schedule_of(tab) == ["West, 9 AM to 12 PM", "Middle, 3 PM to 6 PM"]
+}
+
+test "the strip marks just the scheduled hours, cleanup included" {
+  tab = open_own_at(7, book: three_fields())
+  for (field, hours) in [("West", [9, 10, 11]), ("Middle", [13, 14, 15])] {
+    for hour in hours {
+      expect tab.is_visible("{field} at {hour_name(hour)}: In a window, and scheduled")
+    }
+  }
+
+  expect tab.count(css(".strip .scheduled")) == 6
+  expect tab.texts(css(".legend li")) == ["Scheduled", "In a window", "Crew"]
 }
 
 test "the example's schedule gives all of its one burn, and changes with Larkspur Hill's answer" {

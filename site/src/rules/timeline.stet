@@ -1,6 +1,7 @@
 // One mark for each hour of a field's day.
 import ./briefing { is_in_a_window }
 import ./day { Day }
+import ./fitting { Burn }
 import ./land { Field }
 import ./problems { Problem }
 import ./promise { may_burn_during }
@@ -40,6 +41,10 @@ pub fn mark(verdict: Verdict, check: Check) -> Mark {
   if check.problems.first() is some(problem) { return mark_of(problem) }
   if verdict.outcome is :unusable_plan(_) | :shared_name | :waiting(_) { return :unknown }
   if is_in_a_window(verdict, check.hour) { :in_window } else { :no_window }
+}
+
+pub fn is_scheduled(burns: [Burn], field_id: Int, hour: Int) -> Bool {
+  burns.any(burn => burn.field_id == field_id and burn.hours.has(hour))
 }
 
 // The strip says "In a window" for every hour of a window that may be lit, and for no other.

@@ -56,6 +56,11 @@
   color: var(--paper);
 }
 
+.square.scheduled {
+  background: var(--ember);
+  color: var(--paper);
+}
+
 .square[data-mark="no_window"], .square[data-mark="burned"] {
   background: color-mix(in srgb, var(--foreground) 8%, transparent);
   color: var(--muted-foreground);

@@ -1,7 +1,7 @@
 // Every field's day at a glance, an hour to a square. It also picks what the sketch shows.
 import icons { Icon }
 import ../rules/briefing { standing }
-import ../rules/timeline { Mark, mark }
+import ../rules/timeline { Mark, is_scheduled, mark }
 import ../rules/verdict { Check, Verdict }
 import ../rules/words { hour_name }
 import ../state/association
@@ -55,6 +55,7 @@ view FieldRow(verdict: Verdict) {
 // The keyboard reaches a square by its row's and its column's buttons, so Tab skips these.
 view Square(verdict: Verdict, check: Check, is_shown: Bool) {
   live kind = mark(verdict, check)
+  live is_on_schedule = is_scheduled(association.burns, verdict.field.id, check.hour)
 
   fn show() {
     spotlight.show_field(verdict.field.id)
@@ -64,14 +65,15 @@ view Square(verdict: Verdict, check: Check, is_shown: Bool) {
   <button
     class="plain square"
     class.problem={@kind.is_problem()}
+    class.scheduled={@is_on_schedule}
     tabindex="-1"
     data-field={verdict.field.id}
     data-mark={@kind.name}
-    aria-label="{verdict.field.title()} at {hour_name(check.hour)}: {@kind.label}"
+    aria-label="{verdict.field.title()} at {hour_name(check.hour)}: {@kind.label}{if @is_on_schedule { ", and scheduled" } else { "" }}"
     aria-pressed={is_shown}
     on.click={show()}
   >
-    <MarkIcon kind={@kind}/>
+    if @is_on_schedule { <Icon name={icons.calendar_check}/> } else { <MarkIcon kind={@kind}/> }
   </button>
 }
 
@@ -81,6 +83,9 @@ view Legend() {
     association.verdicts.flat_map(verdict => verdict.checks.map(check => mark(verdict, check)))
 
   <ul class="legend" aria-label="Key">
+    if not association.burns.is_empty() {
+      <li><span class="square scheduled"><Icon name={icons.calendar_check}/></span>"Scheduled"</li>
+    }
     for kind in Mark.all if @used.has(kind) {
       <li>
         <span class="square" class.problem={kind.is_problem()} data-mark={kind.name}>
