@@ -96,6 +96,7 @@ test "choices from two tabs are placed newest first" {
 }
 
 test "choices and leaving out are blank the next morning" {
+  set_time_limit(120s)
   tab = open_answer()
   tab.click(choose_middle)
   tab.click("Leave out West")

@@ -8,7 +8,10 @@ import ./verdict { Verdict }
 import ./words { hour_name, listed }
 
 pub const heading = "Suggested schedule"
-pub const no_burn = "No burn is scheduled."
+
+pub fn no_burn(day: Day) -> Str {
+  if day.fires().is_empty() { "No burn is scheduled." } else { "No other burn is scheduled." }
+}
 
 // All that's said of one burn.
 pub data Item { key field_id: Int, title: Text, details: Text, crew: Text, caution: Text? }

@@ -1,5 +1,6 @@
 // All that's saved about one association.
 import json { Json }
+import time { Date }
 import unicode
 import ./drawing { new_field, new_place }
 import ./land { Field, HoursToMove, Land, Member, Place, PlaceKind }
@@ -74,6 +75,37 @@ pub Book is StandIn {
   fn from_stand_in(take saved: SavedBook) -> Book? {
     Book(saved.morning, land: saved.land, next_id: saved.next_id)
   }
+}
+
+// The land as it's shown, judged and saved to a file. A lit field has its morning's date, while the
+// book keeps the old one underneath. So unmarking puts that back, and no undo can take a mark away.
+pub fn Book.dated_land(self) -> Land {
+  claim identical(result, Land { ..@land, fields: result.fields })
+  claim result.fields.size == @land.fields.size and every i, field in @land.fields {
+    identical(
+      result.fields[i],
+      if @morning.lit.has(field.id) {
+        Field { ..field, last_burned: @morning.date }
+      } else {
+        field
+      },
+    )
+  }
+
+  fields = @land.fields.map(field => {
+    if @morning.lit.has(field.id) { Field { ..field, last_burned: @morning.date } } else { field }
+  })
+
+  Land { ..@land, fields }
+}
+
+// On another date the marks are gone, and the fields keep the dates that they gave them.
+pub fn Book.on(self, today: Date) -> Book {
+  claim result.morning == @morning.on(today) and result.next_id == @next_id
+  claim identical(result.land, if @morning.date == today { @land } else { @dated_land() })
+
+  if @morning.date == today { return self }
+  Book { ..self, land: @dated_land(), morning: @morning.on(today) }
 }
 
 // A tab that hasn't yet heard of a reset could have answered for an id that's still to come.

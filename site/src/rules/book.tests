@@ -6,13 +6,20 @@ fn ids_of(land: Land) -> List<Int> {
 }
 
 fn answered_ids(morning: Morning) -> List<Int> {
-  morning.replies.keys() + morning.gallons.keys() + morning.break_feet.keys().map(key => key.0)
+  morning.replies.keys()
+    + morning.gallons.keys()
+    + morning.break_feet.keys().map(key => key.0)
+    + morning.lit.keys()
+    + morning.left_out
+    + morning.choices.map(it => it.field_id)
 }
 
 fn answer_everything(edit book: Book) {
   for member in copy book.land.members { book.morning.replies[member.id] = :away }
   for field in copy book.land.fields {
     book.morning.gallons[field.id] = 300
+    book.morning.lit[field.id] = 12
+    book.morning.leave_out(field.id)
     book.morning.break_feet[(field.id, field.outline.edges()[0])] = 30
   }
 }
@@ -80,7 +87,7 @@ test "what the first version of the page saved is read as it was" {
   expect json.encode(json.decode<Book>(saved))
     == saved
       .replace(`"Ada"}]`, `"Ada"}],"hours_to_move":1`)
-      .replace(`"break_feet":[]`, `"break_feet":[],"choices":[],"left_out":[]`)
+      .replace(`"break_feet":[]`, `"break_feet":[],"choices":[],"left_out":[],"lit":[]`)
 }
 
 // The page wrote this before fields had dates.

@@ -75,6 +75,36 @@ pub fn Day.crew_at(self, hour: Int) -> Int {
   @members.count(member => @morning.is_coming(member.id, hour))
 }
 
+// A field that has been lit, and when the crew will be done there.
+pub data Fire { key field_id: Int, title: Text, until: Hour }
+
+// The last to be done comes last.
+pub fn Day.fires(self) -> List<Fire> {
+  @fields
+    .filter_map(field => @morning.lit.get(field.id)
+      .map(until => Fire { field_id: field.id, title: field.title(), until }))
+    .sorted_by(fire => fire.until)
+}
+
+// Whether the crew can have finished at every lit field, and moved on, by this hour.
+pub fn Day.is_crew_free(self, hour: Int) -> Bool {
+  not @fields.any(
+    field => @morning.lit.get(field.id) is some(until) and hour < until + @hours_to_move
+  )
+}
+
+// When the crew would be done with a field that's lit now.
+pub fn Day.done_if_lit(self, field: Field) -> Hour {
+  claim if field.plan.hours_needed() is some(length) and @now + length * 60 <= 24 * 60 {
+    0 <= result * 60 - (@now + length * 60) < 60
+  } else {
+    result == 24
+  }
+
+  length = field.plan.hours_needed() else return 24
+  min(@now.ceil_div(60) + length, 24)
+}
+
 // The crew knows a field by its title, so two with no name share one.
 pub fn Day.has_namesake(self, field: Field) -> Bool {
   name = unicode.name_key(field.title())

@@ -104,6 +104,8 @@ pub data Morning {
   // The newest is first. A field has a choice, or is left out of the schedule, or neither.
   choices: List<Choice> = [],
   left_out: List<Int> = [],
+  // The fields that have been lit, each with the hour when the crew will be done there.
+  lit: Map<Int, Hour> = Map(),
 }
 
 pub Morning is Json
@@ -120,6 +122,7 @@ pub fn Morning.on(self, today: Date) -> Morning {
       and result.break_feet.is_empty()
       and result.choices.is_empty()
       and result.left_out.is_empty()
+      and result.lit.is_empty()
   }
 
   if @date == today { self } else { Morning { date: today, hours: @hours } }
@@ -139,6 +142,7 @@ pub fn Morning.is_coming(self, member_id: Int, hour: Int) -> Bool {
 pub spec fn Morning.has_answer_for(self, id: Int) -> Bool {
   @replies.has(id)
     or @gallons.has(id)
+    or @lit.has(id)
     or @left_out.has(id)
     or (any choice in @choices { choice.field_id == id })
     or any edge: Segment { @break_feet.has((id, edge)) }
@@ -165,6 +169,7 @@ pub fn Morning.forget(edit self, id: Int) {
   _ = @replies.swap_remove(id)
   _ = @gallons.swap_remove(id)
   @break_feet.retain((key, _) => key.0 != id)
+  _ = @lit.swap_remove(id)
   @take_back(id)
 }
 

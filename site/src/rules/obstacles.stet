@@ -6,7 +6,7 @@ import ./plan { Flaw, Plan, Term }
 import ./problems { Problem, round_of }
 import ./smoke { is_downwind, smoke_reaches }
 import ./verdict { Check, Verdict, judge }
-import ./words { amount, date_name, edge_name, hours_name, listed }
+import ./words { amount, date_name, edge_name, ending_name, hours_name, listed }
 
 // `when` is empty if the time of day makes no difference.
 pub data Obstacle { what: Text, when: Text = "" }
@@ -221,6 +221,13 @@ pub fn describe_flaws(flaws: [Flaw]) -> List<Text> {
   sentences
 }
 
+fn describe_crew_away(day: Day) -> Text {
+  fire = day.fires().last() else panic("only a lit field keeps the crew away")
+  whereabouts = "The crew is at {fire.title} until {ending_name(fire.until)}."
+  if day.hours_to_move == 0 { return whereabouts }
+  "{whereabouts} It then needs {amount(day.hours_to_move, "hours")} to move."
+}
+
 pub const rename_one = "Another field has the same name. Rename one of them."
 
 pub fn obstacles(day: Day, verdict: Verdict) -> List<Obstacle> {
@@ -228,7 +235,7 @@ pub fn obstacles(day: Day, verdict: Verdict) -> List<Obstacle> {
     :windows(_) => result.is_empty()
     :waiting(gaps) => gaps.is_empty() or not result.is_empty()
     :ruled_out(run) => not run.any(check => not check.problems.is_empty()) or not result.is_empty()
-    :too_few_hours(_) | :shared_name | :burned(_) => not result.is_empty()
+    :crew_away | :too_few_hours(_) | :shared_name | :burned(_) => not result.is_empty()
     :unusable_plan(flaws) => flaws.is_empty() or not result.is_empty()
   }
 
@@ -243,6 +250,7 @@ pub fn obstacles(day: Day, verdict: Verdict) -> List<Obstacle> {
     :unusable_plan(flaws) => describe_flaws(flaws).map(what => Obstacle { what })
     :shared_name => [Obstacle { what: rename_one }]
     :burned(date) => [Obstacle { what: "Last burned {date_name(date)}." }]
+    :crew_away => [Obstacle { what: describe_crew_away(day) }]
     :too_few_hours(needed) => {
       left = amount(verdict.checks.size, "hours")
       [

@@ -36,6 +36,13 @@ pub spec fn has_rested(day: Day, field: Field) -> Bool {
   if field.last_burned is some(date) { date.day_number() + 180 <= day.morning.date.day_number() }
 }
 
+// The crew has finished at each field that's been lit, and has had time to move.
+pub spec fn crew_has_left_every_fire(day: Day, start: Int) -> Bool {
+  every field in day.fields {
+    if day.morning.lit.get(field.id) is some(done) { done + day.hours_to_move <= start }
+  }
+}
+
 pub spec fn all_is_answered(day: Day, field: Field) -> Bool {
   answers = day.morning
   (every hour in day.first_hour()..day.end_hour() { answers.reading(hour).is_complete() })
@@ -97,6 +104,7 @@ pub spec fn may_light(day: Day, field: Field, start: Int) -> Bool {
     and field.plan.limit(:burn_hours) is some(burn)
     and field.plan.limit(:cleanup_hours) is some(cleanup)
     and start * 60 >= day.now
+    and crew_has_left_every_fire(day, start)
     and day.morning.hours.from <= start
     and start + burn + cleanup <= day.morning.hours.until
     and every hour in start..start + burn + cleanup { hour_meets_plan(day, field, hour) }

@@ -18,6 +18,7 @@ pub table Mark | label: Str {
   direction    | "Wind direction"
   smoke        | "Smoke"
   crew         | "Crew"
+  crew_away    | "Crew isn't free yet"
   water        | "Water"
   firebreak    | "Firebreak"
 }
@@ -36,9 +37,10 @@ table mark_of(problem: Problem) -> Mark {
 pub fn Mark.is_problem(self) -> Bool { self is not :in_window | :no_window | :unknown | :burned }
 
 // An hour with several problems shows its first.
-pub fn mark(verdict: Verdict, check: Check) -> Mark {
+pub fn mark(day: Day, verdict: Verdict, check: Check) -> Mark {
   if verdict.outcome is :burned(_) { return :burned }
   if check.problems.first() is some(problem) { return mark_of(problem) }
+  if not day.is_crew_free(check.hour) { return :crew_away }
   if verdict.outcome is :unusable_plan(_) | :shared_name | :waiting(_) { return :unknown }
   if is_in_a_window(verdict, check.hour) { :in_window } else { :no_window }
 }
@@ -51,7 +53,7 @@ pub fn is_scheduled(burns: [Burn], field_id: Int, hour: Int) -> Bool {
 pub proof fn the_strip_marks_just_the_windows(day: Day, field: Field) {
   claim if judge(day, field) returns verdict {
     every check in verdict.checks {
-      (mark(verdict, check) == :in_window) == may_burn_during(day, field, check.hour)
+      (mark(day, verdict, check) == :in_window) == may_burn_during(day, field, check.hour)
     }
   }
 }

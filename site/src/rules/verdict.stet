@@ -18,6 +18,8 @@ pub type Outcome =
   | waiting(List<Gap>)
   // No answer that's still to come could help. These are the hours of the run that came closest.
   | ruled_out(closest: List<Check>)
+  // It would have had a clear run of hours, if the crew weren't at a lit field.
+  | crew_away
   | too_few_hours(needed: Int)
   | unusable_plan(List<Flaw>)
   | shared_name
@@ -150,7 +152,7 @@ fn decide(day: Day, field: Field, checks: [Check]) -> Outcome {
   claim if result is :ruled_out(run) { run.any(check => not check.problems.is_empty()) }
   claim every round: Round {
     is_still_possible(day, field, checks, round) == match result {
-      :windows(_) | :waiting(_) => true
+      :windows(_) | :waiting(_) | :crew_away => true
       :ruled_out(run) => all_pass(run, round)
       else => false
     }
@@ -185,8 +187,11 @@ fn decide(day: Day, field: Field, checks: [Check]) -> Outcome {
     a_clear_run_passes(day, checks, starts[0], length, round)
   }
 
+  in_reach = starts.filter(start => day.is_crew_free(start))
+  if in_reach.is_empty() { return :crew_away }
+
   gaps = day.gaps(field)
-  if gaps.is_empty() { :windows(starts) } else { :waiting(gaps) }
+  if gaps.is_empty() { :windows(in_reach) } else { :waiting(gaps) }
 }
 
 proof fn a_clear_run_passes(day: Day, checks: [Check], start: Int, length: Size, round: Round) {
@@ -214,6 +219,7 @@ pub fn judge(day: Day, field: Field) -> Verdict {
     :windows(starts) => not starts.is_empty()
     :waiting(gaps) => not gaps.is_empty()
     :ruled_out(run) => run.any(check => not check.problems.is_empty())
+    :crew_away => any other in day.fields { day.morning.lit.has(other.id) }
     :too_few_hours(needed) => needed > day.end_hour() - day.first_hour()
     :unusable_plan(flaws) => not flaws.is_empty()
     :shared_name => not has_its_own_name(day, field)
@@ -235,11 +241,12 @@ pub fn judge(day: Day, field: Field) -> Verdict {
 
 // Whether the field is still worth asking about once this round of questions is over. A later
 // round's answers never change that, so its questions don't vanish while they're being answered.
+// Nor does a lit field, since the crew may be done there sooner than was thought.
 pub fn Verdict.survives(self, round: Round) -> Bool {
   claim if @outcome is :ruled_out(run) { result == all_pass(run, round) }
 
   match @outcome {
-    :windows(_) | :waiting(_) => true
+    :windows(_) | :waiting(_) | :crew_away => true
     :too_few_hours(_) | :unusable_plan(_) | :shared_name | :burned(_) => false
     :ruled_out(run) => Round.all[..=Int(round)].all(asked => hours_lost(run, asked) == 0)
   }

@@ -1,6 +1,7 @@
 import ./helpers { change_hour, fine_day, forty, outline, today, wind }
-import ./morning { Span }
-import ./plan { Plan }
+import ./land { HoursToMove }
+import ./morning { Hour, Span }
+import ./plan { Plan, Term }
 
 fn outcome(day: Day) -> Outcome { judge(day, forty()).outcome }
 
@@ -92,4 +93,45 @@ test "a recent burn comes before any other obstacle, and a namesake is still blo
   burned = Field { ..forty(), id: 7, plan: Plan {}, last_burned: today }
   day = Day { ..fine_day(), fields: [forty(), burned] }
   expect judge(day, burned).outcome == :burned(today) and outcome(day) == :shared_name
+}
+
+// Forty's day, with another field lit.
+fn with_fire(until: Hour, hours_to_move: HoursToMove = 1) -> Day {
+  var day = Day { ..fine_day(), hours_to_move }
+  day.fields.push(Field { ..forty(), id: 7, name: "Eighty", last_burned: today })
+  day.morning.lit[7] = until
+  day
+}
+
+test "no window begins until the crew is done at every lit field, and has moved" {
+  expect outcome(with_fire(10)) == :windows([11, 12])
+  expect outcome(with_fire(12, hours_to_move: 0)) == :windows([12])
+  expect outcome(with_fire(10, hours_to_move: 3)) == :crew_away
+
+  var day = with_fire(11)
+  day.fields.push(Field { ..forty(), id: 8, name: "Ridge", last_burned: today })
+  day.morning.lit[8] = 9
+  expect outcome(day) == :windows([12])
+}
+
+test "a lit field is given as the obstacle only if there's no other" {
+  var day = with_fire(10)
+  change_hour(edit day, 12, it => it.humidity = 20)
+  expect outcome(day) == :crew_away
+
+  // No answer could help, but it's still asked for, in case the crew is done sooner.
+  day.morning.gallons.clear()
+  expect outcome(day) == :crew_away and judge(day, forty()).survives(:crew)
+
+  day.morning.gallons[1] = 2
+  expect closest_hours(day) == [9, 10, 11]
+}
+
+test "a mark begins at the end of cleanup, rounded up, or at midnight" {
+  hours = [540, 541, 1260, 1261, 1439].map(now => Day { ..fine_day(), now }.done_if_lit(forty()))
+  expect hours == [12, 13, 24, 24, 24]
+
+  var blank = forty()
+  blank.plan.set_limit(each(Term.burn_hours, Term.cleanup_hours), none)
+  expect fine_day().done_if_lit(blank) == 24
 }

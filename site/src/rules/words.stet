@@ -9,6 +9,11 @@ pub fn hour_name(hour: Int) -> Text {
   "{(hour + 11) % 12 + 1} {if hour % 24 < 12 { "AM" } else { "PM" }}"
 }
 
+// An hour that something goes on until, which may be the end of the day.
+pub fn ending_name(hour: Int) -> Text {
+  if hour == 24 { "midnight" } else { hour_name(hour) }
+}
+
 pub fn span_name(from: Int, until: Int) -> Text { "{hour_name(from)} to {hour_name(until)}" }
 
 // Hours that follow one another are joined, so 9, 10 and 13 are "9 AM to 11 AM and 1 PM to 2 PM".

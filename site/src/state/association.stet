@@ -43,13 +43,16 @@ task date_the_example {
 // This is each tab's own, so that another can't swap the book under a form that's being filled in.
 pub var is_example = @store.value.shows_example
 
-live book = @store.value.book(@is_example)
+live book = @store.value.book(@is_example).on(@today)
 
 pub live is_unreadable = @store.is_unreadable
 pub live today = if @is_example { example.date } else { clock.today }
 pub live title = if @is_example { "A made-up example" } else { locale.date(@today, :full) }
-pub live land = @book.land
-pub live morning = @book.morning.on(@today)
+pub live land = @book.dated_land()
+pub live morning = @book.morning
+
+// What the editor's changes are made to, where a lit field still has its old date.
+pub live unmarked_land = @book.land
 
 // Two books can hand out the same id, so an id only means something while this stays the same.
 pub live edition = (@is_example, @replacements)
@@ -76,7 +79,7 @@ pub fn change<R: Owned>(make_change: pure fn(edit Book) -> R) -> R {
   @store.change(saved => {
     saved.shows_example = shows_example
     edit open = saved.book(shows_example)
-    open.morning = open.morning.on(date)
+    open = open.on(date)
     make_change(edit open)
   })
 }

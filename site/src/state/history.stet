@@ -1,11 +1,15 @@
 // Undo and redo, for the sketch and the plans. The crew list, the time to move and the morning's
 // answers aren't in it.
+import time { Date }
 import extra/undo
 import ../rules/book { Book }
 import ../rules/land { Land, PlaceKind }
 import ./association
 
-live sketch = Land { fields: association.land.fields, places: association.land.places }
+live sketch = Land {
+  fields: association.unmarked_land.fields,
+  places: association.unmarked_land.places,
+}
 
 var steps = undo.History<Land>.new(max_steps: 200)
 var last_typed_in: Text? = none
@@ -15,7 +19,18 @@ var last_typed_in: Text? = none
 // book whose sketch looks the same, since their ids weren't handed out by it.
 var left_as: Land? = none
 var left_in: (Bool, Int)? = none
-live is_current = @left_as == @sketch and @left_in == association.edition
+
+// Nor do they outlast the day of a mark, or a lit field that was removed would come back unburned.
+var left_until: Date? = none
+
+live is_current = @left_as == @sketch
+  and @left_in == association.edition
+  and (@left_until is none or @left_until == association.today)
+
+fn leave_as(version: Land) {
+  @left_as = version
+  @left_until = if association.morning.lit.is_empty() { none } else { association.today }
+}
 
 pub live can_undo = @is_current and @steps.can_undo()
 pub live can_redo = @is_current and @steps.can_redo()
@@ -29,7 +44,8 @@ fn record<R: Owned>(make_change: pure fn(edit Book) -> R, typed_in: Text?) -> R 
 
   before = copy @sketch
   made = association.change(make_change)
-  (@left_as, @left_in) = (@sketch, association.edition)
+  leave_as(@sketch)
+  @left_in = association.edition
   if @sketch == before { return made }
   if typed_in is none or typed_in != @last_typed_in { @steps.record(before) }
   @last_typed_in = typed_in
@@ -61,5 +77,6 @@ pub fn step_forward() {
 // The book refuses if another tab has just replaced it, and the steps are then no longer current.
 fn restore(version: Land) {
   _ = association.change(book => book.redraw(version))
-  (@left_as, @last_typed_in) = (version, none)
+  leave_as(version)
+  @last_typed_in = none
 }

@@ -155,6 +155,7 @@ view NextMove(verdict: Verdict) {
       >
         "Rename it"
       </button>
+      :burned(_) if association.morning.lit.has(@id) => "It's marked as lit today."
       :burned(_) => {
         "A field rests for {rest_days} days. "
         <button
@@ -171,6 +172,15 @@ view NextMove(verdict: Verdict) {
         on.click={steps.go_to(:forecast)}
       >
         "Change the hours"
+      </button>
+      :crew_away => <button
+        class="link"
+        aria-label="Change when the crew is done, for {@name}"
+        on.click={
+          if association.day.fires().last() is some(fire) { Window.focus("done-{fire.field_id}") }
+        }
+      >
+        "Change when the crew is done"
       </button>
       :windows(_) => {}
     }

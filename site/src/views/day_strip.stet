@@ -54,7 +54,7 @@ view FieldRow(verdict: Verdict) {
 
 // The keyboard reaches a square by its row's and its column's buttons, so Tab skips these.
 view Square(verdict: Verdict, check: Check, is_shown: Bool) {
-  live kind = mark(verdict, check)
+  live kind = mark(association.day, verdict, check)
   live is_on_schedule = is_scheduled(association.burns, verdict.field.id, check.hour)
 
   fn show() {
@@ -79,8 +79,9 @@ view Square(verdict: Verdict, check: Check, is_shown: Bool) {
 
 // It only lists the marks that are on the strip.
 view Legend() {
-  live used =
-    association.verdicts.flat_map(verdict => verdict.checks.map(check => mark(verdict, check)))
+  live used = association.verdicts.flat_map(
+    verdict => verdict.checks.map(check => mark(association.day, verdict, check))
+  )
 
   <ul class="legend" aria-label="Key">
     if not association.burns.is_empty() {
@@ -109,6 +110,7 @@ view MarkIcon(kind: Mark) {
     :direction => <Icon name={icons.compass}/>
     :smoke => <Icon name={icons.cloud}/>
     :crew => <Icon name={icons.users}/>
+    :crew_away => <Icon name={icons.truck}/>
     :water => <Icon name={icons.droplet}/>
     :firebreak => <Icon name={icons.tractor}/>
   }

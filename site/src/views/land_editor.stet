@@ -22,7 +22,11 @@ action remove(id: Int) {
   skip if running
 
   if association.land.field(id) is some(field) {
-    detail = "Its plan goes with it. Undo brings both back, but not after a reload."
+    var detail: Text = "Its plan goes with it. Undo brings both back, but not after a reload."
+    if association.morning.lit.has(id) {
+      detail.add(" It's marked as lit, and other windows will no longer wait for the crew there.")
+    }
+
     if not await dialog.confirm(
       "Remove {field.title()}?",
       detail: detail,
@@ -142,6 +146,8 @@ view Details(id: Int) {
 
 // Without `max`, a year may run to six digits, and that would be read as never.
 view LastBurned(field: Field) {
+  live is_lit = association.morning.lit.has(field.id)
+
   <label class="last-burned">
     "Last burned"
     <input
@@ -149,9 +155,14 @@ view LastBurned(field: Field) {
       type="date"
       max="9999-12-31"
       aria-label="Last burned"
+      disabled={@is_lit}
       value={field.last_burned.map(day => "{day}") else ""}
       on.input={set_last_burned(field.id, Date.parse(value))}
     />
-    <small>"Leave it blank for never. Changing it keeps the plan's approval."</small>
+    if @is_lit {
+      <small>"It's marked as lit today. Unmarking it in the Answer puts the old date back."</small>
+    } else {
+      <small>"Leave it blank for never. Changing it keeps the plan's approval."</small>
+    }
   </label>
 }

@@ -1,4 +1,4 @@
-.schedule { border-color: var(--go); break-inside: auto; }
+.schedule { border-color: var(--go); outline: none; break-inside: auto; }
 
 ol {
   display: grid;
@@ -15,6 +15,7 @@ li {
   break-inside: avoid;
 }
 
+.lit { border-left-color: var(--ember); }
 li, p { overflow-wrap: anywhere; }
 strong { font-size: 1.1rem; }
 p { margin: 0; font-size: .875rem; }
