@@ -87,18 +87,25 @@ test "playing the day steps through its hours, until one is chosen" {
   expect tab.is_visible("Play the day")
 }
 
-test "the message for the crew has the warning, the windows and the obstacles" {
+test "the message for the crew has the warning, the schedule, the windows and the obstacles" {
   tab = open_tab("/")
   go_to(tab, "Answer")
   tab.click("Copy for the crew")
   copied = tab.copied() else panic("nothing was copied")
   lines = copied.lines()
-  expect lines[..6].join("|")
+  expect lines[..13].join("|")
     == [
       "This is advice, not a permit.",
       "A made-up example",
       "",
+      "Suggested schedule",
+      "- Bluestem Eighty, 10 AM to 1 PM. Clean up from 12 PM. Downwind: A (north), B (east) and D (west).",
+      "  Crew: Ada, Ben, Carmen, Eun-ji, Frank and Grace. Hollis from 12 PM.",
+      "  Smoke may run off the sketch, and nothing out there was checked.",
+      "Larkspur Hill still needs an answer, which may change the schedule.",
+      "",
       "Bluestem Eighty: Candidate",
+      "Alternatives:",
       "- 10 AM to 1 PM. Clean up from 12 PM. Downwind: A (north), B (east) and D (west).",
       "- 11 AM to 2 PM. Clean up from 1 PM. Downwind: A (north) and B (east).",
     ].join("|")

@@ -1,5 +1,5 @@
 import test_tabs { BrowserTab, css, open_tab }
-import ./visits { go_to, open_own_at }
+import ./visits { go_to, open_own_at, three_fields }
 
 with test_tabs
 
@@ -24,6 +24,26 @@ test "the printed answer has the date, and all that the screen says of each fiel
   tab.set_printing(true)
   expect on_screen.size == 17 and tab.texts(advice) == on_screen
   expect tab.texts(css(".banner strong")) == ["Monday, March 1, 2027"]
+}
+
+test "the printout has the date and the warning, then the schedule, and then the alternatives" {
+  tab = open_own_at(7, book: three_fields())
+  go_to(tab, "Answer")
+  tab.click("Mark as lit: East")
+  said = css(".schedule strong, .schedule p")
+  on_screen = tab.texts(said)
+  buttons = ["Unmark East, in the schedule", "Choose 3 PM to 6 PM for West", "Leave out West"]
+  expect buttons.all(it => tab.is_visible(it))
+  tab.set_printing(true)
+  expect on_screen.size == 9 and tab.texts(said) == on_screen
+  expect tab.is_visible("The crew is done at East")
+  expect buttons.all(it => not tab.is_visible(it))
+  expect tab.texts(css(".verdict h4")) == ["Alternatives", "Alternatives"]
+
+  tops = [".banner strong", ".permit", ".schedule", ".verdict"].map(
+    it => tab.bounding_boxes(css(it))[0].y
+  )
+  expect tops[0] < tops[1] < tops[2] < tops[3]
 }
 
 // The strip marks the windows on every step, and the browser's own menu can print any of them.

@@ -72,6 +72,12 @@ test "the example's schedule gives all of its one burn, and changes with Larkspu
   tab.type("Water on hand at Larkspur Hill", "300")
   expect schedule_of(tab) == ["Larkspur Hill, 10 AM to 1 PM"]
   expect notes_of(tab) == ["Bluestem Eighty is left off for want of room."]
+
+  tab.click("Copy for the crew")
+  lines = (tab.copied() else panic("nothing was copied")).lines()
+  expect lines[0] == "This is advice, not a permit." and lines[3] == "Suggested schedule"
+  expect lines[4].starts_with("- Larkspur Hill, 10 AM to 1 PM. Clean up from 12 PM.")
+  expect lines[5] == "  Crew: Ada, Ben, Carmen, Eun-ji, Frank and Grace. Hollis from 12 PM."
 }
 
 test "a Burned field isn't scheduled" {

@@ -1,11 +1,32 @@
 // The morning's answer as plain text, to send to the crew.
+import ./agenda { items, no_burn, notes }
 import ./briefing { before_lighting, not_a_permit, ranked, smoke_caution, standing, windows }
 import ./day { Day }
 import ./obstacles { obstacles }
+import ./schedule { schedule }
 import ./verdict { Verdict }
+import ./words { ending_name }
+
+fn schedule_paragraph(day: Day, verdicts: [Verdict]) -> Text {
+  burns = schedule(day, verdicts)
+  var text = "{agenda.heading}\n"
+  for fire in day.fires() {
+    text.add("- {fire.title}, lit today. The crew is done at {ending_name(fire.until)}.\n")
+  }
+
+  for item in items(day, verdicts, burns) {
+    text.add("- {item.title}. {item.details}\n  {item.crew}\n")
+    if item.caution is some(caution) { text.add("  {caution}\n") }
+  }
+
+  if burns.is_empty() { text.add("{no_burn(day)}\n") }
+  for note in notes(day, verdicts, burns) { text.add("{note}\n") }
+  text
+}
 
 fn paragraph(day: Day, verdict: Verdict) -> Text {
   var text = "{verdict.field.title()}: {standing(verdict.outcome).label}\n"
+  if not verdict.starts().is_empty() { text.add("Alternatives:\n") }
   for window in windows(verdict) {
     text.add("- {window.title()}. {window.details(day, verdict.field)}\n")
   }
@@ -28,6 +49,7 @@ fn paragraph(day: Day, verdict: Verdict) -> Text {
 pub fn message(title: Str, day: Day, verdicts: [Verdict]) -> Text {
   claim result.starts_with("This is advice, not a permit.")
 
-  paragraphs = ranked(verdicts).map(verdict => paragraph(day, verdict))
+  paragraphs =
+    [schedule_paragraph(day, verdicts)] + ranked(verdicts).map(verdict => paragraph(day, verdict))
   "{not_a_permit}\n{title}\n\n{paragraphs.join("\n")}\n{before_lighting}"
 }

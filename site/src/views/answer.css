@@ -42,6 +42,13 @@ small { display: block; color: var(--muted-foreground); }
 .windows strong { font-size: 1.1rem; }
 .caution { margin: 0; color: var(--wait); font-size: .875rem; }
 
+h4 {
+  margin: 0;
+  color: var(--muted-foreground);
+  font-family: var(--font-sans);
+  font-size: .8125rem;
+}
+
 .left-off { margin: 0; font-size: .875rem; }
 
 .next-move {

@@ -87,6 +87,7 @@ view Windows(verdict: Verdict) {
   if why_left_off(association.day, verdict, association.burns) is some(reason) {
     <p class="left-off">{reason}</p>
   }
+  <h4>"Alternatives"</h4>
   <ul class="windows">
     for window in briefing.windows(verdict) {
       <li>

@@ -31,3 +31,19 @@ p { margin: 0; font-size: .875rem; }
 }
 
 .pick select { width: auto; }
+
+@media print {
+  .pick select {
+    height: auto;
+    min-height: 0;
+    padding: 0;
+    border: none;
+    appearance: none;
+    background: none;
+    box-shadow: none;
+    font: inherit;
+  }
+
+  .pick { column-gap: .3rem; }
+  .pick span::after { content: ":"; }
+}

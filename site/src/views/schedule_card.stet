@@ -27,7 +27,7 @@ pub view ScheduleCard() {
       <p class="note">{note}</p>
     }
     <label class="pick">
-      "Time to move between fields"
+      <span>"Time to move between fields"</span>
       <select value={association.land.hours_to_move} on.change={set_hours_to_move(value)}>
         for hours in 0..=max_hours_to_move {
           <option value={hours}>{amount(hours, "hours")}</option>
