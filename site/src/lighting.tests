@@ -149,3 +149,14 @@ test "a mark in one tab holds up another, and isn't lost to that tab's undo" {
   other.click("This morning")
   expect schedule_of(other) == ["West, lit today", "Middle, 11 AM to 2 PM"]
 }
+
+test "a choice is set aside while its field is marked as lit" {
+  tab = open_own_at(7, book: three_fields())
+  go_to(tab, "Answer")
+  tab.click("Choose 3 PM to 6 PM for West")
+  tab.click("Mark as lit: West")
+  expect notes_of(tab)
+    == ["The choice of 3 PM for West is set aside, since the field has been lit."]
+  tab.click("Unmark West")
+  expect schedule_of(tab) == ["Middle, 9 AM to 12 PM", "West, 3 PM to 6 PM"]
+}

@@ -70,6 +70,8 @@ pub fn why_set_aside(day: Day, verdict: Verdict, burns: [Burn]) -> Text? {
   if burns.any(it => is_chosen_by(it, choice)) { return none }
   reason = if verdict.starts().has(choice.start) {
     "it clashes with a newer choice"
+  } else if day.morning.lit.has(verdict.field.id) {
+    "the field has been lit"
   } else {
     "that window isn't offered just now"
   }

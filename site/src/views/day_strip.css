@@ -57,8 +57,8 @@
 }
 
 .square.scheduled {
-  background: var(--ember);
-  color: var(--paper);
+  background: var(--foreground);
+  color: var(--background);
 }
 
 .square[data-mark="no_window"], .square[data-mark="burned"] {
