@@ -5,8 +5,8 @@ import ./land { Field }
 import ./plan { Flaw }
 import ./problems { Problem, problems_at, round_of }
 import ./promise {
-  can_be_judged, does_no_harm, has_its_own_name, has_rested, hour_meets_plan, may_light,
-  plan_is_in_force,
+  can_be_judged, crew_has_left_every_fire, does_no_harm, has_its_own_name, has_rested,
+  hour_meets_plan, may_light, plan_is_in_force,
 }
 
 pub data Check { key hour: Int, problems: List<Problem> }
@@ -210,6 +210,11 @@ pub fn judge(day: Day, field: Field) -> Verdict {
 
   // Nor is one offered under a name that could send the crew to another field.
   claim result.starts().is_empty() or has_its_own_name(day, field)
+
+  // Nor on a field that was burned lately, nor while the crew is at a lit one.
+  claim every start in result.starts() {
+    has_rested(day, field) and crew_has_left_every_fire(day, start)
+  }
 
   // A field stands as burned just while it hasn't rested, whatever else is wrong with it.
   claim (result.outcome is :burned(_)) != has_rested(day, field)
