@@ -1,4 +1,5 @@
-// Fits burns into one crew's day.
+// Fits burns into one crew's day. In the proofs, a rival is any other schedule that might have been
+// suggested.
 import ./land { HoursToMove }
 import ./morning { Span }
 
@@ -81,10 +82,6 @@ fn extended(ways: [Way], options: [Burn], hours_to_move: HoursToMove) -> List<Wa
 
   var longer = List<Way>(), seen = Set<u32>()
   for i, way in ways {
-    invariant every busy in seen {
-      any next in longer { next.busy == busy }
-    }
-
     invariant every done in ways[..i] {
       every burn in options { has_tried(seen, done, burn, hours_to_move) }
     }
@@ -250,25 +247,15 @@ fn place(chosen: [Burn], hours_to_move: HoursToMove) -> Search {
 
   var search = Search(hours_to_move)
   for at, burn in chosen {
-    invariant search.hours_to_move == hours_to_move
     invariant every way in search.ways { way.burns == search.ways[0].burns }
     invariant every it in search.ways[0].burns { chosen[..at].has(it) }
     invariant every i in 0..at {
       is_placed_unless_it_clashes(search.ways[0].burns, chosen[..i], chosen[i], hours_to_move)
     }
 
-    invariant every rival: List<Burn> {
-      if suit_one_crew(rival, hours_to_move)
-          and (every it in search.ways[0].burns { rival.has(it) }) {
-        search.keeps_up_with(rival)
-      }
-    }
-
     spec before = search.ways[0].burns
     _ = search.try_to_take(burn.field_id, [burn])
-    prove every it in before { search.ways[0].burns.has(it) }
     prove search.ways[0].burns.has(burn) or any it in before { clash(it, burn, hours_to_move) }
-    prove is_placed_unless_it_clashes(search.ways[0].burns, chosen[..at], burn, hours_to_move)
   }
 
   search
@@ -284,7 +271,7 @@ pub spec fn is_placed_unless_it_clashes(
 }
 
 // One crew could burn these: they're all offered, and they include the ones that are fixed.
-pub spec fn is_a_rival(rival: [Burn], fixed: [Burn], offered: [Burn], move: Int) -> Bool {
+spec fn is_a_rival(rival: [Burn], fixed: [Burn], offered: [Burn], move: Int) -> Bool {
   opaque
   suit_one_crew(rival, move)
     and (every burn in rival { offered.has(burn) })
@@ -334,6 +321,7 @@ pub fn fit(
       every burn in way.burns { placed.has(burn) or offered.has(burn) }
     }
 
+    // The search has lost no schedule of the fields that it has taken.
     invariant every rival: List<Burn> {
       if is_a_rival(rival, placed, offered, hours_to_move)
           and has_those_taken(rival, ranking, at, search.taken) {
@@ -341,6 +329,7 @@ pub fn fit(
       }
     }
 
+    // So it has passed over no field that some schedule has room for.
     invariant every i in 0..at {
       every rival: List<Burn> {
         if is_a_rival(rival, placed, offered, hours_to_move)

@@ -130,16 +130,13 @@ pub fn schedule(day: Day, verdicts: [Verdict]) -> List<Burn> {
     chosen.has(burn) == (open.has(burn) and is_chosen(day, burn))
   }
 
+  // The fields that come before one in the order are just those that outrank it.
   prove every rank, at in order {
     every rival: List<Burn> {
       if makes_room_for(day, verdicts, burns, at, rival) { has_field(burns, ids[rank]) }
     }
-  } by {
-    prove every k in 0..rank { outranks(verdicts, order[k], at) }
-    prove every k in 0..rank { not has_field(burns, ids[k]) or has_field(rival, ids[k]) }
   }
 
-  prove every at in 0..verdicts.size { order.has(at) }
   burns
 }
 

@@ -188,6 +188,12 @@ fn decide(day: Day, field: Field, checks: [Check]) -> Outcome {
   }
 
   in_reach = starts.filter(start => day.is_crew_free(start))
+
+  // Of the clear starts, just those that the crew can get to are left.
+  prove every start: Int {
+    in_reach.has(start) == (starts.has(start) and crew_has_left_every_fire(day, start))
+  }
+
   if in_reach.is_empty() { return :crew_away }
 
   gaps = day.gaps(field)
