@@ -30,6 +30,18 @@ test "a field that's left out makes room, and keeps its windows" {
   expect schedule_of(tab) == as_ranked
 }
 
+test "a field can be left out before it has a window" {
+  tab = open_tab("/")
+  go_to(tab, "Answer")
+  tab.click("Leave out Hansen Ridge")
+  go_to(tab, "Water and breaks")
+  tab.type("Edge B (northeast) at Hansen Ridge", "30")
+  expect schedule_of(tab) == ["Bluestem Eighty, 10 AM to 1 PM"]
+  expect notes_of(tab)[0] == "Hansen Ridge is left out by choice."
+  tab.click("Put back Hansen Ridge")
+  expect schedule_of(tab) == ["Hansen Ridge, 10 AM to 2 PM"]
+}
+
 test "a choice is set aside while it isn't offered, or clashes with a newer one" {
   tab = open_answer()
   tab.click(choose_middle)

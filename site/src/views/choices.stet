@@ -57,7 +57,7 @@ pub view FieldChoices(verdict: Verdict) {
         "Mark as lit"
       </button>
     }
-    if @is_left_out or standing(verdict.outcome) is :candidate | :waiting {
+    if @is_left_out or standing(verdict.outcome) != :burned {
       <button
         class="small"
         aria-label="{@verb} {@name}"
