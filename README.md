@@ -3,7 +3,8 @@
 A morning interview for a prairie burn association. Give it the hourly forecast, and then the crew,
 the water and the mowed firebreaks for the fields that are still possible. It sweeps each field's
 smoke across a sketch of roads and homes, and gives the burn leader candidate windows, or the
-obstacle for each field that has none. **It's advice, and not a permit.**
+obstacle for each field that has none. From those it suggests a schedule for one crew, and it keeps
+the date when each field was last burned. **It's advice, and not a permit.**
 
 It's a web page with no server, written in Stet, whose pages are experimental. It has only been
 tried in Chromium.
@@ -17,13 +18,14 @@ tried in Chromium.
 
 It opens on a made-up example, which you can change freely. **Use my own fields** opens an empty
 sketch, three miles by two. Draw your fields, roads and homes under **Fields and plans**, and copy in
-each field's approved plan. Then go through the four steps of **This morning**. A square in the strip
-under the sketch shows that field's smoke at that hour. The answer can be printed, or copied for the
-crew.
+each field's approved plan and the date it was last burned. Then go through the four steps of **This
+morning**. A square in the strip under the sketch shows that field's smoke at that hour. The Answer
+has the schedule, the time to move, and each field's buttons to choose a window, leave it out or mark
+it as lit. It can be printed, or copied for the crew.
 
-Everything stays in the browser. **Save to a file** backs up the sketch, the plans and the crew list.
-Tabs share what's saved, but each chooses for itself between the example and your own fields. A new
-or reloaded tab opens on the one that was last worked in.
+Everything stays in the browser. **Save to a file** backs up the sketch, the plans, the dates, the
+time to move and the crew list. Tabs share what's saved, but each chooses for itself between the
+example and your own fields. A new or reloaded tab opens on the one that was last worked in.
 
 ## The owner's rules
 
@@ -41,9 +43,10 @@ or reloaded tab opens on the one that was last worked in.
   gives the date that was cleared, until it's dismissed, there's a date again, or the form is left. One
   Undo brings back the figure and the date. Renaming a field, moving its outline or opening a file
   keeps the date.
-- **Fields that share a name are all "Not today"** until they differ, ignoring capitals and spaces at
-  either end. Two unnamed fields share one. That's their only obstacle, and it says to rename one, as
-  does the editor. Their answers and approvals are kept, and a saved sketch that has them still opens.
+- **Fields that share a name are all "Not today",** unless they're Burned, until they differ, ignoring
+  capitals and spaces at either end. Two unnamed fields share one. That's their only obstacle, and it
+  says to rename one, as does the editor. Their answers and approvals are kept, and a saved sketch
+  that has them still opens.
 - **Removing a field asks first,** and names it. Undo still brings it back. **Reset the example** asks
   first if the example's sketch or plans have been changed.
 - The zoom buttons are under the sketch, and never over it.
@@ -84,12 +87,21 @@ These are proved, for every input. That the code doesn't panic on the way is onl
 
 - **A window is offered only if every hour of it, cleanup included, meets that field's plan,** for
   temperature, humidity, wind, gusts, wind direction, smoke, crew, water and firebreaks. Every window
-  that does is offered, if it lies in the hours asked about and hasn't begun, and the next two rules
-  don't block its field.
+  that does is offered, if it lies in the hours asked about and hasn't begun, and the next three
+  rules don't block it.
 - **A missing answer blocks a field.** That's a blank in the forecast, a neighbor who hasn't replied,
   the field's water, any of its firebreaks, or any part of its plan. So does an approval that has run
-  out. A morning's answers are blank on any other date.
+  out. A morning's answers, choices and marks are blank on any other date.
 - **No field is offered a window while another has its name.**
+- **No window is offered for a Burned field, or before the crew is done at every lit field and has had
+  time to move.** A field is Burned just when its date is fewer than 180 days ago, today or later. A
+  lit field has the date of its mark, and keeps it on later days. A mark's first hour is as the rule
+  says.
+- **Every scheduled burn is an offered window,** of a field that isn't left out. No field is on the
+  schedule twice, and each lighting is no sooner than the end of the last cleanup plus the time to move.
+- **A candidate is off the schedule only if it's left out, or can't fit** with the choices and the
+  higher-ranked fields that are on it, whichever windows those fields were given. A choice that's
+  offered gives way only to another choice that it clashes with.
 - **An offered window puts no smoke on a place, and has no narrow break downwind,** in any wind
   that's stated for one of its hours, or is on a shortest way from there to the next hour's, if that
   hour is asked about. In a calm, that's any wind at all. No road or home is in the field, and no
@@ -101,14 +113,14 @@ These are proved, for every input. That the code doesn't panic on the way is onl
 - A window gives the plan's hour for cleanup to begin, and lists just the edges that are downwind in
   any of its hours. The strip's "In a window" is on just the hours of the windows.
 - A field's windows get a caution just when the sketch has no places, or smoke in one of their hours
-  may go a yard or more off the sketch.
+  may go a yard or more off the sketch. A scheduled burn's caution goes by its own hours.
 - A field has either a window or an obstacle to read, and never both, and its standing is "Candidate"
   just when it has a window. If it's waiting, every missing hour, reply, water figure and firebreak is
   in the list that its sentence is made from.
 - A field that later answers could give a window never drops out of the interview. It's asked about
-  just while its name is its own, its plan is in force, and the rounds so far leave a long enough run
-  of hours. That takes the sketch and the plan as they stand, and after the crew's round, the crew
-  list too.
+  just while it isn't Burned, its name is its own, its plan is in force, and the rounds so far leave a
+  long enough run of hours. That takes the sketch, the date and the plan as they stand, and after the
+  crew's round, the crew list too.
 - **An edit that changes a plan's numbers or winds clears its date,** and no other edit does. Only
   undo and redo get past that, and a file's plans are taken as they are.
 - No two things share an id. A new field, place or neighbor gets one that was never handed out and has
@@ -129,8 +141,12 @@ The proofs stop at these, which are only tested:
   that smoke isn't reported where it can't go.
 - **Inside and outside:** whether a spot is in a field, whether two edges touch, that the outside is
   to the left of each clockwise edge, and smoke that rises from within the boundary.
+- **The schedule's preferences:** that the newer of two clashing choices wins, and that each field gets
+  its earliest window. They're compared with a slow search, on generated days. Who's listed for a burn,
+  the strip's scheduled hours, and when a lit field is given as the obstacle are tested by example.
 - **Undo.** That it brings back a plan's figures and date together is tested, and so is that its steps
-  never reach another book. It starts afresh when the example is reset, or another tab saves a change.
+  never reach another book or take away a mark's date. It starts afresh when the example is reset,
+  another tab saves a change, or a day with a mark ends.
 - **Names.** Which spellings count as the same name.
 - **Words.** How lists, hours, edges and figures are spelled, that each problem of a rejected field or
   a faulty plan gets its own sentence, which of them are put down to a shift or a calm, and all of the
@@ -142,7 +158,8 @@ The proofs stop at these, which are only tested:
 
 In site/src/rules, promise.stet says exactly what a window means, and verdict.stet is proved against
 it. The smoke's proofs are in smoke_proofs.stet, the interview's in interview_proofs.stet, those about
-a shift in compass.stet, and those about ids and approvals in book.stet.
+a shift in compass.stet, and those about ids, approvals and marks in book.stet. The schedule's claims
+are in schedule.stet, and its search is proved in fitting.stet.
 
 ## What the brief left open
 
@@ -157,9 +174,20 @@ a shift in compass.stet, and those about ids and approvals in book.stet.
 - Windows begin on the hour, and cleanup takes at least one. A limit may be met exactly.
 - If the two ends of someone's hours cross, the one that wasn't just picked gives way, and leaves one
   hour. It springs back if the pick is corrected before you leave that step. So do the forecast's.
-- Each field is judged by itself, so two windows may need the same crew.
+- Each field is judged by itself, so two windows may need the same crew. Only the schedule keeps them
+  apart.
 - A rejected field's obstacles are those of the hours that came closest: the best weather first, then
   the best crew.
+- "Burned" comes before any other standing, even for a field that shares its name. The other field of
+  that name is still blocked. A date that's half typed counts as a blank.
+- A field has a choice or is left out, and the later replaces the earlier. A choice is for an hour of
+  lighting, so it follows a change to the plan's length. Choosing it again makes it the newest.
+- A lit field's date can't be typed over until it's unmarked. Removing the field lifts its mark until
+  that's undone, and opening a file drops every mark. Both say so first.
+- A field that only a lit one rules out is "Not today" even if it has blanks. It's still asked about,
+  since the crew may be done sooner. A field with other obstacles gives just those.
+- Undo covers a date that's typed in, but not the time to move.
+- An example that was saved before there were dates gains its two when it's next opened.
 
 The wedge is a screening sketch, and not a smoke model. The page knows nothing of mixing height, fuel
 moisture, terrain, the night after the burn, burn bans, or anything that isn't on the sketch. It says
