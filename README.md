@@ -113,7 +113,7 @@ These are proved, for every input. That the code doesn't panic on the way is onl
 - A window gives the plan's hour for cleanup to begin, and lists just the edges that are downwind in
   any of its hours. The strip's "In a window" is on just the hours of the windows.
 - A field's windows get a caution just when the sketch has no places, or smoke in one of their hours
-  may go a yard or more off the sketch. A scheduled burn's caution goes by its own hours.
+  may go a yard or more off the sketch. A single window's caution goes by its own hours.
 - A field has either a window or an obstacle to read, and never both, and its standing is "Candidate"
   just when it has a window. If it's waiting, every missing hour, reply, water figure and firebreak is
   in the list that its sentence is made from.
