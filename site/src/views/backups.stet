@@ -18,7 +18,8 @@ action open_file(file: File) {
   }
 
   if association.land != Land {} {
-    var detail: Text = "The sketch, the plans, the burn dates and the crew list will all be replaced by the file's."
+    var detail: Text =
+      "The sketch, the plans, the burn dates and the crew list will all be replaced by the file's."
     if not association.day.fires().is_empty() { detail.add(" No field will be marked as lit.") }
     if not await dialog.confirm(
       "Replace your fields?",
