@@ -29,6 +29,11 @@ example and your own fields. A new or reloaded tab opens on the one that was las
 
 ## The owner's rules
 
+- **The wind's speed is one figure or a range,** such as 8-12: two whole numbers from 0 to 99, the lower
+  first, with a hyphen, an en dash or "to" between them, in any capitals, with or without spaces. Once
+  the cell is left it reads 8-12, and 10-10 reads 10. Anything else is a slip. A range keeps both
+  figures when it's pasted, copied by Ditto or saved. Where it's too strong for a plan, the obstacle
+  gives the higher one. Temperature, humidity, gusts and a plan's figures take one number each.
 - **The wind is followed as it shifts.** If an hour's range shares no direction with the next hour's,
   the earlier hour is widened the short way round, up to the nearest direction of the next. If both
   ways are equally long, or that makes it wider than 135°, it counts as VAR. This goes by the
@@ -77,6 +82,7 @@ example and your own fields. A new or reloaded tab opens on the one that was las
   now plus the plan's burn and cleanup, rounded up, or midnight if that's sooner or either is blank. No
   window begins before the latest such hour plus the time to move, and a field that only this rules out
   says where the crew is, and until when. Lit fields head the schedule. Undo leaves a mark alone.
+- Only a mark or a typed date records a burn. Being scheduled doesn't.
 - Choices, leaving out and marks are blank on any other date.
 - The message and the printout give the schedule after the warning and the date. Every field follows,
   with its windows called alternatives.
@@ -165,6 +171,9 @@ are in schedule.stet, and its search is proved in fitting.stet.
 
 - Any blank in the hours asked about blocks every field, even if some window doesn't need that hour.
   To leave an hour out, narrow the hours. Gusts that are below the wind count as a blank.
+- A wind of 8-12 may blow at any speed from 8 to 12, so all of them have to meet the plan. Where it's
+  too light, the obstacle gives the lower figure. A range that begins at 0, such as 0-5, counts as a
+  calm, and so as VAR. Gusts are below the wind if they're below its higher figure.
 - A range such as W-S is read the short way round. One that's wider than 135° has to be given as VAR,
   which means every direction.
 - Every compass point in an hour's range has to be one that the plan approves.
