@@ -8,6 +8,7 @@ import ./rules/example
 import ./rules/helpers { outline, points, wind }
 import ./rules/land { Field, Land, Member, Place }
 import ./rules/morning { Morning, Reading, Span }
+import ./rules/speed { steady }
 
 pub fn go_to(tab: BrowserTab, step: Str) { tab.click(css("[role=tab]", showing: step)) }
 
@@ -103,7 +104,7 @@ pub fn fair_book(
     morning.forecast[from + i] = Reading {
       temperature: 60,
       humidity: 45,
-      wind: 10,
+      wind: steady(10),
       gusts: 15,
       direction: wind(typed),
     }

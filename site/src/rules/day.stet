@@ -37,7 +37,7 @@ pub type Widening = calm | shift(from: WindRange, to: WindRange)
 
 pub fn Day.widening(self, hour: Int) -> Widening? {
   typed = try @morning.reading(hour).direction
-  if @morning.reading(hour).wind == 0 { return :calm }
+  if @morning.reading(hour).wind is some(speed) and speed.may_be_calm() { return :calm }
   if hour >= @end_hour() - 1 { return none }
   next = try @morning.reading(hour + 1).direction
   if typed.overlaps(next) { none } else { :shift(typed, next) }
@@ -46,7 +46,7 @@ pub fn Day.widening(self, hour: Int) -> Widening? {
 // The range that an hour is judged and drawn by. Only the forecast's cells show what was typed.
 pub fn Day.wind_at(self, hour: Int) -> WindRange? {
   claim if @morning.reading(hour).direction is some(typed) {
-    if @morning.reading(hour).wind == 0 {
+    if @morning.reading(hour).wind is some(speed) and speed.low <= 0 <= speed.high {
       result == variable_wind
     } else if hour + 1 < @end_hour() and @morning.reading(hour + 1).direction is some(next) {
       result == typed.widened_toward(next)

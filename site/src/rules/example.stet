@@ -6,6 +6,7 @@ import ./geometry { Outline, Point }
 import ./land { Field, Land, Place }
 import ./morning { Morning, Reading, Span }
 import ./plan { Plan, Term }
+import ./speed { steady }
 
 pub const date = Date { year: 2027, month: 4, day: 6 }
 pub const minute = 7 * 60
@@ -100,7 +101,7 @@ pub fn book() -> Book {
     book.morning.forecast[9 + i] = Reading {
       temperature,
       humidity,
-      wind,
+      wind: steady(wind),
       gusts,
       direction: read_wind_range(from),
     }

@@ -6,6 +6,7 @@ import ./geometry { Outline, Point }
 import ./land { Field, Member, Place }
 import ./morning { Morning, Reading, Span }
 import ./plan { Plan, Term }
+import ./speed { steady }
 
 pub fn points(pairs: [(Int, Int)]) -> List<Point> { pairs.map(((x, y)) => Point { x, y }) }
 
@@ -79,7 +80,7 @@ pub fn fine_day() -> Day {
     morning.forecast[hour] = Reading {
       temperature: 60,
       humidity: 45,
-      wind: 10,
+      wind: steady(10),
       gusts: 14,
       direction: wind("S"),
     }

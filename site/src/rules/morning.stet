@@ -3,14 +3,15 @@ import json { Json }
 import time { Date }
 import ./compass { WindRange }
 import ./geometry { Segment }
+import ./speed { Speed, steady }
 
 // An hour of the day, by when it begins, so 14 is from 2 to 3 PM.
 pub type Hour = Int where 0 <= it <= 24
 
+// The parts of a forecast that take one number each.
 pub table Measure | label: Str    | unit: Str | low: Int | high: Int {
   temperature     | "Temperature" | "°F"      | -40      | 130
   humidity        | "Humidity"    | "%"       | 0        | 100
-  wind            | "Wind"        | "mph"     | 0        | 99
   gusts           | "Gusts"       | "mph"     | 0        | 99
 }
 
@@ -21,18 +22,52 @@ pub type Figure = Int where -40 <= it <= 130
 pub data Reading {
   temperature: Figure? = none,
   humidity: Figure? = none,
-  wind: Figure? = none,
+  wind: Speed? = none,
   gusts: Figure? = none,
   direction: WindRange? = none,
 }
 
-pub Reading is Json
+// A single speed is saved as it always was. A range goes under another name, so that an older copy
+// of the page sees a blank, and doesn't judge the hour by just one of its figures.
+data SavedReading {
+  temperature: Figure? = none,
+  humidity: Figure? = none,
+  wind: Figure? = none,
+  wind_range: Speed? = none,
+  gusts: Figure? = none,
+  direction: WindRange? = none,
+}
+
+pub SavedReading is Json
+
+pub Reading is StandIn {
+  fn stand_in(self) -> SavedReading {
+    is_range = @wind is some(speed) and speed.is_range()
+    SavedReading {
+      temperature: @temperature,
+      humidity: @humidity,
+      wind: if is_range { none } else { @wind?.low },
+      wind_range: if is_range { @wind } else { none },
+      gusts: @gusts,
+      direction: @direction,
+    }
+  }
+
+  fn from_stand_in(take saved: SavedReading) -> Reading? {
+    Reading {
+      temperature: saved.temperature,
+      humidity: saved.humidity,
+      wind: if saved.wind is some(mph) { steady(mph) } else { saved.wind_range },
+      gusts: saved.gusts,
+      direction: saved.direction,
+    }
+  }
+}
 
 pub fn Reading.get(self, measure: Measure) -> Figure? {
   match measure {
     :temperature => @temperature
     :humidity => @humidity
-    :wind => @wind
     :gusts => @gusts
   }
 }
@@ -41,14 +76,13 @@ pub fn Reading.set(edit self, measure: Measure, number: Figure?) {
   match measure {
     :temperature => @temperature = number
     :humidity => @humidity = number
-    :wind => @wind = number
     :gusts => @gusts = number
   }
 }
 
 // One of the two must be a slip, and there's no telling which.
 pub fn Reading.has_gusts_below_wind(self) -> Bool {
-  @wind is some(wind) and @gusts is some(gusts) and gusts < wind
+  @wind is some(wind) and @gusts is some(gusts) and gusts < wind.high
 }
 
 pub fn Reading.is_complete(self) -> Bool {
@@ -58,10 +92,10 @@ pub fn Reading.is_complete(self) -> Bool {
       and @direction is not none
       and @wind is some(wind)
       and @gusts is some(gusts)
-      and gusts >= wind)
+      and gusts >= wind.high)
 
   has_numbers = Measure.all.all(measure => @get(measure) is not none)
-  has_numbers and @direction is not none and not @has_gusts_below_wind()
+  has_numbers and @wind is not none and @direction is not none and not @has_gusts_below_wind()
 }
 
 // A run of whole hours. It's over as `until` begins.
@@ -195,13 +229,16 @@ test "an hour's forecast is complete with all five answers, if they agree" {
   reading = Reading {
     temperature: 60,
     humidity: 40,
-    wind: 8,
+    wind: steady(8),
     gusts: 8,
     direction: WindRange { first: :s, width: 0 },
   }
 
   expect reading.is_complete()
   expect not Reading { ..reading, gusts: 7 }.is_complete()
+  expect Reading { ..reading, wind: Speed { low: 5, high: 8 } }.is_complete()
+  expect not Reading { ..reading, wind: Speed { low: 5, high: 9 } }.is_complete()
+  expect not Reading { ..reading, wind: none }.is_complete()
   expect not Reading { ..reading, humidity: none }.is_complete()
   expect not Reading { ..reading, direction: none }.is_complete()
 }
@@ -210,6 +247,19 @@ expect Picks { from: 14, until: 12 }.span() == Span { from: 14, until: 15 }
 expect Picks { from: 9, until: 8, is_until_latest: true }.span() == Span { from: 7, until: 8 }
 
 test "a saved forecast with an impossible figure isn't read" {
-  expect json.try_decode<Reading>(`{"wind": 12}`) == Reading { wind: 12 }
+  expect json.try_decode<Reading>(`{"wind": 12}`) == Reading { wind: steady(12) }
   expect json.try_decode<Reading>(`{"wind": -9223372036854775803}`) is none
+  expect json.try_decode<Reading>(`{"wind_range": {"low": 12, "high": 8}}`) is none
+}
+
+test "a single speed is saved as it was before there were ranges, and a range apart from it" {
+  older = `{"temperature":60,"humidity":49,"wind":9,"gusts":14,"direction":{"first":"s","width":0}}`
+  expect json.decode<Reading>(older).wind == steady(9)
+  expect json.encode(json.decode<Reading>(older)) == older
+  expect json.encode(Reading { wind: Speed { low: 8, high: 12 } })
+    == `{"wind_range":{"low":8,"high":12}}`
+}
+
+test "any hour's forecast reads back as it was saved" (reading: Reading) {
+  expect json.try_decode<Reading>(json.encode(reading)) == reading
 }

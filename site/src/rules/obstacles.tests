@@ -1,6 +1,7 @@
 import ./helpers { change_hour, fine_day, forty, points, square, wind }
 import ./land { Place }
 import ./morning { Reading, Span }
+import ./speed { Speed, steady }
 import ./day { Minute }
 import ./verdict { judge }
 
@@ -28,7 +29,7 @@ test "a problem that lasts is said once, with its worst figure" {
 
 test "a problem that only comes in cleanup says so" {
   var day = short_day()
-  change_hour(edit day, 10, it => it.wind = 4)
+  change_hour(edit day, 10, it => it.wind = steady(4))
   change_hour(edit day, 11, it => it.gusts = 26)
   expect said(day) == [
     "The wind is as light as 4 mph, and the plan needs at least 5 mph. 10 AM to 11 AM",
@@ -76,7 +77,7 @@ test "just what a calm adds is put down to it, and not to a shift in the same ho
   var day = short_day(), field = forty()
   field.plan.winds = Compass.all.list()
   for edge in square().edges()[1..3] { day.morning.break_feet[(1, edge)] = 30 }
-  change_hour(edit day, 9, it => (it.wind, it.direction) = (0, wind("SW")))
+  change_hour(edit day, 9, it => (it.wind, it.direction) = (steady(0), wind("SW")))
   expect said(day, field: field) == [
     "The wind is as light as 0 mph, and the plan needs at least 5 mph. 9 AM to 10 AM",
     "Smoke may reach Olson home. 9 AM to 10 AM",
@@ -136,7 +137,7 @@ expect said(Day { ..short_day(), members: [] }) == ["Nobody is on the crew list.
 test "each weather limit that's broken has a sentence of its own" {
   var day = short_day()
   change_hour(edit day, 9, it => (it.temperature, it.humidity) = (39, 61))
-  change_hour(edit day, 10, it => (it.temperature, it.wind, it.gusts) = (81, 16, 16))
+  change_hour(edit day, 10, it => (it.temperature, it.wind, it.gusts) = (81, steady(16), 16))
   expect said(day) == [
     "The temperature is down to 39°F, and the plan needs at least 40°F. 9 AM to 10 AM",
     "Humidity is as high as 61%, and the plan allows up to 60%. 9 AM to 10 AM",
@@ -157,5 +158,15 @@ test "every place in the smoke is named, and every narrow break" {
     "Smoke may reach Unnamed home. 9 AM to 12 PM",
     "Edge C (south) is mowed 5 ft wide. The plan needs 10 ft.",
     "Edge D (west) is mowed 5 ft wide. The plan needs 10 ft.",
+  ]
+}
+
+test "a range is too light by its lower figure, and too strong by its higher" {
+  var day = short_day()
+  change_hour(edit day, 9, it => (it.wind, it.gusts) = (Speed { low: 3, high: 16 }, 20))
+  change_hour(edit day, 10, it => (it.wind, it.gusts) = (Speed { low: 4, high: 18 }, 20))
+  expect said(day) == [
+    "The wind is as light as 3 mph, and the plan needs at least 5 mph. 9 AM to 11 AM",
+    "The wind reaches 18 mph, and the plan allows up to 15 mph. 9 AM to 11 AM",
   ]
 }

@@ -46,8 +46,8 @@ pub fn weather_problems(plan: Plan, reading: Reading) -> List<Problem> {
   problems += over(plan, :max_temperature, reading.temperature)
   problems += under(plan, :min_humidity, reading.humidity)
   problems += over(plan, :max_humidity, reading.humidity)
-  problems += under(plan, :min_wind, reading.wind)
-  problems += over(plan, :max_wind, reading.wind)
+  problems += under(plan, :min_wind, reading.wind?.low)
+  problems += over(plan, :max_wind, reading.wind?.high)
   problems += over(plan, :max_gusts, reading.gusts)
   problems
 }

@@ -1,5 +1,6 @@
 import ./helpers { change_hour, fine_day, forty, square, wind }
 import ./morning { Span }
+import ./speed { Speed, steady }
 
 fn at_noon(change: fn(edit Reading)) -> List<Problem> {
   var day = fine_day()
@@ -8,8 +9,8 @@ fn at_noon(change: fn(edit Reading)) -> List<Problem> {
 }
 
 test "a limit may be met exactly" {
-  expect at_noon(it => (it.temperature, it.humidity, it.wind) = (40, 30, 5)).is_empty()
-  expect at_noon(it => (it.temperature, it.humidity, it.wind, it.gusts) = (80, 60, 15, 20))
+  expect at_noon(it => (it.temperature, it.humidity, it.wind) = (40, 30, steady(5))).is_empty()
+  expect at_noon(it => (it.temperature, it.humidity, it.wind, it.gusts) = (80, 60, steady(15), 20))
     .is_empty()
 }
 
@@ -18,8 +19,8 @@ test "each limit that's passed is named, with what was forecast" {
   expect at_noon(it => it.temperature = 81) == [:outside(:max_temperature, 81)]
   expect at_noon(it => it.humidity = 29) == [:outside(:min_humidity, 29)]
   expect at_noon(it => it.humidity = 61) == [:outside(:max_humidity, 61)]
-  expect at_noon(it => it.wind = 4) == [:outside(:min_wind, 4)]
-  expect at_noon(it => it.wind = 16) == [:outside(:max_wind, 16)]
+  expect at_noon(it => it.wind = steady(4)) == [:outside(:min_wind, 4)]
+  expect at_noon(it => it.wind = steady(16)) == [:outside(:max_wind, 16)]
   expect at_noon(it => it.gusts = 21) == [:outside(:max_gusts, 21)]
 }
 
@@ -76,10 +77,23 @@ test "an hour is widened toward what's typed for the next, if that's given and a
 
 test "a calm counts as variable, even in the last hour, and the hour before goes by what's typed" {
   var day = fine_day()
-  change_hour(edit day, 11, it => (it.wind, it.direction) = (0, wind("SW")))
-  change_hour(edit day, 12, it => it.wind = 1)
-  change_hour(edit day, 13, it => (it.wind, it.direction) = (0, none))
-  change_hour(edit day, 14, it => it.wind = 0)
+  change_hour(edit day, 11, it => (it.wind, it.direction) = (steady(0), wind("SW")))
+  change_hour(edit day, 12, it => it.wind = steady(1))
+  change_hour(edit day, 13, it => (it.wind, it.direction) = (steady(0), none))
+  change_hour(edit day, 14, it => it.wind = steady(0))
   expect day.hours().map(hour => day.wind_at(hour)?.label() else "-").join(" ")
     == "S S-SW VAR S - VAR"
+}
+
+test "both ends of a range of speeds have to meet the plan, and may do so exactly" {
+  expect at_noon(it => it.wind = Speed { low: 5, high: 15 }).is_empty()
+  expect at_noon(it => it.wind = Speed { low: 4, high: 15 }) == [:outside(:min_wind, 4)]
+  expect at_noon(it => it.wind = Speed { low: 5, high: 16 }) == [:outside(:max_wind, 16)]
+}
+
+test "a range that begins at 0 counts as a calm, and one that begins at 1 doesn't" {
+  var day = fine_day()
+  change_hour(edit day, 11, it => it.wind = Speed { low: 0, high: 5 })
+  change_hour(edit day, 12, it => it.wind = Speed { low: 1, high: 5 })
+  expect day.wind_at(11) == wind("VAR") and day.wind_at(12) == wind("S")
 }

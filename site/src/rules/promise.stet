@@ -61,8 +61,9 @@ pub spec fn weather_is_allowed(plan: Plan, reading: Reading) -> Bool {
     and at_most(reading.temperature, plan, :max_temperature)
     and at_least(reading.humidity, plan, :min_humidity)
     and at_most(reading.humidity, plan, :max_humidity)
-    and at_least(reading.wind, plan, :min_wind)
-    and at_most(reading.wind, plan, :max_wind)
+    and reading.wind is some(speed)
+    and at_least(speed.low, plan, :min_wind)
+    and at_most(speed.high, plan, :max_wind)
     and at_most(reading.gusts, plan, :max_gusts)
 }
 
@@ -131,11 +132,12 @@ pub spec fn does_no_harm(day: Day, field: Field, start: Int) -> Bool {
 }
 
 // The wind may come from anywhere in this range during the hour. It's the one that's stated, or the
-// way from that to the one that's stated for the next hour. In a calm, it's any range at all.
+// way from that to the one that's stated for the next hour. If the air may be calm, it's any
+// range at all.
 pub spec fn may_swing_through(day: Day, hour: Int, wind: WindRange) -> Bool {
   day.morning.reading(hour).direction is some(stated)
     and (wind == stated
-      or day.morning.reading(hour).wind == 0
+      or (day.morning.reading(hour).wind is some(speed) and speed.low <= 0 <= speed.high)
       or (hour + 1 < day.end_hour()
         and day.morning.reading(hour + 1).direction is some(next)
         and wind.is_a_way_between(stated, next)))

@@ -15,6 +15,8 @@ pub fn steady(mph: Figure) -> Speed { Speed { low: mph, high: mph } }
 
 pub fn Speed.is_range(self) -> Bool { @low < @high }
 
+pub fn Speed.may_be_calm(self) -> Bool { @low <= 0 <= @high }
+
 pub fn Speed.label(self) -> Text {
   if @is_range() { "{@low}-{@high}" } else { "{@low}" }
 }

@@ -2,6 +2,7 @@
 // field that kept its last good value would be judged on a figure that's no longer on the screen.
 import ../rules/compass { WindRange, read_wind_range }
 import ../rules/morning { Picks, Span }
+import ../rules/speed { Speed, read_speed, top_speed }
 import ../rules/words { hour_name, read_number }
 
 pub view NumberEntry(number: Int?, low: Int, high: Int, on.answer: Int?, ...input) {
@@ -34,6 +35,40 @@ pub view NumberEntry(number: Int?, low: Int, high: Int, on.answer: Int?, ...inpu
   />
   if @is_slip {
     <small class="advice">"Use a whole number, {low} to {high.with_commas()}"</small>
+  }
+}
+
+pub view SpeedEntry(speed: Speed?, on.answer: Speed?, ...input) {
+  var typed: Text? = none
+
+  live shown = if @typed is some(text) and read_speed(text) == speed {
+    text
+  } else {
+    speed?.label() else ""
+  }
+
+  live is_slip = speed is none and not @shown.is_blank()
+
+  fn hear(text: Str) {
+    @typed = text
+    on.answer(read_speed(text))
+  }
+
+  // A phone's number pad has no hyphen. Once it's left, a speed is respelled as it was understood.
+  <input
+    class="entry"
+    class.blank={@shown.is_blank()}
+    inputmode="text"
+    autocomplete="off"
+    spellcheck="false"
+    aria-invalid={@is_slip}
+    value={@shown}
+    on.input={hear(value)}
+    on.blur={if speed is not none { @typed = none }}
+    ...
+  />
+  if @is_slip {
+    <small class="advice">"Use a whole number, 0 to {top_speed}, or a range like 8-12"</small>
   }
 }
 

@@ -4,12 +4,12 @@ import icons { Icon }
 import extra/data_table
 import extra/data_table/clipboard_text
 import ../rules/morning { Measure, Reading }
-import ../rules/pasting { direction_column, paste_cells }
+import ../rules/pasting { column_of, direction_column, paste_cells, wind_column }
 import ../rules/plan { Term }
 import ../rules/words { hour_name }
 import ../state/association
 import ../state/spotlight
-import ./entries { DirectionEntry, NumberEntry, SpanEntry }
+import ./entries { DirectionEntry, NumberEntry, SpanEntry, SpeedEntry }
 
 // A row is only its hour. Its cells read the morning's answers themselves.
 data Row { hour: Int }
@@ -30,7 +30,6 @@ live columns = [
 table measure_of(term: Term) -> Measure? {
   :min_temperature or :max_temperature => :temperature
   :min_humidity or :max_humidity       => :humidity
-  :min_wind or :max_wind               => :wind
   :max_gusts                           => :gusts
   else                                 => none
 }
@@ -101,7 +100,18 @@ view Cell(hour: Int, field: Str) {
       aria-label="{measure.label} at {hour_name(hour)}"
       on.answer={change_reading(hour, it => it.set(measure, value))}
       on.focus={spotlight.show_hour(hour)}
-      on.paste={paste(event, hour, Int(measure))}
+      on.paste={paste(event, hour, column_of(measure))}
+      on.keydown={move_by_key(event, field, hour)}
+    />
+  } else if field == "wind" {
+    <SpeedEntry
+      speed={@reading.wind}
+      data-outside={@problems.any(it => it is :outside(:min_wind, _) | :outside(:max_wind, _))}
+      id="cell-{field}-{hour}"
+      aria-label="Wind at {hour_name(hour)}"
+      on.answer={change_reading(hour, it => it.wind = value)}
+      on.focus={spotlight.show_hour(hour)}
+      on.paste={paste(event, hour, wind_column)}
       on.keydown={move_by_key(event, field, hour)}
     />
   } else if field == "direction" {
