@@ -104,3 +104,16 @@ test "a morning that was saved before there were ranges opens as it was" {
   expect ["9 AM", "11 AM", "1 PM"].map(hour => tab.value("Wind at {hour}")) == ["0", "9", "16"]
   expect windows_of(tab, bluestem) == ["10 AM to 1 PM"]
 }
+
+test "a range can be typed on a phone, and read whole" {
+  tab = open_tab("/")
+  tab.resize(each(390, 360), 800)
+  tab.type("Wind at 1 PM", "10-15")
+  tab.type("Wind at 2 PM", "20-28")
+  tab.type("Humidity at 2 PM", "100")
+  expect tab.attribute("Wind at 1 PM", "inputmode") == "text"
+  expect tab.value("Wind at 1 PM") == "10-15" and tab.value("Direction at 3 PM") == "SSW-SW"
+  for part in [".entry", ".hour", ".forecast", "html"] {
+    expect not tab.overflows_horizontally(css(part))
+  }
+}

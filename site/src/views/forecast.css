@@ -49,6 +49,8 @@
 }
 
 @media (max-width: 32rem) {
+  .forecast :global(th:nth-child(1)) { width: 13.5%; }
+  .forecast :global(th:nth-child(4)) { width: 16.5%; }
   .forecast :global(th:nth-child(6)) { width: 25%; }
   .forecast :global(td) { padding-inline: .1rem; }
 }
