@@ -2,7 +2,10 @@
 import json
 import test_tabs { css, open_tab }
 import ./rules/example
-import ./visits { bluestem, go_to, obstacles_of, schedule_of, standing_of, windows_of }
+import ./visits {
+  bluestem, go_to, north, north_in_any_wind, obstacles_of, open_winds, schedule_of, school,
+  standing_of, windows_of,
+}
 
 with test_tabs
 
@@ -74,6 +77,31 @@ test "anything else is a slip, and so is a range of gusts" {
     expect standing_of(tab, bluestem) == "Needs an answer"
     expect obstacles_of(tab, bluestem) == ["The forecast isn't complete for 11 AM to 12 PM."]
   }
+}
+
+test "gusts below a range's higher figure are queried" {
+  tab = open_tab("/")
+  tab.type("Wind at 11 AM", "8-15")
+  expect tab.texts(css(".slip")) == [
+    "At 11 AM the gusts are lower than the wind. If there are none, repeat the wind speed. For 8-15, that's 15.",
+  ]
+  expect obstacles_of(tab, bluestem) == ["The forecast isn't complete for 11 AM to 12 PM."]
+
+  go_to(tab, "Forecast")
+  tab.type("Gusts at 11 AM", "15")
+  expect windows_of(tab, bluestem) == both_windows
+}
+
+test "no window is offered in a range that may fall calm, and let smoke drift over a school" {
+  var field = north_in_any_wind()
+  field.plan.set_limit(:min_wind, 0)
+  tab = open_winds("SE SE SE", fields: [field], places: [school()])
+  tab.type("Wind at 9 AM", "1-5")
+  expect windows_of(tab, north) == ["9 AM to 12 PM"]
+
+  go_to(tab, "Forecast")
+  tab.type("Wind at 9 AM", "0-5")
+  expect obstacles_of(tab, north) == ["Smoke may reach the school. The air is calm."]
 }
 
 test "a range is pasted in a block or alone, and ditto copies it" {

@@ -56,7 +56,7 @@ pub view Forecast() {
   <hgroup>
     <h2>"What's the forecast?"</h2>
     <p>
-      "Give the wind's whole range, such as S-SW, or VAR if it's variable. You can paste a block from a spreadsheet."
+      "Give the wind's whole range, such as S-SW, or VAR if it's variable. Its speed can be a range too, such as 8-12. You can paste a block from a spreadsheet."
     </p>
   </hgroup>
   <div class="row">
@@ -82,6 +82,9 @@ pub view Forecast() {
   for hour in association.day.hours() if association.morning.reading(hour).has_gusts_below_wind() {
     <p class="slip">
       "At {hour_name(hour)} the gusts are lower than the wind. If there are none, repeat the wind speed."
+      if association.morning.reading(hour).wind is some(speed) and speed.is_range() {
+        " For {speed.label()}, that's {speed.high}."
+      }
     </p>
   }
 }
