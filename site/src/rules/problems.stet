@@ -42,6 +42,12 @@ pub fn weather_problems(plan: Plan, reading: Reading) -> List<Problem> {
     result.is_empty() == promise.weather_is_allowed(plan, reading)
   }
 
+  // A wind that's too light is named by its lower figure, and one that's too strong by its higher.
+  claim every found: Int {
+    (if result.has(:outside(:min_wind, found)) { reading.wind?.low == found })
+      and (if result.has(:outside(:max_wind, found)) { reading.wind?.high == found })
+  }
+
   var problems = under(plan, :min_temperature, reading.temperature)
   problems += over(plan, :max_temperature, reading.temperature)
   problems += under(plan, :min_humidity, reading.humidity)
