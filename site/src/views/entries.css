@@ -26,3 +26,4 @@ small.advice {
 }
 
 .entry:focus + .advice { display: none; }
+.unbroken { white-space: nowrap; }

@@ -68,7 +68,9 @@ pub view SpeedEntry(speed: Speed?, on.answer: Speed?, ...input) {
     ...
   />
   if @is_slip {
-    <small class="advice">"Use a whole number, 0 to {top_speed}, or a range like 8-12"</small>
+    <small class="advice">
+      "Use a whole number, 0 to {top_speed}, or a range like " <span class="unbroken">"8-12"</span>
+    </small>
   }
 }
 
