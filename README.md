@@ -103,14 +103,19 @@ These are proved, for every input. That the code doesn't panic on the way is onl
   time to move.** A field is Burned just when its date is fewer than 180 days ago, today or later. A
   lit field has the date of its mark, and keeps it on later days. A mark's first hour is as the rule
   says.
+- **In an offered window, every speed in an hour's range is one that the plan allows,** and none is
+  above that hour's gusts. A wind that's too strong is reported by its higher figure, and one that's
+  too light by its lower. A single figure is held against the plan and the gusts as it stands, and is a
+  calm only if it's 0.
+- An hour's forecast reads back from its saved text as it was, with both figures of a range.
 - **Every scheduled burn is an offered window,** of a field that isn't left out. No field is on the
   schedule twice, and each lighting is no sooner than the end of the last cleanup plus the time to move.
 - **A candidate is off the schedule only if it's left out, or can't fit** with the choices and the
   higher-ranked fields that are on it, whichever windows those fields were given. A choice that's
   offered gives way only to another choice that it clashes with.
-- **An offered window puts no smoke on a place, and has no narrow break downwind,** in any wind
-  that's stated for one of its hours, or is on a shortest way from there to the next hour's, if that
-  hour is asked about. In a calm, that's any wind at all. No road or home is in the field, and no
+- **An offered window puts no smoke on a place, and has no narrow break downwind,** in any wind that's
+  stated for one of its hours, or is on a shortest way from there to the next hour's, if that hour is
+  asked about. If the speed may be 0, that's any wind at all. No road or home is in the field, and no
   smoke from the field's boundary lands on one, if it strays up to 30° from the wind and goes no
   farther than the plan says.
 - An hour's range is widened just as the owner's rules say, and no further.
@@ -153,6 +158,8 @@ The proofs stop at these, which are only tested:
 - **Undo.** That it brings back a plan's figures and date together is tested, and so is that its steps
   never reach another book or take away a mark's date. It starts afresh when the example is reset,
   another tab saves a change, or a day with a mark ends.
+- **A range of speeds on its way in:** that typing, pasting and Ditto keep both figures, that a reload
+  and another tab show them, and that a morning saved before there were ranges opens as it was.
 - **Names.** Which spellings count as the same name.
 - **Words.** How lists, hours, edges and figures are spelled, that each problem of a rejected field or
   a faulty plan gets its own sentence, which of them are put down to a shift or a calm, and all of the
@@ -164,8 +171,9 @@ The proofs stop at these, which are only tested:
 
 In site/src/rules, promise.stet says exactly what a window means, and verdict.stet is proved against
 it. The smoke's proofs are in smoke_proofs.stet, the interview's in interview_proofs.stet, those about
-a shift in compass.stet, and those about ids, approvals and marks in book.stet. The schedule's claims
-are in schedule.stet, and its search is proved in fitting.stet.
+a range of speeds in speed_proofs.stet, those about a shift in compass.stet, and those about ids,
+approvals and marks in book.stet. The schedule's claims are in schedule.stet, and its search is proved
+in fitting.stet.
 
 ## What the brief left open
 
@@ -174,6 +182,7 @@ are in schedule.stet, and its search is proved in fitting.stet.
 - A wind of 8-12 may blow at any speed from 8 to 12, so all of them have to meet the plan. Where it's
   too light, the obstacle gives the lower figure. A range that begins at 0, such as 0-5, counts as a
   calm, and so as VAR. Gusts are below the wind if they're below its higher figure.
+- A copy of the page from before there were ranges sees one as a blank, and drops it if it saves.
 - A range such as W-S is read the short way round. One that's wider than 135° has to be given as VAR,
   which means every direction.
 - Every compass point in an hour's range has to be one that the plan approves.
