@@ -89,7 +89,7 @@ example and your own fields. A new or reloaded tab opens on the one that was las
 
 ## The rules that it keeps
 
-These are proved, for every input. That the code doesn't panic on the way is only tested.
+These are proved, for every input. What the proofs leave to tests is listed after them.
 
 - **A window is offered only if every hour of it, cleanup included, meets that field's plan,** for
   temperature, humidity, wind, gusts, wind direction, smoke, crew, water and firebreaks. Every window
@@ -99,49 +99,46 @@ These are proved, for every input. That the code doesn't panic on the way is onl
   the field's water, any of its firebreaks, or any part of its plan. So does an approval that has run
   out. A morning's answers, choices and marks are blank on any other date.
 - **No field is offered a window while another has its name.**
-- **No window is offered for a Burned field, or before the crew is done at every lit field and has had
-  time to move.** A field is Burned just when its date is fewer than 180 days ago, today or later. A
-  lit field has the date of its mark, and keeps it on later days. A mark's first hour is as the rule
-  says.
-- **In an offered window, every speed in an hour's range is one that the plan allows,** and none is
-  above that hour's gusts. A wind that's too strong is reported by its higher figure, and one that's
-  too light by its lower. A single figure is held against the plan and the gusts as it stands, and is a
-  calm only if it's 0.
+- **No window is offered for a Burned field.** A field is Burned just when its Last burned date is
+  fewer than 180 days ago, today or later. Marking it as lit gives it that day's date, which is
+  carried over when the day ends.
+- **No window begins before the crew is done at every lit field on the sketch, and has had time to
+  move.** The hour when they'll be done starts out as the owner's rules say.
+- **In an offered window, the plan allows every wind speed in each hour's range,** and none of those
+  speeds is above that hour's gusts. A single figure is judged as just that speed.
 - An hour's forecast reads back from its saved text as it was, with both figures of a range.
 - **Every scheduled burn is an offered window,** of a field that isn't left out. No field is on the
   schedule twice, and each lighting is no sooner than the end of the last cleanup plus the time to move.
 - **A candidate is off the schedule only if it's left out, or can't fit** with the choices and the
   higher-ranked fields that are on it, whichever windows those fields were given. A choice that's
   offered gives way only to another choice that it clashes with.
-- **An offered window puts no smoke on a place, and has no narrow break downwind,** in any wind that's
-  stated for one of its hours, or is on a shortest way from there to the next hour's, if that hour is
-  asked about. If the speed may be 0, that's any wind at all. No road or home is in the field, and no
-  smoke from the field's boundary lands on one, if it strays up to 30° from the wind and goes no
-  farther than the plan says.
-- An hour's range is widened just as the owner's rules say, and no further.
-- An edge is downwind just when some wind in the range blows out across it. Every outline runs
-  clockwise.
+- **An offered window puts no smoke on a road, home or school on the sketch, and has no narrow
+  firebreak downwind.** That holds for every direction that's given for one of its hours, for those on
+  the short way round to the next hour that's asked about, and for all directions if the speed may be
+  0. Smoke is followed from the field's whole boundary, up to 30° to each side of the wind, and as far
+  as the plan says.
+- An hour's wind directions are widened for a shift or a calm as the owner's rules say, and no further.
+- An edge is downwind just when some wind in the range blows out across it.
 - A window gives the plan's hour for cleanup to begin, and lists just the edges that are downwind in
   any of its hours. The strip's "In a window" is on just the hours of the windows.
-- A field's windows get a caution just when the sketch has no places, or smoke in one of their hours
-  may go a yard or more off the sketch. A single window's caution goes by its own hours.
-- A field has either a window or an obstacle to read, and never both, and its standing is "Candidate"
-  just when it has a window. If it's waiting, every missing hour, reply, water figure and firebreak is
-  in the list that its sentence is made from.
-- A field that later answers could give a window never drops out of the interview. It's asked about
-  just while it isn't Burned, its name is its own, its plan is in force, and the rounds so far leave a
-  long enough run of hours. That takes the sketch, the date and the plan as they stand, and after the
-  crew's round, the crew list too.
-- **An edit that changes a plan's numbers or winds clears its date,** and no other edit does. Only
-  undo and redo get past that, and a file's plans are taken as they are.
-- No two things share an id. A new field, place or neighbor gets one that was never handed out and has
-  no answers, and so does everything from an opened file.
+- A window gets a caution just when the sketch has no roads, homes or schools, or smoke is found to
+  run off the sketch in one of its hours. Finding that smoke is only tested.
+- A field has either a window or an obstacle to read, and never both. It's a "Candidate" just when it
+  has a window. If it "Needs an answer", it lists every missing hour, reply, water figure and firebreak.
+- The interview never drops a field that filling in the blanks could give a window. It drops one just
+  when the field is Burned or shares its name, when its plan is incomplete or isn't approved for today,
+  or when the steps so far leave too few good hours in a row. Changing the sketch, a plan or the crew
+  list may bring it back.
+- **An edit that changes a plan's numbers or winds clears its approval date,** and no other edit does.
+  Undo, Redo and opening a file don't count as edits.
+- A new field or neighbor never inherits another's answers, and nor does anything from an opened file.
+  Answers are kept by id, and no two things share one.
 - The message for the crew always begins "This is advice, not a permit."
 
 These are checked as the page runs:
 
-- An edit or an undo is refused if an id in its sketch is shared, or was never handed out. If ids
-  clash in what the browser saved, the land is kept, and its crew, water and breaks are asked again.
+- An edit or an undo is refused if it would give two things the same id, or make one up. If ids clash
+  in what the browser saved, the sketch is kept, and its crew, water and breaks are asked again.
 - An outline is refused if it's inside out or touches itself, whether it's drawn or read.
 
 The proofs stop at these, which are only tested:
@@ -150,24 +147,29 @@ The proofs stop at these, which are only tested:
   that each points within 0.005° of its bearing, and is long enough. Others compare the smoke and the
   downwind edges with trigonometry, on generated outlines, distances, homes and roads. Only they show
   that smoke isn't reported where it can't go.
-- **Inside and outside:** whether a spot is in a field, whether two edges touch, that the outside is
-  to the left of each clockwise edge, and smoke that rises from within the boundary.
+- **Inside and outside:** whether a spot is in a field, whether two edges touch, which side of an edge
+  is the outside, and smoke that rises from within the boundary.
 - **The schedule's preferences:** that the newer of two clashing choices wins, and that each field gets
   its earliest window. They're compared with a slow search, on generated days. Who's listed for a burn,
-  the strip's scheduled hours, and when a lit field is given as the obstacle are tested by example.
-- **Undo.** That it brings back a plan's figures and date together is tested, and so is that its steps
-  never reach another book or take away a mark's date. It starts afresh when the example is reset,
-  another tab saves a change, or a day with a mark ends.
+  the notes under the schedule, and the strip's scheduled hours are tested by example.
+- **Undo and Redo:** that one step brings back a plan's figure and date together, that no step crosses
+  between the example and your own fields, and that a mark is left alone. Their steps are forgotten when
+  the example is reset, another tab saves a change, or a day with a mark ends. **They can still take
+  away a lit field, or the date of its mark,** as REVIEWS.md shows.
 - **A range of speeds on its way in:** that typing, pasting and Ditto keep both figures, that a reload
   and another tab show them, and that a morning saved before there were ranges opens as it was.
 - **Names.** Which spellings count as the same name.
-- **Words.** How lists, hours, edges and figures are spelled, that each problem of a rejected field or
-  a faulty plan gets its own sentence, which of them are put down to a shift or a calm, and all of the
-  message after its first line. If a plan lacks more than three numbers, they're counted and not named.
+- **What an obstacle says:** that each problem gets its own sentence, with the right limit, figure,
+  place and hours, and when it's put down to a shift, a calm or a lit field. If a plan lacks more than
+  three numbers, they're counted and not named.
+- **Words.** How lists, hours, edges and figures are spelled, and all of the message after its first
+  line.
 - **The page:** reading what's typed, the clock, saving, the drawings, the editor, its notice and its
-  questions, and that each screen shows what the rules worked out. Each screen has the warning. In
-  print it's above the first window, and at the foot of every sheet with the date. The tests scroll in
-  place of paging, so after a change to the print styles, print a long answer and look at it.
+  questions, that each screen shows what the rules worked out, and that nothing crashes on the way. A
+  mistyped Last burned date doesn't block a field: 3/15/27 is read as the year 27. Each screen has the
+  warning. In print it's above the first window, and at the foot of every sheet with the date. The
+  tests scroll in place of paging, so after a change to the print styles, print a long answer and look
+  at it.
 
 In site/src/rules, promise.stet says exactly what a window means, and verdict.stet is proved against
 it. The smoke's proofs are in smoke_proofs.stet, the interview's in interview_proofs.stet, those about
