@@ -62,3 +62,69 @@ likeliest to happen.
 - **Should removing a road, home or school ask first, as removing a field does?** One click removes
   Prairie View School, and after a reload Undo can't bring it back. Schoolhouse Forty is then no longer
   ruled out for smoke.
+
+## 2027-01-09, a second look, at 877f7a9
+
+The code hasn't changed since the review above, so its bugs and questions stand. I tried the built page
+in Chromium, where that review hadn't looked.
+
+- The sketch by mouse, keys and emulated touch: dragging while zoomed and off the side, adding and
+  removing corners, swiping and pinching. I didn't try a real phone.
+- Smoke from 600 random fields of up to 12 corners, with notches, against a separate model. None was
+  missed, and none was reported more than 20 yards outside it.
+- Correcting a forecast that's already filled in, and pasting blocks with blank, short and heading rows.
+- Leaving for another page and coming Back, a frozen tab, and an hour that passes while a cell is typed in.
+- An answer printed to a PDF of three sheets, in dark mode. Each sheet had the warning and the date.
+- A file with quotes, markup and emoji in a name, and the same file with a byte order mark and CRLF.
+- 2,700 random clicks, drags and keys, with no crash. Each of the six runs had the same Answer after a reload.
+- 25 fields, 120 homes and 8 roads over 17 hours, which took at most a third of a second for a key.
+
+### Bugs
+
+**4. Pinching to zoom the editor's sketch moves a home or school, and a window is then offered that
+puts smoke on the real one.**
+
+- *Input:* On a touch screen 390 pixels wide, with the example's sketch and morning as your own, open
+  Fields and plans. Put one finger on Olson home, and another 40 pixels to its left. Spread each by 30
+  pixels. It's the same whichever finger lands first.
+- *Right answer:* The sketch zooms, as it does when both fingers land on grass, and nothing on it
+  moves. Bluestem Eighty keeps just its two windows, since smoke may reach Olson home at 2 PM.
+- *What it did:* It didn't zoom. The home moved 440 yards east, which was saved with no notice. After a
+  reload, when Undo can't help, Bluestem Eighty was also offered 12 PM to 3 PM. A pinch on Prairie View
+  School moved it about 410 yards, and Schoolhouse Forty was no longer ruled out for smoke.
+
+**5. Trying an edit in the example loses the Undo for a field of your own that was removed.**
+
+- *Input:* In your own fields, remove one. Press See the example, and drag a home in its Fields and
+  plans. Press Use my own fields, and open Fields and plans.
+- *Right answer:* Undo brings the field back. The question said "Undo brings both back, but not after a
+  reload", and there was no reload. Nor is this among README.md's cases where the steps are forgotten.
+- *What it did:* Undo was disabled, and the field, its plan and its Last burned date were gone for good.
+  If the example is only looked at, Undo is still there.
+
+**6. An edge along the side of the sketch has no letter.** This one is small.
+
+- *Input:* In the example, drag Bluestem Eighty into the bottom left corner, and open Water and breaks.
+- *Right answer:* All four letters show. That step says "The sketch shows the edges' letters", and asks
+  for each firebreak by its letter.
+- *What it did:* Only A and B showed. The questions for C and D still said south and west.
+
+### For the owner to decide
+
+The first is the likeliest to happen.
+
+- **Should Enter select the next cell's text, as Tab does?** In the example, click the direction at
+  10 AM, press Enter, and type SW. It's added to the S that was there, so 11 AM reads SSW, which isn't
+  red. Bluestem Eighty stays scheduled for 10 AM. With SW it's "Not today", for smoke on Olson home. The
+  down arrow does the same. So an updated forecast that's typed down a column can be judged wrongly.
+- **Should the question before removing a field say more about when Undo is lost?** It names only a
+  reload. Undo for your own fields also goes if you reset the example, or just press See the example in
+  another tab. README.md allows for these, but the page doesn't warn of them.
+- **Should names that look alike count as one?** In the example, rename Larkspur Hill "Bluestem Eighty"
+  with two spaces in the middle, and give it 400 gallons. The page shows one space, and both are
+  candidates. The schedule reads "Bluestem Eighty, 10 AM to 1 PM" and "Bluestem Eighty is left off for
+  want of room." Likewise the crew list takes both Pat O'Neil and Pat O’Neil, with a curly apostrophe,
+  so one neighbor can be counted twice.
+- **Should a pasted heading row be refused?** Paste the example's humidity column, with "RH" on top, at
+  9 AM. That hour goes blank, and every figure lands an hour late. The blank blocks the fields, but once
+  the hours begin at 10 AM, Bluestem Eighty is scheduled on the shifted figures.
