@@ -1,5 +1,5 @@
 import test_tabs { css, open_tab }
-import ./visits { bluestem, creek, go_to, obstacles_of, windows_of }
+import ./visits { bluestem, creek, go_to, key_in, obstacles_of, standing_of, windows_of }
 
 with test_tabs
 
@@ -75,4 +75,27 @@ test "the figures that rule out an hour are underlined, for the field that's sho
   expect tab.count(css("[data-outside=true]")) == 9
   tab.click("Show Creek Bottom")
   expect tab.attribute("Gusts at 3 PM", "data-outside") != "true"
+}
+
+test "a direction that's typed after Enter or an arrow replaces the one that was there" {
+  tab = open_tab("/")
+  (from, key) = each(("10 AM", "enter"), ("10 AM", "down"), ("12 PM", "up"))
+  tab.click("Direction at {from}")
+  tab.press(key)
+  key_in(tab, "SW")
+  expect tab.value("Direction at 11 AM") == "SW"
+  expect standing_of(tab, bluestem) == "Not today"
+  expect obstacles_of(tab, bluestem) == ["Smoke may reach Olson home."]
+  expect tab.is_visible("No burn is scheduled.")
+}
+
+test "figures that are typed down a column replace those that were there" {
+  tab = open_tab("/")
+  tab.click("Humidity at 10 AM")
+  for figure in ["25", "24"] {
+    tab.press("enter")
+    key_in(tab, figure)
+  }
+
+  expect tab.value("Humidity at 11 AM") == "25" and tab.value("Humidity at 12 PM") == "24"
 }

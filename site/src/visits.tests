@@ -12,6 +12,11 @@ import ./rules/speed { steady }
 
 pub fn go_to(tab: BrowserTab, step: Str) { tab.click(css("[role=tab]", showing: step)) }
 
+// Presses a key for each character, wherever the focus is. `tab.type` would empty the box first.
+pub fn key_in(tab: BrowserTab, text: Str) {
+  for key in text.chars { tab.press("{key}") }
+}
+
 pub fn open_plan(field: Str) -> BrowserTab {
   tab = open_tab("/")
   tab.click("Fields and plans")
