@@ -99,3 +99,24 @@ test "figures that are typed down a column replace those that were there" {
 
   expect tab.value("Humidity at 11 AM") == "25" and tab.value("Humidity at 12 PM") == "24"
 }
+
+const columns_to_type: List<(Text, Text)> = [
+  ("Temperature", "7"), ("Humidity", "5"), ("Wind", "4"), ("Gusts", "3"), ("Direction", "W"),
+]
+
+test "in every column, a key that moves changes nothing, and what's typed next is all there is" {
+  set_time_limit(120s)
+  tab = open_tab("/")
+  for (column, text) in columns_to_type {
+    for (from, key, reached) in [
+      ("9 AM", "enter", "10 AM"), ("4 PM", "down", "5 PM"), ("10 AM", "up", "9 AM"),
+    ] {
+      tab.click("{column} at {from}")
+      saved = tab.stored(:local, "burn-association")
+      tab.press(key)
+      expect tab.stored(:local, "burn-association") == saved
+      key_in(tab, text)
+      expect tab.value("{column} at {reached}") == text
+    }
+  }
+}
