@@ -34,6 +34,8 @@ example and your own fields. A new or reloaded tab opens on the one that was las
   the cell is left it reads 8-12, and 10-10 reads 10. Anything else is a slip. A range keeps both
   figures when it's pasted, copied by Ditto or saved. Where it's too strong for a plan, the obstacle
   gives the higher one. Temperature, humidity, gusts and a plan's figures take one number each.
+- Enter and the up and down arrows move along a column of the forecast, and select the text of the cell
+  that they reach, as Tab does.
 - **The wind is followed as it shifts.** If an hour's range shares no direction with the next hour's,
   the earlier hour is widened the short way round, up to the nearest direction of the next. If both
   ways are equally long, or that makes it wider than 135°, it counts as VAR. This goes by the

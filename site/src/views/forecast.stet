@@ -1,4 +1,5 @@
 // The first round of questions: the weather, hour by hour.
+import browser
 import fields
 import icons { Icon }
 import extra/data_table
@@ -143,7 +144,8 @@ view Cell(hour: Int, field: Str) {
   }
 }
 
-// A forecast is usually copied one measure at a time, so Enter goes down a column.
+// A forecast is usually copied one measure at a time, so Enter goes down a column. As with Tab, the
+// text that it reaches is selected, or SW typed over S would read SSW.
 fn move_by_key(event: KeyEvent, field: Str, hour: Int) {
   next = match event.key {
     "Enter" | "ArrowDown" => hour + 1
@@ -152,5 +154,7 @@ fn move_by_key(event: KeyEvent, field: Str, hour: Int) {
   }
 
   event.prevent_default()
-  if association.day.hours().has(next) { Window.focus("cell-{field}-{next}") }
+  cell = document.get_element_by_id("cell-{field}-{next}")?.as<HTMLInputElement>() else return
+  cell.focus()
+  cell.select()
 }
