@@ -1,0 +1,100 @@
+// A Last burned date that can't be read blocks its field, until it's corrected or emptied.
+import test_tabs { BrowserTab, css, open_tab }
+import ./rules/book { write_file }
+import ./rules/example
+import ./visits { bluestem, key_in, obstacles_of, schedule_of, standing_of, windows_of }
+
+with test_tabs
+
+const unreadable = "The Last burned date can't be read."
+
+// The focus lands on the month.
+fn open_box(tab: BrowserTab) {
+  tab.click("Fields and plans")
+  tab.click("Bluestem Eighty")
+  tab.focus("Last burned")
+}
+
+fn empty_the_box(tab: BrowserTab) {
+  for key in ["backspace", "tab", "backspace", "tab", "backspace"] { tab.press(key) }
+}
+
+fn is_red(tab: BrowserTab) -> Bool { tab.attribute("Last burned", "aria-invalid") == "true" }
+
+fn expect_blocked(tab: BrowserTab) {
+  tab.click("This morning")
+  expect standing_of(tab, bluestem) == "Not today" and obstacles_of(tab, bluestem) == [unreadable]
+  expect schedule_of(tab) == []
+}
+
+fn expect_both_windows(tab: BrowserTab) {
+  tab.click("This morning")
+  expect windows_of(tab, bluestem) == ["10 AM to 1 PM", "11 AM to 2 PM"]
+}
+
+test "a year of two digits blocks the field, through a reload, until it's corrected" {
+  tab = open_tab("/")
+  open_box(tab)
+  key_in(tab, "3/15/27")
+  expect_blocked(tab)
+  tab.reload()
+  expect_blocked(tab)
+  open_box(tab)
+  expect is_red(tab) and tab.value("Last burned") == "0027-03-15"
+  expect tab.value("Approved through") == "2027-05-15"
+
+  key_in(tab, "03/15/2027")
+  expect not is_red(tab)
+  tab.click("This morning")
+  expect standing_of(tab, bluestem) == "Burned"
+  expect obstacles_of(tab, bluestem) == ["Last burned March 15, 2027."]
+}
+
+type Slip = impossible | too_early | month_rubbed_out | only_a_month
+
+test "a date that's impossible, too early or half typed blocks the field, until it's emptied" {
+  set_time_limit(120s)
+  tab = open_tab("/")
+  open_box(tab)
+  match each(Slip.impossible, Slip.too_early, Slip.month_rubbed_out, Slip.only_a_month) {
+    :impossible => key_in(tab, "11/31/2026")
+    :too_early => key_in(tab, "12/31/1899")
+    :month_rubbed_out => tab.press("backspace")
+    :only_a_month => {
+      empty_the_box(tab)
+      expect_both_windows(tab)
+      open_box(tab)
+      key_in(tab, "3")
+    }
+  }
+
+  expect_blocked(tab)
+  tab.reload()
+  expect_blocked(tab)
+  open_box(tab)
+  expect is_red(tab)
+  empty_the_box(tab)
+  expect not is_red(tab)
+  expect_both_windows(tab)
+}
+
+test "the first day of 1900 is a date" {
+  tab = open_tab("/")
+  open_box(tab)
+  key_in(tab, "01/01/1900")
+  expect tab.value("Last burned") == "1900-01-01" and not is_red(tab)
+  expect_both_windows(tab)
+}
+
+test "a file opens though a date in it can't be read, and that field is blocked" {
+  file = write_file(example.book().land)
+    .replace("2024-04-12", each("0027-03-15", "2026-11-31", "2027-03", ""))
+  tab = open_tab("/")
+  tab.click("Use my own fields")
+  tab.add_file("ours.json", "application/json", file.bytes)
+  tab.type("Open a file", "ours.json")
+  expect tab.count(css(".thing")) == 11
+  tab.click("This morning")
+
+  expect standing_of(tab, bluestem) == "Not today" and obstacles_of(tab, bluestem) == [unreadable]
+}
