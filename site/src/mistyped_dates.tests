@@ -1,5 +1,6 @@
 // A Last burned date that can't be read blocks its field, until it's corrected or emptied.
 import test_tabs { BrowserTab, css, open_tab }
+import time { Date }
 import ./rules/book { write_file }
 import ./rules/example
 import ./visits { bluestem, key_in, obstacles_of, schedule_of, standing_of, windows_of }
@@ -97,4 +98,52 @@ test "a file opens though a date in it can't be read, and that field is blocked"
   tab.click("This morning")
 
   expect standing_of(tab, bluestem) == "Not today" and obstacles_of(tab, bluestem) == [unreadable]
+}
+
+// The keys that are typed in one part of the box. With none, that part is rubbed out.
+table Keys     | part: Int | text: Str {
+  no_month     | 0         | ""
+  february     | 0         | "02"
+  no_day       | 1         | ""
+  fifteenth    | 1         | "15"
+  thirty_first | 1         | "31"
+  no_year      | 2         | ""
+  short_year   | 2         | "27"
+  old_year     | 2         | "1899"
+  rested_year  | 2         | "1900"
+  this_year    | 2         | "2027"
+}
+
+type Typing = List<Keys> where it.size <= 6
+
+fn standing_for(parts: [Text]) -> Str {
+  if parts.all(it => it.is_empty()) { return "Candidate" }
+  [some(month), some(day), some(year)] = parts.map(it => it.to_int()) else return "Not today"
+  if year < 1900 or Date.of(year, month, day) is none { return "Not today" }
+  if year == 2027 { "Burned" } else { "Candidate" }
+}
+
+test "a field is judged by what its box shows, whatever was typed and rubbed out" (
+  starts_empty: Bool,
+  typing: Typing,
+) {
+  set_time_limit(120s)
+  tab = open_tab("/")
+  open_box(tab)
+  var parts: List<Text> = ["04", "12", "2024"]
+  if starts_empty {
+    empty_the_box(tab)
+    parts.fill("")
+  }
+
+  for keys in typing {
+    for key in ["left", "left"] { tab.press(key) }
+    for _ in 0..keys.part { tab.press("right") }
+    tab.press("backspace")
+    key_in(tab, keys.text)
+    parts[keys.part] = keys.text
+  }
+
+  tab.reload()
+  expect standing_of(tab, bluestem) == standing_for(parts)
 }

@@ -31,6 +31,11 @@ pub spec fn has_its_own_name(day: Day, field: Field) -> Bool {
   }
 }
 
+// Its Last burned box is empty, or has a whole date that's from 1900 on.
+pub spec fn has_a_readable_date(field: Field) -> Bool {
+  if field.last_burned is some(date) { date.year >= 1900 }
+}
+
 // It has never been burned, or that was at least 180 days ago.
 pub spec fn has_rested(day: Day, field: Field) -> Bool {
   if field.last_burned is some(date) { date.day_number() + 180 <= day.morning.date.day_number() }

@@ -5,7 +5,7 @@ import ./land { Field }
 import ./plan { Flaw }
 import ./problems { Problem, problems_at, round_of }
 import ./promise {
-  can_be_judged, crew_has_left_every_fire, does_no_harm, has_its_own_name, has_rested,
+  can_be_judged, crew_has_left_every_fire, does_no_harm, has_a_readable_date, has_its_own_name, has_rested,
   hour_meets_plan, may_light, plan_is_in_force,
 }
 
@@ -216,6 +216,9 @@ pub fn judge(day: Day, field: Field) -> Verdict {
 
   // Nor is one offered under a name that could send the crew to another field.
   claim result.starts().is_empty() or has_its_own_name(day, field)
+
+  // Nor while there's no telling when the field was last burned.
+  claim result.starts().is_empty() or has_a_readable_date(field)
 
   // Nor on a field that was burned lately, nor while the crew is at a lit one.
   claim every start in result.starts() {
