@@ -148,7 +148,7 @@ pub fn three_fields() -> Book {
       id: west + i,
       name,
       outline: outline([(x, 1660), (x + 200, 1660), (x + 200, 1860), (x, 1860)]),
-      last_burned: Date { year: 2022 + i, month: 4, day: 1 },
+      last_burned: :on(Date { year: 2022 + i, month: 4, day: 1 }),
     })
   }
 

@@ -85,7 +85,7 @@ pub fn Book.dated_land(self) -> Land {
     identical(
       result.fields[i],
       if @morning.lit.has(field.id) {
-        Field { ..field, last_burned: @morning.date }
+        Field { ..field, last_burned: :on(@morning.date) }
       } else {
         field
       },
@@ -93,7 +93,11 @@ pub fn Book.dated_land(self) -> Land {
   }
 
   fields = @land.fields.map(field => {
-    if @morning.lit.has(field.id) { Field { ..field, last_burned: @morning.date } } else { field }
+    if @morning.lit.has(field.id) {
+      Field { ..field, last_burned: :on(@morning.date) }
+    } else {
+      field
+    }
   })
 
   Land { ..@land, fields }

@@ -1,6 +1,7 @@
 // A made-up association on a made-up April morning, to practice on. Each field meets another fate.
 import time { Date }
 import ./book { Book }
+import ./burn_date { BurnDate }
 import ./compass { read_wind_range }
 import ./geometry { Outline, Point }
 import ./land { Field, Land, Place }
@@ -19,9 +20,9 @@ const usual_limits: List<(Term, Int)> = [
   (:crew, 6), (:water, 300), (:downwind_break, 30), (:any_break, 10), (:smoke_reach, 880),
 ]
 
-table last_burned(field_id: Int) -> Date? {
-  1    => Date { year: 2024, month: 4, day: 12 }
-  5    => Date { year: 2023, month: 4, day: 20 }
+table last_burned(field_id: Int) -> BurnDate? {
+  1    => :on(Date { year: 2024, month: 4, day: 12 })
+  5    => :on(Date { year: 2023, month: 4, day: 20 })
   else => none
 }
 

@@ -2,6 +2,7 @@
 // off, its members, and how long they take to get from one field to another.
 import json { Json }
 import time { Date }
+import ./burn_date { BurnDate }
 import ./geometry { Outline, Point, max_corners }
 import ./plan { Plan }
 
@@ -13,7 +14,7 @@ pub data Field {
   outline: Outline,
   plan: Plan = Plan {},
   // None means never.
-  last_burned: Date? = none,
+  last_burned: BurnDate? = none,
 }
 
 pub table PlaceKind | label: Str {
@@ -50,9 +51,11 @@ pub fn Field.unapproved(self) -> Field {
   Field { ..self, plan: Plan { ..@plan, approved_until: none } }
 }
 
+pub fn Field.has_unreadable_date(self) -> Bool { @last_burned is some(given) and given.is_slip() }
+
 // When it was last burned, if that's too recent for it to burn again, or is still to come.
 pub fn Field.recent_burn(self, today: Date) -> Date? {
-  date = try @last_burned
+  some(:on(date)) = @last_burned else return none
   if today.day_number() - date.day_number() < rest_days { date } else { none }
 }
 

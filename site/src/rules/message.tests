@@ -32,7 +32,7 @@ test "the message keeps a window's caution, and each of a waiting field's blanks
 
 test "the message says where the crew is, and that a choice has been set aside" {
   var day = fine_day()
-  day.fields.push(Field { ..forty(), id: 9, name: "Eighty", last_burned: today })
+  day.fields.push(Field { ..forty(), id: 9, name: "Eighty", last_burned: :on(today) })
   day.morning.lit[9] = 24
   day.morning.choose(Choice { field_id: 1, start: 9 })
   expect message("Tuesday", day, day.fields.map(field => judge(day, field)))

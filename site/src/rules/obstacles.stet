@@ -235,7 +235,8 @@ pub fn obstacles(day: Day, verdict: Verdict) -> List<Obstacle> {
     :windows(_) => result.is_empty()
     :waiting(gaps) => gaps.is_empty() or not result.is_empty()
     :ruled_out(run) => not run.any(check => not check.problems.is_empty()) or not result.is_empty()
-    :crew_away | :too_few_hours(_) | :shared_name | :burned(_) => not result.is_empty()
+    :crew_away | :too_few_hours(_) | :unreadable_date | :shared_name | :burned(_) =>
+      not result.is_empty()
     :unusable_plan(flaws) => flaws.is_empty() or not result.is_empty()
   }
 
@@ -248,6 +249,8 @@ pub fn obstacles(day: Day, verdict: Verdict) -> List<Obstacle> {
     :windows(_) => []
     :waiting(gaps) => describe_gaps(field, gaps).map(what => Obstacle { what })
     :unusable_plan(flaws) => describe_flaws(flaws).map(what => Obstacle { what })
+    :unreadable_date => [Obstacle { what: "The Last burned date can't be read." }]
+      + describe_flaws(field.plan.flaws(day.morning.date)).map(what => Obstacle { what })
     :shared_name => [Obstacle { what: rename_one }]
     :burned(date) => [Obstacle { what: "Last burned {date_name(date)}." }]
     :crew_away => [Obstacle { what: describe_crew_away(day) }]

@@ -18,6 +18,13 @@ fn short_day() -> Day {
 
 expect said(short_day()).is_empty()
 
+test "a date that can't be read is listed along with what the plan lacks" {
+  field = Field { ..forty(), last_burned: :garbled }
+  expect said(short_day(), field: field) == ["The Last burned date can't be read."]
+  expect said(short_day(), field: field.unapproved())
+    == ["The Last burned date can't be read.", "The plan has no approval date."]
+}
+
 test "a problem that lasts is said once, with its worst figure" {
   var day = short_day()
   for (hour, humidity) in [(9, 28), (10, 22), (11, 25)] {

@@ -33,12 +33,14 @@ pub spec fn has_its_own_name(day: Day, field: Field) -> Bool {
 
 // Its Last burned box is empty, or has a whole date that's from 1900 on.
 pub spec fn has_a_readable_date(field: Field) -> Bool {
-  if field.last_burned is some(date) { date.year >= 1900 }
+  field.last_burned is none or (field.last_burned is some(:on(date)) and date.year >= 1900)
 }
 
-// It has never been burned, or that was at least 180 days ago.
+// It has no date of a burn, or that was at least 180 days ago.
 pub spec fn has_rested(day: Day, field: Field) -> Bool {
-  if field.last_burned is some(date) { date.day_number() + 180 <= day.morning.date.day_number() }
+  if field.last_burned is some(:on(date)) {
+    date.day_number() + 180 <= day.morning.date.day_number()
+  }
 }
 
 // The crew has finished at each field that's been lit, and has had time to move.
@@ -104,6 +106,7 @@ pub spec fn hour_meets_plan(day: Day, field: Field, hour: Int) -> Bool {
 // hour to the end of cleanup is in the forecast and meets the plan.
 pub spec fn may_light(day: Day, field: Field, start: Int) -> Bool {
   has_rested(day, field)
+    and has_a_readable_date(field)
     and has_its_own_name(day, field)
     and plan_is_in_force(day, field.plan)
     and all_is_answered(day, field)

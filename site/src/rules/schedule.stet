@@ -40,20 +40,23 @@ fn open_burns(day: Day, verdicts: [Verdict]) -> List<Burn> {
   burns
 }
 
-// Never burned comes first, and then the oldest, with ties in the order of the list.
+// Never burned comes first, and then the oldest, with ties in the order of the list. A field
+// whose date is garbled has no window, so its rank makes no difference.
 spec fn outranks(verdicts: [Verdict], one: Int, other: Int) -> Bool {
   verdicts.get(one) is some(first)
     and verdicts.get(other) is some(second)
     and match (first.field.last_burned, second.field.last_burned) {
-      (none, none) => one < other
-      (none, some(_)) => true
-      (some(_), none) => false
-      (some(date), some(later)) => date.day_number() < later.day_number()
+      (some(:on(date)), some(:on(later))) => date.day_number() < later.day_number()
         or (date.day_number() == later.day_number() and one < other)
+      (some(:on(_)), _) => false
+      (_, some(:on(_))) => true
+      else => one < other
     }
 }
 
-fn burn_order(field: Field) -> Int { field.last_burned?.day_number() else Int.min_value() }
+fn burn_order(field: Field) -> Int {
+  if field.last_burned is some(:on(date)) { date.day_number() } else { Int.min_value() }
+}
 
 // Each field's position in the list, in rank order.
 fn ranking(verdicts: [Verdict]) -> List<Int> {

@@ -53,7 +53,7 @@ fn by_hand(all: [Entry], day: Day) -> List<Lighting> {
 fn verdict_of(entry: Entry) -> Verdict {
   var field = forty()
   field.id = entry.id
-  field.last_burned = entry.year.map(year => Date { year, month: 4, day: 1 })
+  field.last_burned = entry.year.map(year => :on(Date { year, month: 4, day: 1 }))
   field.plan.set_limit(:burn_hours, entry.length / 2)
   field.plan.set_limit(:cleanup_hours, entry.length - entry.length / 2)
   Verdict {

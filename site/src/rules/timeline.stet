@@ -41,7 +41,10 @@ pub fn mark(day: Day, verdict: Verdict, check: Check) -> Mark {
   if verdict.outcome is :burned(_) { return :burned }
   if check.problems.first() is some(problem) { return mark_of(problem) }
   if not day.is_crew_free(check.hour) { return :crew_away }
-  if verdict.outcome is :unusable_plan(_) | :shared_name | :waiting(_) { return :unknown }
+  if verdict.outcome is :unusable_plan(_) | :unreadable_date | :shared_name | :waiting(_) {
+    return :unknown
+  }
+
   if is_in_a_window(verdict, check.hour) { :in_window } else { :no_window }
 }
 

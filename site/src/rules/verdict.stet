@@ -5,8 +5,8 @@ import ./land { Field }
 import ./plan { Flaw }
 import ./problems { Problem, problems_at, round_of }
 import ./promise {
-  can_be_judged, crew_has_left_every_fire, does_no_harm, has_a_readable_date, has_its_own_name, has_rested,
-  hour_meets_plan, may_light, plan_is_in_force,
+  can_be_judged, crew_has_left_every_fire, does_no_harm, has_a_readable_date, has_its_own_name,
+  has_rested, hour_meets_plan, may_light, plan_is_in_force,
 }
 
 pub data Check { key hour: Int, problems: List<Problem> }
@@ -22,6 +22,7 @@ pub type Outcome =
   | crew_away
   | too_few_hours(needed: Int)
   | unusable_plan(List<Flaw>)
+  | unreadable_date
   | shared_name
   | burned(Date)
 
@@ -137,6 +138,7 @@ fn closest_run(checks: [Check], length: Int) -> Int {
 pub spec fn is_still_possible(day: Day, field: Field, checks: [Check], round: Round) -> Bool {
   opaque
   has_rested(day, field)
+    and has_a_readable_date(field)
     and has_its_own_name(day, field)
     and plan_is_in_force(day, field.plan)
     and field.plan.hours_needed() is some(length)
@@ -160,11 +162,15 @@ fn decide(day: Day, field: Field, checks: [Check]) -> Outcome {
 
   claim if result is :waiting(open) { day.lacks_only(open, field) }
   claim (result is :shared_name) == (has_rested(day, field) and not has_its_own_name(day, field))
+  claim (result is :unreadable_date)
+    == (has_rested(day, field) and has_its_own_name(day, field) and not has_a_readable_date(field))
+
   claim (result is :burned(_)) != has_rested(day, field)
-  claim if result is :burned(date) { field.last_burned == date }
+  claim if result is :burned(date) { field.last_burned == some(:on(date)) }
 
   if field.recent_burn(day.morning.date) is some(date) { return :burned(date) }
   if day.has_namesake(field) { return :shared_name }
+  if field.has_unreadable_date() { return :unreadable_date }
 
   flaws = field.plan.flaws(day.morning.date)
   if not flaws.is_empty() { return :unusable_plan(flaws) }
@@ -236,8 +242,9 @@ pub fn judge(day: Day, field: Field) -> Verdict {
     :crew_away => any other in day.fields { day.morning.lit.has(other.id) }
     :too_few_hours(needed) => needed > day.end_hour() - day.first_hour()
     :unusable_plan(flaws) => not flaws.is_empty()
+    :unreadable_date => not has_a_readable_date(field)
     :shared_name => not has_its_own_name(day, field)
-    :burned(date) => field.last_burned == date
+    :burned(date) => field.last_burned == some(:on(date))
   }
 
   claim if result.outcome is :waiting(gaps) { day.lacks_only(gaps, field) }
@@ -261,7 +268,7 @@ pub fn Verdict.survives(self, round: Round) -> Bool {
 
   match @outcome {
     :windows(_) | :waiting(_) | :crew_away => true
-    :too_few_hours(_) | :unusable_plan(_) | :shared_name | :burned(_) => false
+    :too_few_hours(_) | :unusable_plan(_) | :unreadable_date | :shared_name | :burned(_) => false
     :ruled_out(run) => Round.all[..=Int(round)].all(asked => hours_lost(run, asked) == 0)
   }
 }

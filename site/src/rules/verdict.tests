@@ -1,3 +1,4 @@
+import ./burn_date { BurnDate }
 import ./helpers { change_hour, fine_day, forty, outline, today, wind }
 import ./land { HoursToMove }
 import ./morning { Hour, Span }
@@ -90,15 +91,25 @@ test "names are compared as the crew reads them, ignoring capitals and spaces at
 }
 
 test "a recent burn comes before any other obstacle, and a namesake is still blocked" {
-  burned = Field { ..forty(), id: 7, plan: Plan {}, last_burned: today }
+  burned = Field { ..forty(), id: 7, plan: Plan {}, last_burned: :on(today) }
   day = Day { ..fine_day(), fields: [forty(), burned] }
   expect judge(day, burned).outcome == :burned(today) and outcome(day) == :shared_name
+}
+
+test "a date that can't be read blocks a perfect day, and the field isn't asked about" {
+  given = each(BurnDate.garbled, :on(Date { year: 1899, month: 12, day: 31 }))
+  field = Field { ..forty(), last_burned: given }
+  verdict = judge(fine_day(), field)
+  expect verdict.outcome == :unreadable_date and not verdict.survives(:forecast)
+
+  // A shared name is still a field's only obstacle.
+  expect judge(fine_day(), Field { ..field, id: 7 }).outcome == :shared_name
 }
 
 // Forty's day, with another field lit.
 fn with_fire(until: Hour, hours_to_move: HoursToMove = 1) -> Day {
   var day = Day { ..fine_day(), hours_to_move }
-  day.fields.push(Field { ..forty(), id: 7, name: "Eighty", last_burned: today })
+  day.fields.push(Field { ..forty(), id: 7, name: "Eighty", last_burned: :on(today) })
   day.morning.lit[7] = until
   day
 }
@@ -109,7 +120,7 @@ test "no window begins until the crew is done at every lit field, and has moved"
   expect outcome(with_fire(10, hours_to_move: 3)) == :crew_away
 
   var day = with_fire(11)
-  day.fields.push(Field { ..forty(), id: 8, name: "Ridge", last_burned: today })
+  day.fields.push(Field { ..forty(), id: 8, name: "Ridge", last_burned: :on(today) })
   day.morning.lit[8] = 9
   expect outcome(day) == :windows([12])
 }

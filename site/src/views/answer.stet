@@ -167,6 +167,13 @@ view NextMove(verdict: Verdict) {
           "Change the date"
         </button>
       }
+      :unreadable_date => <button
+        class="link"
+        aria-label="Correct the date, for {@name}"
+        on.click={open_box(@id, "last-burned")}
+      >
+        "Correct the date"
+      </button>
       :too_few_hours(_) => <button
         class="link"
         aria-label="Change the hours, for {@name}"

@@ -1,7 +1,7 @@
 // Where an association draws its fields, and the roads and homes that smoke has to stay off.
 import icons { Icon }
-import time { Date }
 import widgets/dialog
+import ../rules/burn_date { BurnDate, read_burn_date }
 import ../rules/drawing { remove_corner, rename }
 import ../rules/land { Field, Land, PlaceKind }
 import ../rules/obstacles { rename_one }
@@ -45,7 +45,7 @@ fn can_lose_corner(take land: Land, id: Int, at: Int) -> Bool {
   remove_corner(edit trial, id, at)
 }
 
-fn set_last_burned(id: Int, date: Date?) {
+fn set_last_burned(id: Int, date: BurnDate?) {
   history.change(
     land => for edit field in land.fields {
       if field.id == id { field.last_burned = date }
@@ -156,8 +156,11 @@ view LastBurned(field: Field) {
       max="9999-12-31"
       aria-label="Last burned"
       disabled={@is_lit}
-      value={field.last_burned.map(day => "{day}") else ""}
-      on.input={set_last_burned(field.id, Date.parse(value))}
+      value={if field.last_burned is some(:on(day)) { "{day}" } else { "" }}
+      on.input={set_last_burned(
+        field.id,
+        if value.is_empty() { none } else { read_burn_date(value) },
+      )}
     />
     if @is_lit {
       <small>"It's marked as lit today. Unmarking it in the Answer puts the old date back."</small>
