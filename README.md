@@ -65,6 +65,10 @@ example and your own fields. A new or reloaded tab opens on the one that was las
 - **Last burned** is a date on each field. A blank means never, and isn't a missing answer. Changing it
   keeps the plan's approval. If it's fewer than 180 days ago, today or later, the field stands as
   "Burned": it shows the date, has no window, and isn't asked about.
+- **A Last burned date that's half typed, impossible or before 1900 is a slip,** even one that was saved
+  earlier or is in a file. The box is red, and says what it wants. The field is "Not today", with "The
+  Last burned date can't be read." That lasts through a reload, the night and a saved file, until the
+  date is corrected or the box is emptied. Marking the field as lit still makes it Burned.
 - **Time to move** between fields is 0 to 3 whole hours, and 1 at first. It and the dates are kept
   overnight, and in saved files.
 - **The suggested schedule** has at most one offered window for each field. The next lighting is no
@@ -95,12 +99,14 @@ These are proved, for every input. What the proofs leave to tests is listed afte
 
 - **A window is offered only if every hour of it, cleanup included, meets that field's plan,** for
   temperature, humidity, wind, gusts, wind direction, smoke, crew, water and firebreaks. Every window
-  that does is offered, if it lies in the hours asked about and hasn't begun, and the next three
+  that does is offered, if it lies in the hours asked about and hasn't begun, and the next four
   rules don't block it.
 - **A missing answer blocks a field.** That's a blank in the forecast, a neighbor who hasn't replied,
   the field's water, any of its firebreaks, or any part of its plan. So does an approval that has run
   out. A morning's answers, choices and marks are blank on any other date.
 - **No field is offered a window while another has its name.**
+- **No field is offered a window while its Last burned date is before 1900, or is held as half typed or
+  impossible.** Telling that from the box or a file is only tested.
 - **No window is offered for a Burned field.** A field is Burned just when its Last burned date is
   fewer than 180 days ago, today or later. Marking it as lit gives it that day's date, which is
   carried over when the day ends.
@@ -128,9 +134,9 @@ These are proved, for every input. What the proofs leave to tests is listed afte
 - A field has either a window or an obstacle to read, and never both. It's a "Candidate" just when it
   has a window. If it "Needs an answer", it lists every missing hour, reply, water figure and firebreak.
 - The interview never drops a field that filling in the blanks could give a window. It drops one just
-  when the field is Burned or shares its name, when its plan is incomplete or isn't approved for today,
-  or when the steps so far leave too few good hours in a row. Changing the sketch, a plan or the crew
-  list may bring it back.
+  when the field is Burned or shares its name, when its Last burned date can't be read, when its plan is
+  incomplete or isn't approved for today, or when the steps so far leave too few good hours in a row.
+  Changing the sketch, a plan or the crew list may bring it back.
 - **An edit that changes a plan's numbers or winds clears its approval date,** and no other edit does.
   Undo, Redo and opening a file don't count as edits.
 - A new field or neighbor never inherits another's answers, and nor does anything from an opened file.
@@ -167,11 +173,10 @@ The proofs stop at these, which are only tested:
 - **Words.** How lists, hours, edges and figures are spelled, and all of the message after its first
   line.
 - **The page:** reading what's typed, the clock, saving, the drawings, the editor, its notice and its
-  questions, that each screen shows what the rules worked out, and that nothing crashes on the way. A
-  mistyped Last burned date doesn't block a field: 3/15/27 is read as the year 27. Each screen has the
-  warning. In print it's above the first window, and at the foot of every sheet with the date. The
-  tests scroll in place of paging, so after a change to the print styles, print a long answer and look
-  at it.
+  questions, that each screen shows what the rules worked out, and that nothing crashes on the way.
+  Each screen has the warning. In print it's above the first window, and at the foot of every sheet with
+  the date. The tests scroll in place of paging, so after a change to the print styles, print a long
+  answer and look at it.
 
 In site/src/rules, promise.stet says exactly what a window means, and verdict.stet is proved against
 it. The smoke's proofs are in smoke_proofs.stet, the interview's in interview_proofs.stet, those about
@@ -201,7 +206,12 @@ in fitting.stet.
 - A rejected field's obstacles are those of the hours that came closest: the best weather first, then
   the best crew.
 - "Burned" comes before any other standing, even for a field that shares its name. The other field of
-  that name is still blocked. A date that's half typed counts as a blank.
+  that name is still blocked.
+- A Last burned date that can't be read is listed along with anything that the plan lacks, and the field
+  isn't asked about. A shared name is still a field's only obstacle.
+- A browser doesn't give up the keys of a half-typed or impossible date, so once its form is closed, the
+  red box looks blank. Backspace or Delete in it, or **Empty the box**, then makes it never. Such a date
+  is saved as 0000-01-01, which a copy of the page from before this rule takes for a very old burn.
 - A field has a choice or is left out, and the later replaces the earlier. A choice is for an hour of
   lighting, so it follows a change to the plan's length. Choosing it again makes it the newest.
 - A lit field's date can't be typed over until it's unmarked. Removing the field lifts its mark until

@@ -1,9 +1,14 @@
 // A Last burned date that can't be read blocks its field, until it's corrected or emptied.
-import test_tabs { BrowserTab, css, open_tab }
+import random
+import test_tabs { BrowserTab, css, open_tab, wait }
 import time { Date }
 import ./rules/book { write_file }
+import ./rules/burn_date { BurnDate }
 import ./rules/example
-import ./visits { bluestem, key_in, obstacles_of, schedule_of, standing_of, windows_of }
+import ./visits {
+  bluestem, go_to, key_in, obstacles_of, open_own_at, saved_example, schedule_of, standing_of,
+  windows_of,
+}
 
 with test_tabs
 
@@ -100,6 +105,53 @@ test "a file opens though a date in it can't be read, and that field is blocked"
   expect standing_of(tab, bluestem) == "Not today" and obstacles_of(tab, bluestem) == [unreadable]
 }
 
+test "a slip isn't taken for never by passing through its box, and a button empties it" {
+  tab = open_tab("/")
+  open_box(tab)
+  tab.press("backspace")
+  tab.reload()
+  go_to(tab, "Answer")
+  tab.click("Correct the date, for Bluestem Eighty")
+  expect tab.is_focused("Last burned") and tab.has_text(css(".last-burned"), "four-digit year")
+  for key in ["shift+tab", "tab", "tab", "tab", "tab", "tab"] { tab.press(key) }
+  expect_blocked(tab)
+  open_box(tab)
+  tab.click("Empty the box")
+  expect_both_windows(tab)
+}
+
+test "half a date counts though the box is left with the key still down, and Undo wipes it" {
+  tab = open_tab("/")
+  tab.resize(390, 500)
+  tab.click("Fields and plans")
+  tab.click("Creek Bottom")
+  tab.focus("Last burned")
+  tab.key_down("3")
+  tab.click("Name")
+  tab.key_up("3")
+  expect is_red(tab)
+
+  tab.click("Undo")
+  tab.press_in("Last burned", "right")
+  expect not is_red(tab) and not tab.is_disabled("Redo")
+}
+
+test "a slip outlasts the night and an unmarking, but a lit field is Burned" {
+  set_time_limit(120s)
+  tab = open_own_at(23)
+  open_box(tab)
+  tab.press("backspace")
+  tab.click("This morning")
+  go_to(tab, "Answer")
+  tab.click("Mark as lit: Bluestem Eighty")
+  expect standing_of(tab, bluestem) == "Burned"
+  is_unmarked = each(true, false)
+  if is_unmarked { tab.click("Unmark Bluestem Eighty") }
+  wait(61m)
+  expect obstacles_of(tab, bluestem)
+    == [if is_unmarked { unreadable } else { "Last burned March 1, 2027." }]
+}
+
 // The keys that are typed in one part of the box. With none, that part is rubbed out.
 table Keys     | part: Int | text: Str {
   no_month     | 0         | ""
@@ -114,26 +166,24 @@ table Keys     | part: Int | text: Str {
   this_year    | 2         | "2027"
 }
 
-type Typing = List<Keys> where it.size <= 6
-
-fn standing_for(parts: [Text]) -> Str {
-  if parts.all(it => it.is_empty()) { return "Candidate" }
-  [some(month), some(day), some(year)] = parts.map(it => it.to_int()) else return "Not today"
-  if year < 1900 or Date.of(year, month, day) is none { return "Not today" }
-  if year == 2027 { "Burned" } else { "Candidate" }
+// What a box that shows these parts should be taken as.
+fn meaning_of(parts: [Text]) -> BurnDate? {
+  if parts.all(it => it.is_empty()) { return none }
+  [some(month), some(day), some(year)] = parts.map(it => it.to_int()) else return :garbled
+  :on(Date.of(year, month, day) else return :garbled)
 }
 
-test "a field is judged by what its box shows, whatever was typed and rubbed out" (
-  starts_empty: Bool,
-  typing: Typing,
-) {
+test "what's saved is what the box shows, whatever is typed and rubbed out" {
   set_time_limit(120s)
   tab = open_tab("/")
   open_box(tab)
-  var parts: List<Text> = ["04", "12", "2024"]
-  if starts_empty {
-    empty_the_box(tab)
-    parts.fill("")
+  var rng = random.new(each(1, 2)), parts: List<Text> = ["04", "12", "2024"]
+
+  // Drawn keys seldom leave the box empty, so each run of them ends by rubbing it all out.
+  var typing = List<Keys>()
+  for _ in 0..3 {
+    for _ in 0..7 { typing.push(Keys.all[rng.below(Keys.all.size)]) }
+    typing += [Keys.no_month, :no_day, :no_year]
   }
 
   for keys in typing {
@@ -142,8 +192,9 @@ test "a field is judged by what its box shows, whatever was typed and rubbed out
     tab.press("backspace")
     key_in(tab, keys.text)
     parts[keys.part] = keys.text
-  }
 
-  tab.reload()
-  expect standing_of(tab, bluestem) == standing_for(parts)
+    meant = meaning_of(parts)
+    expect saved_example(tab).land.fields[0].last_burned == meant
+    expect is_red(tab) == (meant is some(given) and given.is_slip())
+  }
 }

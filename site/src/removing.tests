@@ -1,9 +1,7 @@
 // Undo doesn't outlast a reload, so nothing takes a field or its plan away without a yes.
-import json { Json }
 import test_tabs { BrowserTab, css, open_tab }
-import ./rules/book { Book }
 import ./rules/plan { Term }
-import ./visits { go_to, open_plan }
+import ./visits { go_to, open_plan, saved_example }
 
 with test_tabs
 
@@ -52,12 +50,8 @@ test "a reset doesn't ask if only the morning's answers have changed" {
   expect tab.value("Wind at 9 AM") == "6"
 }
 
-data Stored { example: Book }
-Stored is Json
-
 fn saved_numbers(tab: BrowserTab) -> List<(Int, Map<Term, Int>)> {
-  stored = json.decode<Stored>(tab.stored(:local, "burn-association") else panic("nothing's saved"))
-  stored.example.land.fields.map(field => (field.id, field.plan.limits))
+  saved_example(tab).land.fields.map(field => (field.id, field.plan.limits))
 }
 
 // It finds the buttons on the screen, so one that's added later is tried too.

@@ -1,5 +1,5 @@
 // Steps that the page tests share.
-import json
+import json { Json }
 import test_tabs { BrowserTab, css, open_blank_tab, open_tab }
 import time { Date }
 import ./rules/book { Book }
@@ -46,6 +46,15 @@ pub fn set_last_burned(tab: BrowserTab, field: Str, date: Str) {
   tab.click(field)
   tab.type("Last burned", date)
   tab.click("This morning")
+}
+
+data Stored { example: Book }
+Stored is Json
+
+// The example, as the browser has saved it.
+pub fn saved_example(tab: BrowserTab) -> Book {
+  text = tab.stored(:local, "burn-association") else return example.book()
+  json.decode<Stored>(text).example
 }
 
 pub const bluestem = 1

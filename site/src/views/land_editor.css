@@ -28,7 +28,6 @@
   font-size: .8125rem;
 }
 
-.last-burned input { width: 11rem; }
 
 @media (max-width: 60rem) {
   .outlook { order: -1; }

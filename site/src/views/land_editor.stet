@@ -1,7 +1,6 @@
 // Where an association draws its fields, and the roads and homes that smoke has to stay off.
 import icons { Icon }
 import widgets/dialog
-import ../rules/burn_date { BurnDate, read_burn_date }
 import ../rules/drawing { remove_corner, rename }
 import ../rules/land { Field, Land, PlaceKind }
 import ../rules/obstacles { rename_one }
@@ -10,6 +9,7 @@ import ../state/association
 import ../state/editor
 import ../state/history
 import ./backups { Backups }
+import ./last_burned { LastBurned }
 import ./plan_form { PlanForm }
 import ./sketch_editor { SketchEditor }
 
@@ -43,15 +43,6 @@ action remove(id: Int) {
 fn can_lose_corner(take land: Land, id: Int, at: Int) -> Bool {
   var trial = land
   remove_corner(edit trial, id, at)
-}
-
-fn set_last_burned(id: Int, date: BurnDate?) {
-  history.change(
-    land => for edit field in land.fields {
-      if field.id == id { field.last_burned = date }
-    },
-    typed_in: "last burned {id}",
-  )
 }
 
 fn measurements(field: Field) -> Text {
@@ -142,30 +133,4 @@ view Details(id: Int) {
     </div>
   }
   if @field is some(it) { <PlanForm key={it.id} field={it}/> }
-}
-
-// Without `max`, a year may run to six digits, and that would be read as never.
-view LastBurned(field: Field) {
-  live is_lit = association.morning.lit.has(field.id)
-
-  <label class="last-burned">
-    "Last burned"
-    <input
-      id="last-burned"
-      type="date"
-      max="9999-12-31"
-      aria-label="Last burned"
-      disabled={@is_lit}
-      value={if field.last_burned is some(:on(day)) { "{day}" } else { "" }}
-      on.input={set_last_burned(
-        field.id,
-        if value.is_empty() { none } else { read_burn_date(value) },
-      )}
-    />
-    if @is_lit {
-      <small>"It's marked as lit today. Unmarking it in the Answer puts the old date back."</small>
-    } else {
-      <small>"Leave it blank for never. Changing it keeps the plan's approval."</small>
-    }
-  </label>
 }
