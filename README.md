@@ -56,6 +56,8 @@ example and your own fields. A new or reloaded tab opens on the one that was las
   that has them still opens.
 - **Removing a field asks first,** and names it. Undo still brings it back. **Reset the example** asks
   first if the example's sketch or plans have been changed.
+- **Zooming never changes the sketch.** One finger drags a shape. A pinch zooms, whatever it lands on. A
+  second finger anywhere on the page calls off a drag, and puts back what was selected.
 - The zoom buttons are under the sketch, and never over it.
 - A single point, such as S, means just that bearing.
 - Smoke that runs off the sketch is a caution, and doesn't block a window.
@@ -166,6 +168,8 @@ The proofs stop at these, which are only tested:
   away a lit field, or the date of its mark,** as REVIEWS.md shows.
 - **A range of speeds on its way in:** that typing, pasting and Ditto keep both figures, that a reload
   and another tab show them, and that a morning saved before there were ranges opens as it was.
+- **Pinching:** that it zooms and changes nothing, with a finger on each kind of thing. That's with
+  Chromium's emulated touch, and not on a real phone.
 - **Names.** Which spellings count as the same name.
 - **What an obstacle says:** that each problem gets its own sentence, with the right limit, figure,
   place and hours, and when it's put down to a shift, a calm or a lit field. If a plan lacks more than

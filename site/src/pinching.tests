@@ -66,7 +66,7 @@ test "a pinch with one finger on a home zooms, whichever lands first" {
 table Landing | x: F64 | y: F64 {
   grass       | 1900.0 | 1300.0
   home        | 2110.0 | 2150.0
-  field       | 700.0  | 2850.0
+  field       | 1300.0 | 1500.0
   road        | 2500.0 | 1000.0
   corner      | 3700.0 | 1840.0
   plus        | 3475.0 | 1400.0

@@ -7,13 +7,21 @@ import ./history { change }
 // A press that moves less than this many pixels only selects.
 const wobble = 4.0
 
-data Drag { id: Int, grip: Grip, pointer: Int, from: (F64, F64), moved: (Int, Int)? = none }
+data Drag {
+  id: Int,
+  grip: Grip,
+  pointer: Int,
+  from: (F64, F64),
+  moved: (Int, Int)? = none,
+  selected_before: (Int?, Int?),
+}
 
 pub var is_open = false
 pub var selected: Int? = none
 pub var corner: Int? = none
 
 var drag: Drag? = none
+var is_pinching = false
 
 pub live land = previewed(association.land, @drag)
 
@@ -52,11 +60,22 @@ pub fn move(id: Int, grip: Grip, east: Int, south: Int) {
   select(id, grip: if grip is :middle(side) { :corner(side + 1) } else { grip })
 }
 
-pub fn grab(id: Int, grip: Grip, event: PointerEvent) {
-  if event.button != 0 { return }
-  select(id, grip: grip)
-  @drag = Drag { id, grip, pointer: event.id, from: (event.client_x, event.client_y) }
+// This hears each press before any shape does. A second finger takes back all that the first began.
+pub fn note_press(is_only_finger: Bool) {
+  @is_pinching = not is_only_finger
+  if @is_pinching and replace(edit @drag, none) is some(held) {
+    (@selected, @corner) = held.selected_before
+  }
 }
+
+pub fn grab(id: Int, grip: Grip, event: PointerEvent) {
+  if event.button != 0 or @is_pinching { return }
+  from = (event.client_x, event.client_y)
+  @drag = Drag { id, grip, pointer: event.id, from, selected_before: (@selected, @corner) }
+  select(id, grip: grip)
+}
+
+pub fn is_dragged_by(event: PointerEvent) -> Bool { @drag?.pointer == event.id }
 
 // A corner that's pulled across its own field waits at the last spot that it could be in.
 pub fn pull(event: PointerEvent, yards_per_pixel: F64) {
@@ -75,7 +94,7 @@ pub fn pull(event: PointerEvent, yards_per_pixel: F64) {
 fn to_yards(distance: F64) -> Int { (distance / 10.0).round().to_int_clamped(-1000, 1000) * 10 }
 
 pub fn let_go(event: PointerEvent) {
-  if @drag?.pointer != event.id { return }
+  if not is_dragged_by(event) { return }
   held = replace(edit @drag, none) else return
   if held.moved is some((east, south)) {
     move(held.id, held.grip, east, south)

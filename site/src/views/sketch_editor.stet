@@ -1,5 +1,6 @@
 // The sketch, with handles to move things by.
-import extra/zoomable { Zoomable }
+import browser
+import extra/zoomable { Zoom, Zoomable }
 import ../rules/drawing { Grip, points_of, sides_of }
 import ../rules/geometry { max_corners, sketch_height, sketch_width }
 import ../rules/words { edge_letter }
@@ -9,15 +10,43 @@ import ./sketch { EdgeLetters, FieldLabel, Ground, PlaceMark, points_text }
 
 const nudge_yards = 20
 
+// The other finger of a pinch may land anywhere on the page.
+fn hear_every_press() {
+  document.on_pointerdown(press => editor.note_press(press.is_primary), capture: true)
+}
+
 pub view SketchEditor() {
-  <div class="map">
-    <Zoomable label="Sketch to edit">
+  var zoom = Zoom.new()
+  var zoom_at_press = Zoom.new()
+  var yards_per_pixel = 0.0
+
+  // The frame follows every finger, since any may turn out to be half of a pinch. So what it makes
+  // of one that's dragging a shape is taken back.
+  fn hold_still(event: PointerEvent) {
+    if event.touch and editor.is_dragged_by(event) { @zoom = @zoom_at_press }
+  }
+
+  <div
+    class="map"
+    on.mount={hear_every_press()}
+    on.pointermove={
+      hold_still(event)
+      editor.pull(event, @yards_per_pixel)
+    }
+    on.pointerup={
+      hold_still(event)
+      editor.let_go(event)
+    }
+    on.pointercancel={editor.cancel_drag()}
+  >
+    <Zoomable label="Sketch to edit" zoom={edit @zoom}>
       <svg
         class="sketch"
         viewBox="0 0 {sketch_width} {sketch_height}"
-        on.pointermove={editor.pull(event, F64(sketch_width) / event.width)}
-        on.pointerup={editor.let_go(event)}
-        on.pointercancel={editor.cancel_drag()}
+        on.pointerdown={
+          (@zoom_at_press, @yards_per_pixel) = (@zoom, F64(sketch_width) / event.width)
+          if not event.touch and editor.is_dragged_by(event) { event.stop_propagation() }
+        }
       >
         <Ground/>
         for field in editor.land.fields {
@@ -60,7 +89,7 @@ view Corners(id: Int) {
   }
 }
 
-// Its events are kept from the frame round the sketch, which would pan by them.
+// Its keys are kept from the frame round the sketch, which would pan by them.
 view Handle(id: Int, grip: Grip, label: Str, children: view()) {
   fn press(event: KeyEvent) {
     match event.key {
@@ -87,10 +116,7 @@ view Handle(id: Int, grip: Grip, label: Str, children: view()) {
     role="button"
     tabindex="0"
     aria-label={label}
-    on.pointerdown={
-      event.stop_propagation()
-      editor.grab(id, grip, event)
-    }
+    on.pointerdown={editor.grab(id, grip, event)}
     on.pointermove={}
     on.keydown={press(event)}
   >
