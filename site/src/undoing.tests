@@ -73,3 +73,83 @@ test "the next morning, no undo takes back a date that was typed and then marked
   expect standing_of(tab, bluestem) == "Burned"
   expect obstacles_of(tab, bluestem) == ["Last burned March 1, 2027."]
 }
+
+type Edit = add | remove | rename | type_today | type_older
+
+// Returns the name of the field that it's made to.
+fn make(tab: BrowserTab, change: Edit) -> Str {
+  if change == :add {
+    tab.click("Add a field")
+    return "Unnamed field"
+  }
+
+  tab.click("Bluestem Eighty")
+  match change {
+    :add => {}
+    :remove => remove(tab, "Bluestem Eighty")
+    :rename => tab.type("Name", "Bluestem Eighty ")
+    :type_today => tab.type("Last burned", "2027-03-01")
+    :type_older => tab.type("Last burned", "2020-01-01")
+  }
+
+  "Bluestem Eighty"
+}
+
+test "without a yes, no undo or redo takes a burn away, that day or the next" {
+  set_time_limit(120s)
+  tab = open_own_at(23)
+  tab.click("Fields and plans")
+  change = Edit.all[each(0..Edit.all.size)]
+  field = make(tab, change)
+
+  // A field has to be on the sketch to be marked.
+  if change == :remove or (change != :add and each(false, true)) { tab.click("Undo") }
+  press_in_answer(tab, "Mark as lit: {field}")
+  for night in [0m, 61m] {
+    wait(night)
+    for button in ["Undo", "Redo", "Redo", "Undo"] {
+      if not tab.is_disabled(button) { tab.click(button) }
+      if tab.count(css("dialog")) > 0 { tab.click("Cancel") }
+      expect tab.count(css(".thing", text: field)) == 1
+      tab.click(field)
+      expect tab.value("Last burned") == "2027-03-01"
+    }
+  }
+}
+
+test "nor does one take away a mark, or its date, that this tab hasn't yet heard of" {
+  tab = open_own_at(23)
+  tab.click("Fields and plans")
+  change = each(Edit.add, Edit.type_today)
+  field = make(tab, change)
+  saved = tab.stored(:local, "burn-association") else panic("nothing's saved")
+  marked =
+    saved.replace(`"lit":[]`, if change == :add { `"lit":[[19,24]]` } else { `"lit":[[1,24]]` })
+  tab.store(:local, "burn-association", marked, is_heard: false)
+  if change == :type_today { wait(61m) }
+  tab.click("Undo")
+  tab.click(field)
+  expect tab.value("Last burned") == "2027-03-01"
+}
+
+test "a yes that comes after midnight removes nothing" {
+  tab = open_own_at(23)
+  tab.click("Fields and plans")
+  press_in_answer(tab, "Mark as lit: {make(tab, :add)}")
+  tab.click("Undo")
+  wait(61m)
+  tab.click("Remove")
+  expect tab.value("Last burned") == "2027-03-01"
+}
+
+test "a night forgets the steps before it only if there was a mark, and never those after it" {
+  tab = open_own_at(23)
+  tab.click("Fields and plans")
+  _ = make(tab, :type_older)
+  is_lit = each(false, true)
+  if is_lit { press_in_answer(tab, "Mark as lit: Creek Bottom") }
+  wait(61m)
+  _ = make(tab, :add)
+  tab.click("Undo")
+  expect tab.is_disabled("Undo") == is_lit and not tab.is_disabled("Redo")
+}
