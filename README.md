@@ -89,7 +89,9 @@ example and your own fields. A new or reloaded tab opens on the one that was las
   back. The mark has an hour when the crew will be done, which can be changed. It begins as the time
   now plus the plan's burn and cleanup, rounded up, or midnight if that's sooner or either is blank. No
   window begins before the latest such hour plus the time to move, and a field that only this rules out
-  says where the crew is, and until when. Lit fields head the schedule. Undo leaves a mark alone.
+  says where the crew is, and until when. Lit fields head the schedule.
+- **Undo and Redo leave a mark alone, and the date that it leaves behind.** One that would remove a lit
+  field asks first, as removing it does. Once a day with a mark has ended, there's nothing to undo or redo.
 - Only a mark or a typed date records a burn. Being scheduled doesn't.
 - Choices, leaving out and marks are blank on any other date.
 - The message and the printout give the schedule after the warning and the date. Every field follows,
@@ -141,6 +143,8 @@ These are proved, for every input. What the proofs leave to tests is listed afte
   Changing the sketch, a plan or the crew list may bring it back.
 - **An edit that changes a plan's numbers or winds clears its approval date,** and no other edit does.
   Undo, Redo and opening a file don't count as edits.
+- **Undo and Redo change no mark, and remove a lit field only after a yes.** That the question names that
+  field is only tested, and so is that they keep a mark's date overnight.
 - A new field or neighbor never inherits another's answers, and nor does anything from an opened file.
   Answers are kept by id, and no two things share one.
 - The message for the crew always begins "This is advice, not a permit."
@@ -163,9 +167,8 @@ The proofs stop at these, which are only tested:
   its earliest window. They're compared with a slow search, on generated days. Who's listed for a burn,
   the notes under the schedule, and the strip's scheduled hours are tested by example.
 - **Undo and Redo:** that one step brings back a plan's figure and date together, that no step crosses
-  between the example and your own fields, and that a mark is left alone. Their steps are forgotten when
-  the example is reset, another tab saves a change, or a day with a mark ends. **They can still take
-  away a lit field, or the date of its mark,** as REVIEWS.md shows.
+  between the example and your own fields, and that their steps are forgotten when the example is reset,
+  another tab saves a change, or a day with a mark ends.
 - **A range of speeds on its way in:** that typing, pasting and Ditto keep both figures, that a reload
   and another tab show them, and that a morning saved before there were ranges opens as it was.
 - **Pinching:** that it zooms and changes nothing, with a finger on each kind of thing. That's with

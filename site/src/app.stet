@@ -13,7 +13,10 @@ import ./views/land_editor { LandEditor }
 
 // Every edit goes through Book.revise, so that none can keep the approval of a plan that it
 // changes.
-claim never uses Book.redraw except [Book.revise, history.step_back, history.step_forward]
+claim never uses Book.restore except [history.step]
+
+// Book.restore keeps every lit field but the one that's agreed to, and that takes a yes.
+claim before history.step(_, agreed) { agreed is none or dialog.confirm returned true }
 
 view Page() {
   <div class="page">

@@ -13,7 +13,9 @@ pub type Book { pub readonly land: Land, pub morning: Morning, next_id: Int }
   // An id that has been handed out is never taken back.
   claim every method { @next_id >= old @next_id }
   // No approval outlasts a change to its plan. Only an undo brings back figures with their date.
-  claim every method except [redraw] { has_sound_approvals(@land, old @land, old @next_id) }
+  claim every method except [redraw, restore] {
+    has_sound_approvals(@land, old @land, old @next_id)
+  }
 
 // A field that has an approval date has just come from a file, or has the numbers and winds that it
 // had before.
@@ -112,6 +114,11 @@ pub fn Book.on(self, today: Date) -> Book {
   Book { ..self, land: @dated_land(), morning: @morning.on(today) }
 }
 
+// Whether `on` would turn marks into dates.
+pub fn Book.has_marks_before(self, today: Date) -> Bool {
+  @morning.date != today and not @morning.lit.is_empty()
+}
+
 // A tab that hasn't yet heard of a reset could have answered for an id that's still to come.
 fn Book.new_id(edit self) -> Int {
   claim result == old @next_id and @next_id == result + 1 and identical(@land, old @land)
@@ -140,7 +147,7 @@ pub fn Book.draw(edit self, kind: PlaceKind?) -> Int {
 
 // Takes the fields and places of a revised or an earlier sketch. Neither makes anything new, so a
 // sketch is refused if an id in it is shared, or wasn't handed out.
-pub fn Book.redraw(edit self, sketch: Land) -> Bool {
+fn Book.redraw(edit self, sketch: Land) -> Bool {
   spec wanted = Land { ..old @land, fields: sketch.fields, places: sketch.places }
   claim result == has_sound_ids(wanted, old @next_id)
   claim identical(@land, if result { wanted } else { old @land })
@@ -150,6 +157,32 @@ pub fn Book.redraw(edit self, sketch: Land) -> Bool {
   if not check_ids(land, @next_id) { return false }
   @land = land
   true
+}
+
+// A lit field that's on the sketch now, and isn't in this version of it.
+pub fn Book.lit_field_missing_from(self, version: Land, but: Int? = none) -> Field? {
+  @land.fields.first_where(field => {
+    @morning.lit.has(field.id)
+      and field.id != but
+      and not version.fields.any(it => it.id == field.id)
+  })
+}
+
+// Goes to another version of the sketch, for Undo or Redo. `agreed` is the id of a lit field that
+// the burn leader has said may go.
+pub fn Book.restore(edit self, version: Land, agreed: Int?) -> Bool {
+  spec keeps_every_fire = every field in old @land.fields {
+    if (old @morning).lit.has(field.id) and field.id != agreed {
+      any kept in version.fields { kept.id == field.id }
+    }
+  }
+
+  spec wanted = Land { ..old @land, fields: version.fields, places: version.places }
+  claim result == (keeps_every_fire and has_sound_ids(wanted, old @next_id))
+  claim identical(@land, if result { wanted } else { old @land })
+  claim identical(@morning, old @morning)
+
+  @lit_field_missing_from(version, but: agreed) is none and @redraw(version)
 }
 
 // Takes an edited sketch, and clears the approval date of each plan that the edit has changed.

@@ -26,7 +26,8 @@ const first_visit = Saved {
   is_example_dated: true,
 }
 
-// How often what's saved has been replaced, by another tab or by a reset of the example.
+// How often what's saved has been replaced, by another tab, by a reset of the example, or by the
+// dates that a day's marks left behind.
 var replacements = 0
 
 live store = storage.slot("burn-association", first_visit, on.outside_change: @replacements += 1)
@@ -43,7 +44,7 @@ task date_the_example {
 // This is each tab's own, so that another can't swap the book under a form that's being filled in.
 pub var is_example = @store.value.shows_example
 
-live book = @store.value.book(@is_example).on(@today)
+pub live book = @store.value.book(@is_example).on(@today)
 
 pub live is_unreadable = @store.is_unreadable
 pub live today = if @is_example { example.date } else { clock.today }
@@ -54,8 +55,12 @@ pub live morning = @book.morning
 // What the editor's changes are made to, where a lit field still has its old date.
 pub live unmarked_land = @book.land
 
-// Two books can hand out the same id, so an id only means something while this stays the same.
-pub live edition = (@is_example, @replacements)
+// A day with a mark has ended, and the next change will save its date.
+live has_old_marks = @store.value.book(@is_example).has_marks_before(@today)
+
+// An earlier version of the sketch only applies while this stays the same. Two books can hand out
+// the same id, and a version from the day of a mark doesn't have its date.
+pub live edition = (@is_example, @replacements + if @has_old_marks { 1 } else { 0 })
 
 pub live day = Day {
   morning: @morning,
@@ -76,6 +81,7 @@ pub live is_example_redrawn = @store.value.example.land.fields != first_visit.ex
 // Every change goes through here, so no answer is ever added to another day's.
 pub fn change<R: Owned>(make_change: pure fn(edit Book) -> R) -> R {
   (date, shows_example) = (@today, @is_example)
+  if @has_old_marks { @replacements += 1 }
   @store.change(saved => {
     saved.shows_example = shows_example
     edit open = saved.book(shows_example)
@@ -85,6 +91,9 @@ pub fn change<R: Owned>(make_change: pure fn(edit Book) -> R) -> R {
 }
 
 pub fn answer(give: pure fn(edit Morning)) { change(it => give(edit it.morning)) }
+
+// A tab that was asleep may not have heard what another has saved.
+pub fn catch_up() { @store.read_again() }
 
 pub fn show_example(is_shown: Bool) {
   @is_example = is_shown

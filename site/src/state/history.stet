@@ -1,9 +1,8 @@
 // Undo and redo, for the sketch and the plans. The crew list, the time to move and the morning's
 // answers aren't in it.
-import time { Date }
 import extra/undo
 import ../rules/book { Book }
-import ../rules/land { Land, PlaceKind }
+import ../rules/land { Field, Land, PlaceKind }
 import ./association
 
 live sketch = Land {
@@ -20,17 +19,7 @@ var last_typed_in: Text? = none
 var left_as: Land? = none
 var left_in: (Bool, Int)? = none
 
-// Nor do they outlast the day of a mark, or a lit field that was removed would come back unburned.
-var left_until: Date? = none
-
-live is_current = @left_as == @sketch
-  and @left_in == association.edition
-  and (@left_until is none or @left_until == association.today)
-
-fn leave_as(version: Land) {
-  @left_as = version
-  @left_until = if association.morning.lit.is_empty() { none } else { association.today }
-}
+live is_current = @left_as == @sketch and @left_in == association.edition
 
 pub live can_undo = @is_current and @steps.can_undo()
 pub live can_redo = @is_current and @steps.can_redo()
@@ -44,7 +33,7 @@ fn record<R: Owned>(make_change: pure fn(edit Book) -> R, typed_in: Text?) -> R 
 
   before = copy @sketch
   made = association.change(make_change)
-  leave_as(@sketch)
+  @left_as = @sketch
   @left_in = association.edition
   if @sketch == before { return made }
   if typed_in is none or typed_in != @last_typed_in { @steps.record(before) }
@@ -64,19 +53,30 @@ pub fn change(make_change: pure fn(edit Land), typed_in: Text? = none) {
   }, typed_in)
 }
 
-pub fn step_back() {
-  var earlier = copy @sketch
-  if @can_undo and @steps.undo(edit earlier) { restore(earlier) }
+// `opposite` is the button that takes the step back.
+pub table Way | opposite: Str {
+  back        | "Redo"
+  forward     | "Undo"
 }
 
-pub fn step_forward() {
-  var later = copy @sketch
-  if @can_redo and @steps.redo(edit later) { restore(later) }
+// Where a step would lead, and the steps as they'd be after it.
+fn try_step(way: Way) -> (Land, undo.History<Land>)? {
+  association.catch_up()
+  if not @is_current { return none }
+  var version = copy @sketch, after = copy @steps
+  has_step = if way == :back { after.undo(edit version) } else { after.redo(edit version) }
+  if has_step { (version, after) } else { none }
 }
 
-// The book refuses if another tab has just replaced it, and the steps are then no longer current.
-fn restore(version: Land) {
-  _ = association.change(book => book.redraw(version))
-  leave_as(version)
-  @last_typed_in = none
+// A step removes one field at most.
+pub fn lit_field_removed_by(way: Way) -> Field? {
+  (version, _) = try try_step(way)
+  association.book.lit_field_missing_from(version)
+}
+
+// It does nothing if it would remove any lit field but the one that's been agreed to.
+pub fn step(way: Way, agreed: Int?) {
+  (version, after) = try_step(way) else return
+  if not association.change(book => book.restore(version, agreed)) { return }
+  (@steps, @left_as, @last_typed_in) = (after, version, none)
 }

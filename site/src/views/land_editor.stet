@@ -7,7 +7,7 @@ import ../rules/obstacles { rename_one }
 import ../rules/words { edge_letter }
 import ../state/association
 import ../state/editor
-import ../state/history
+import ../state/history { Way }
 import ./backups { Backups }
 import ./last_burned { LastBurned }
 import ./plan_form { PlanForm }
@@ -18,26 +18,37 @@ fn add(kind: PlaceKind?) {
   Window.focus("name")
 }
 
+// `way_back` is the button that would bring the field back.
+fn agrees_to_remove(field: Field, way_back: Str) -> Bool {
+  var detail: Text = "Its plan goes with it. {way_back} brings both back, but not after a reload."
+  if association.morning.lit.has(field.id) {
+    detail.add(" It's marked as lit, and other windows will no longer wait for the crew there.")
+  }
+
+  await dialog.confirm(
+    "Remove {field.title()}?",
+    detail: detail,
+    accept: "Remove",
+    is_destructive: true,
+  )
+}
+
 action remove(id: Int) {
   skip if running
 
-  if association.land.field(id) is some(field) {
-    var detail: Text = "Its plan goes with it. Undo brings both back, but not after a reload."
-    if association.morning.lit.has(id) {
-      detail.add(" It's marked as lit, and other windows will no longer wait for the crew there.")
-    }
-
-    if not await dialog.confirm(
-      "Remove {field.title()}?",
-      detail: detail,
-      accept: "Remove",
-      is_destructive: true,
-    ) {
-      return
-    }
+  if association.land.field(id) is some(field) and not await agrees_to_remove(field, "Undo") {
+    return
   }
 
   editor.remove(id)
+}
+
+action step(way: Way) {
+  skip if running
+
+  lit = history.lit_field_removed_by(way)
+  if lit is some(field) and not await agrees_to_remove(field, way.opposite) { return }
+  history.step(way, lit?.id)
 }
 
 fn can_lose_corner(take land: Land, id: Int, at: Int) -> Bool {
@@ -78,10 +89,10 @@ pub view LandEditor() {
   </section>
   <section class="pane outlook" aria-label="Sketch">
     <div class="row">
-      <button class="small" disabled={not history.can_undo} on.click={history.step_back()}>
+      <button class="small" disabled={not history.can_undo} on.click={step(:back)}>
         <Icon name={icons.undo_2}/>"Undo"
       </button>
-      <button class="small" disabled={not history.can_redo} on.click={history.step_forward()}>
+      <button class="small" disabled={not history.can_redo} on.click={step(:forward)}>
         <Icon name={icons.redo_2}/>"Redo"
       </button>
       if not association.is_example { <Backups/> }
