@@ -1,7 +1,9 @@
-// Undo and Redo take away no burn without asking.
+// Undo and Redo take away no burn without asking, and the example has its own steps.
 import test_tabs { BrowserTab, css, open_tab, wait }
+import ./rules/example
 import ./visits {
-  bluestem, go_to, obstacles_of, open_own_at, open_plan, schedule_of, set_last_burned, standing_of,
+  bluestem, go_to, obstacles_of, open_own_at, open_plan, saved_example, schedule_of,
+  set_last_burned, standing_of,
 }
 
 with test_tabs
@@ -152,4 +154,32 @@ test "a night forgets the steps before it only if there was a mark, and never th
   _ = make(tab, :add)
   tab.click("Undo")
   expect tab.is_disabled("Undo") == is_lit and not tab.is_disabled("Redo")
+}
+
+fn switch(tab: BrowserTab, button: Str) {
+  tab.click(button)
+  tab.click("Fields and plans")
+}
+
+test "a field of one's own comes back after the example has been edited and reset" {
+  tab = open_own_at(7)
+  tab.click("Fields and plans")
+  remove(tab, "Bluestem Eighty")
+  switch(tab, "See the example")
+  tab.press_in("Move Olson home", "right")
+  tab.click("Reset the example")
+  tab.click("Reset")
+  switch(tab, "Use my own fields")
+  expect not tab.is_disabled("Undo")
+  tab.click("Undo")
+  tab.click("Bluestem Eighty")
+  expect tab.value("Least water") == "300" and tab.value("Approved through") == "2027-05-15"
+  expect tab.value("Last burned") == "2024-04-12"
+  expect saved_example(tab) == example.book()
+}
+
+test "the question before removing a field warns that another tab can lose Undo" {
+  tab = open_plan("Bluestem Eighty")
+  tab.click("Remove from the sketch")
+  expect tab.has_text(css("dialog"), "Using this page in another tab can also lose Undo.")
 }
