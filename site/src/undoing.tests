@@ -1,4 +1,5 @@
 // Undo and Redo take away no burn without asking, and the example has its own steps.
+import random
 import test_tabs { BrowserTab, css, open_tab, wait }
 import ./rules/example
 import ./visits {
@@ -182,4 +183,58 @@ test "the question before removing a field warns that another tab can lose Undo"
   tab = open_plan("Bluestem Eighty")
   tab.click("Remove from the sketch")
   expect tab.has_text(css("dialog"), "Using this page in another tab can also lose Undo.")
+}
+
+// A book's steps, as the number of things that were on its sketch at each.
+data Model { counts: List<Int> = [11], at: Int = 0 }
+
+test "each book undoes and redoes its own steps, whatever is done in the other" {
+  set_time_limit(120s)
+  tab = open_own_at(7)
+  tab.click("Fields and plans")
+  var rng = random.new(each(1, 2, 3)), models = [Model {}, Model {}], is_example = false
+  for _ in 0..40 {
+    edit model = models[if is_example { 1 } else { 0 }]
+    match rng.below(7) {
+      0 | 1 => {
+        tab.click("Add a home")
+        model.counts.truncate(model.at + 1)
+        model.counts.push(model.counts[model.at] + 1)
+        model.at += 1
+      }
+      2 if model.at > 0 => {
+        tab.click("Undo")
+        model.at -= 1
+      }
+      3 if model.at + 1 < model.counts.size => {
+        tab.click("Redo")
+        model.at += 1
+      }
+      4 if is_example => {
+        tab.click("Reset the example")
+        if tab.count(css("dialog")) > 0 { tab.click("Reset") }
+        model = Model {}
+      }
+      else => {
+        switch(tab, if is_example { "Use my own fields" } else { "See the example" })
+        is_example = not is_example
+      }
+    }
+
+    shown = models[if is_example { 1 } else { 0 }]
+    expect tab.count(css(".thing")) == shown.counts[shown.at]
+    expect tab.is_disabled("Undo") == (shown.at == 0)
+    expect tab.is_disabled("Redo") == (shown.at + 1 == shown.counts.size)
+  }
+}
+
+test "a mark's day ends one's own steps, though it ends while the example is open" {
+  tab = open_own_at(23)
+  tab.click("Fields and plans")
+  press_in_answer(tab, "Mark as lit: {make(tab, :type_today)}")
+  switch(tab, "See the example")
+  wait(61m)
+  tab.click("Add a home")
+  switch(tab, "Use my own fields")
+  expect tab.is_disabled("Undo")
 }
