@@ -54,8 +54,11 @@ example and your own fields. A new or reloaded tab opens on the one that was las
   capitals and spaces at either end. Two unnamed fields share one. That's their only obstacle, and it
   says to rename one, as does the editor. Their answers and approvals are kept, and a saved sketch
   that has them still opens.
-- **Removing a field asks first,** and names it. Undo still brings it back. **Reset the example** asks
-  first if the example's sketch or plans have been changed.
+- **Removing a field asks first,** and names it. Undo still brings it back, and the question warns that a
+  reload or another tab can lose that. **Reset the example** asks first if the example's sketch or plans
+  have been changed.
+- **The example and your own fields each have their own Undo and Redo.** Nothing that's done to the
+  example in a tab, a reset included, costs your own fields their steps there.
 - **Zooming never changes the sketch.** One finger drags a shape. A pinch zooms, whatever it lands on. A
   second finger anywhere on the page calls off a drag, and puts back what was selected.
 - The zoom buttons are under the sketch, and never over it.
@@ -167,8 +170,9 @@ The proofs stop at these, which are only tested:
   its earliest window. They're compared with a slow search, on generated days. Who's listed for a burn,
   the notes under the schedule, and the strip's scheduled hours are tested by example.
 - **Undo and Redo:** that one step brings back a plan's figure and date together, that no step crosses
-  between the example and your own fields, and that their steps are forgotten when the example is reset,
-  another tab saves a change, or a day with a mark ends.
+  between the example and your own fields, and that each keeps its steps while the other is used. Both
+  sets are forgotten when another tab saves a change. The example's go when it's reset, and your own when
+  a file is opened or a day with a mark ends.
 - **A range of speeds on its way in:** that typing, pasting and Ditto keep both figures, that a reload
   and another tab show them, and that a morning saved before there were ranges opens as it was.
 - **Pinching:** that it zooms and changes nothing, with a finger on each kind of thing. That's with

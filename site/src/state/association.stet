@@ -26,11 +26,23 @@ const first_visit = Saved {
   is_example_dated: true,
 }
 
-// How often what's saved has been replaced, by another tab, by a reset of the example, or by the
-// dates that a day's marks left behind.
-var replacements = 0
+// What a tab keeps about each of the two books.
+pub data PerBook<T> { example: T, own: T }
 
-live store = storage.slot("burn-association", first_visit, on.outside_change: @replacements += 1)
+pub fn PerBook.of(self, is_example: Bool) -> edit T {
+  if is_example { @example } else { @own }
+}
+
+// How often a book has been replaced, by another tab, by a reset of the example, or by the dates
+// that a day's marks left behind.
+var replacements = PerBook { example: 0, own: 0 }
+
+fn note_outside_change() {
+  @replacements.example += 1
+  @replacements.own += 1
+}
+
+live store = storage.slot("burn-association", first_visit, on.outside_change: note_outside_change())
 
 // An example that was saved before fields had dates gains them, once.
 task date_the_example {
@@ -58,9 +70,9 @@ pub live unmarked_land = @book.land
 // A day with a mark has ended, and the next change will save its date.
 live has_old_marks = @store.value.book(@is_example).has_marks_before(@today)
 
-// An earlier version of the sketch only applies while this stays the same. Two books can hand out
-// the same id, and a version from the day of a mark doesn't have its date.
-pub live edition = (@is_example, @replacements + if @has_old_marks { 1 } else { 0 })
+// An earlier version of this book's sketch only applies while this stays the same. Its replacement
+// can hand out the same id, and a version from the day of a mark doesn't have its date.
+pub live edition = @replacements.of(@is_example) + if @has_old_marks { 1 } else { 0 }
 
 pub live day = Day {
   morning: @morning,
@@ -81,7 +93,7 @@ pub live is_example_redrawn = @store.value.example.land.fields != first_visit.ex
 // Every change goes through here, so no answer is ever added to another day's.
 pub fn change<R: Owned>(make_change: pure fn(edit Book) -> R) -> R {
   (date, shows_example) = (@today, @is_example)
-  if @has_old_marks { @replacements += 1 }
+  if @has_old_marks { @replacements.of(shows_example) += 1 }
   @store.change(saved => {
     saved.shows_example = shows_example
     edit open = saved.book(shows_example)
@@ -102,5 +114,5 @@ pub fn show_example(is_shown: Bool) {
 
 pub fn reset_example() {
   @store.change(saved => saved.example = example.book())
-  @replacements += 1
+  @replacements.example += 1
 }

@@ -3,41 +3,43 @@
 import extra/undo
 import ../rules/book { Book }
 import ../rules/land { Field, Land, PlaceKind }
-import ./association
+import ./association { PerBook }
 
 live sketch = Land {
   fields: association.unmarked_land.fields,
   places: association.unmarked_land.places,
 }
 
-var steps = undo.History<Land>.new(max_steps: 200)
-var last_typed_in: Text? = none
+// The steps only apply to the sketch as they left it. If another tab, a file or a reset has replaced
+// that, an undo would overwrite something that it never made.
+data Trail {
+  steps: undo.History<Land> = undo.History<Land>.new(max_steps: 200),
+  last_typed_in: Text? = none,
+  left_as: Land? = none,
+  left_in: Int? = none,
+}
 
-// The steps only apply to the sketch as they left it. If another tab, a file or the example has
-// replaced that, an undo would overwrite something that it never made. Nor do they apply to another
-// book whose sketch looks the same, since their ids weren't handed out by it.
-var left_as: Land? = none
-var left_in: (Bool, Int)? = none
+// Each book has its own, so practicing in the example costs one's own fields nothing.
+var trails = PerBook { example: Trail {}, own: Trail {} }
 
-live is_current = @left_as == @sketch and @left_in == association.edition
+live is_current = @trails.of(association.is_example).left_as == @sketch
+  and @trails.of(association.is_example).left_in == association.edition
 
-pub live can_undo = @is_current and @steps.can_undo()
-pub live can_redo = @is_current and @steps.can_redo()
+pub live can_undo = @is_current and @trails.of(association.is_example).steps.can_undo()
+pub live can_redo = @is_current and @trails.of(association.is_example).steps.can_redo()
 
 // A run of keys that are typed in the same box is one step.
 fn record<R: Owned>(make_change: pure fn(edit Book) -> R, typed_in: Text?) -> R {
-  if not @is_current {
-    @steps.clear()
-    @last_typed_in = none
-  }
+  if not @is_current { @trails.of(association.is_example) = Trail {} }
 
   before = copy @sketch
   made = association.change(make_change)
-  @left_as = @sketch
-  @left_in = association.edition
-  if @sketch == before { return made }
-  if typed_in is none or typed_in != @last_typed_in { @steps.record(before) }
-  @last_typed_in = typed_in
+  (after, edition) = (copy @sketch, association.edition)
+  edit trail = @trails.of(association.is_example)
+  (trail.left_as, trail.left_in) = (after, edition)
+  if after == before { return made }
+  if typed_in is none or typed_in != trail.last_typed_in { trail.steps.record(before) }
+  trail.last_typed_in = typed_in
   made
 }
 
@@ -63,7 +65,7 @@ pub table Way | opposite: Str {
 fn try_step(way: Way) -> (Land, undo.History<Land>)? {
   association.catch_up()
   if not @is_current { return none }
-  var version = copy @sketch, after = copy @steps
+  var version = copy @sketch, after = copy @trails.of(association.is_example).steps
   has_step = if way == :back { after.undo(edit version) } else { after.redo(edit version) }
   if has_step { (version, after) } else { none }
 }
@@ -78,5 +80,6 @@ pub fn lit_field_removed_by(way: Way) -> Field? {
 pub fn step(way: Way, agreed: Int?) {
   (version, after) = try_step(way) else return
   if not association.change(book => book.restore(version, agreed)) { return }
-  (@steps, @left_as, @last_typed_in) = (after, version, none)
+  edit trail = @trails.of(association.is_example)
+  (trail.steps, trail.left_as, trail.last_typed_in) = (after, version, none)
 }

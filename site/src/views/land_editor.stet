@@ -21,6 +21,7 @@ fn add(kind: PlaceKind?) {
 // `way_back` is the button that would bring the field back.
 fn agrees_to_remove(field: Field, way_back: Str) -> Bool {
   var detail: Text = "Its plan goes with it. {way_back} brings both back, but not after a reload."
+  detail.add(" Using this page in another tab can also lose {way_back}.")
   if association.morning.lit.has(field.id) {
     detail.add(" It's marked as lit, and other windows will no longer wait for the crew there.")
   }
