@@ -135,6 +135,23 @@ test "nor does one take away a mark, or its date, that this tab hasn't yet heard
   expect tab.value("Last burned") == "2027-03-01"
 }
 
+test "an edit in a tab that slept through a mark and its night doesn't make its date a step" {
+  tab = open_own_at(23)
+  tab.click("Fields and plans")
+  saved = tab.stored(:local, "burn-association") else panic("nothing's saved")
+  tab.store(
+    :local,
+    "burn-association",
+    saved.replace(`"lit":[]`, `"lit":[[1,24]]`),
+    is_heard: false,
+  )
+  wait(61m)
+  tab.click("Add a home")
+  tab.click("Undo")
+  tab.click("Bluestem Eighty")
+  expect tab.value("Last burned") == "2027-03-01"
+}
+
 test "a yes that comes after midnight removes nothing" {
   tab = open_own_at(23)
   tab.click("Fields and plans")
