@@ -10,8 +10,8 @@ live sketch = Land {
   places: association.unmarked_land.places,
 }
 
-// The steps only apply to the sketch as they left it. If another tab, a file or a reset has replaced
-// that, an undo would overwrite something that it never made.
+// The steps only apply to the sketch as they left it. If another tab, a file or a reset has
+// replaced that, an undo would overwrite something that it never made.
 data Trail {
   steps: undo.History<Land> = undo.History<Land>.new(max_steps: 200),
   last_typed_in: Text? = none,
@@ -30,6 +30,7 @@ pub live can_redo = @is_current and @trails.of(association.is_example).steps.can
 
 // A run of keys that are typed in the same box is one step.
 fn record<R: Owned>(make_change: pure fn(edit Book) -> R, typed_in: Text?) -> R {
+  association.catch_up()
   if not @is_current { @trails.of(association.is_example) = Trail {} }
 
   before = copy @sketch
