@@ -34,6 +34,9 @@ example and your own fields. A new or reloaded tab opens on the one that was las
   the cell is left it reads 8-12, and 10-10 reads 10. Anything else is a slip. A range keeps both
   figures when it's pasted, copied by Ditto or saved. Where it's too strong for a plan, the obstacle
   gives the higher one. Temperature, humidity, gusts and a plan's figures take one number each.
+- A wind of 8-12 may blow at any speed from 8 to 12, so all of them have to meet the plan. Where it's
+  too light, the obstacle gives the lower figure. A range that begins at 0, such as 0-5, counts as a
+  calm, and so as VAR. Gusts are below the wind if they're below its higher figure.
 - Enter and the up and down arrows move along a column of the forecast, and select the text of the cell
   that they reach, as Tab does.
 - **The wind is followed as it shifts.** If an hour's range shares no direction with the next hour's,
@@ -175,6 +178,8 @@ The proofs stop at these, which are only tested:
   a file is opened or a day with a mark ends.
 - **A range of speeds on its way in:** that typing, pasting and Ditto keep both figures, that a reload
   and another tab show them, and that a morning saved before there were ranges opens as it was.
+- **A Last burned date on its way in:** that the box tells half a date from an empty one, and that a slip
+  outlasts a reload and a file.
 - **Pinching:** that it zooms and changes nothing, with a finger on each kind of thing. That's with
   Chromium's emulated touch, and not on a real phone.
 - **Names.** Which spellings count as the same name.
@@ -192,16 +197,14 @@ The proofs stop at these, which are only tested:
 In site/src/rules, promise.stet says exactly what a window means, and verdict.stet is proved against
 it. The smoke's proofs are in smoke_proofs.stet, the interview's in interview_proofs.stet, those about
 a range of speeds in speed_proofs.stet, those about a shift in compass.stet, and those about ids,
-approvals and marks in book.stet. The schedule's claims are in schedule.stet, and its search is proved
-in fitting.stet.
+approvals, marks and Undo in book.stet. The schedule's claims are in schedule.stet, and its search is
+proved in fitting.stet. The claim that Undo and Redo wait for a yes is in site/src/app.stet.
 
 ## What the brief left open
 
 - Any blank in the hours asked about blocks every field, even if some window doesn't need that hour.
-  To leave an hour out, narrow the hours. Gusts that are below the wind count as a blank.
-- A wind of 8-12 may blow at any speed from 8 to 12, so all of them have to meet the plan. Where it's
-  too light, the obstacle gives the lower figure. A range that begins at 0, such as 0-5, counts as a
-  calm, and so as VAR. Gusts are below the wind if they're below its higher figure.
+  To leave an hour out, narrow the hours, though that can hide a shift. Gusts that are below the wind
+  count as a blank.
 - A copy of the page from before there were ranges sees one as a blank, and drops it if it saves.
 - A range such as W-S is read the short way round. One that's wider than 135° has to be given as VAR,
   which means every direction.
@@ -231,6 +234,17 @@ in fitting.stet.
   since the crew may be done sooner. A field with other obstacles gives just those.
 - Undo covers a date that's typed in, but not the time to move.
 - An example that was saved before there were dates gains its two when it's next opened.
+
+## Limits
+
+The owner has chosen to leave these as they are:
+
+- The last hour isn't widened, so narrowing the hours can hide a shift in the wind.
+- A road, home or school is removed without a question.
+- Names that differ by an inner space or a kind of apostrophe are different, for fields and for crew.
+- A pasted heading row is taken as an hour, so every figure under it lands an hour late.
+- A field that's left out may still be named as needing an answer.
+- An edge along the side of the sketch may show no letter.
 
 The wedge is a screening sketch, and not a smoke model. The page knows nothing of mixing height, fuel
 moisture, terrain, the night after the burn, burn bans, or anything that isn't on the sketch. It says

@@ -1,5 +1,8 @@
 # Reviews
 
+Bugs 1, 2, 4 and 5 below have since been fixed, and the owner has answered every question. README.md has
+the answers, and gives bugs 3 and 6 as limits.
+
 ## 2027-01-09, at e40ab13
 
 I tried the built page in Chromium, with real keys, clicks and pastes, and a clock that I could move.
