@@ -63,6 +63,7 @@ pub view LastBurned(field: Field) {
       <small>"Leave it blank for never. Changing it keeps the plan's approval."</small>
     }
   </label>
+
   // A phone has no key to rub it out with.
   if field.last_burned is some(:garbled) {
     <button
