@@ -64,6 +64,12 @@ pub proof fn a_window_has_no_narrow_break_downwind(
   }
 
   if day.wind_at(hour) is some(judged) { a_wider_wind_keeps_an_edge_downwind(edge, wind, judged) }
+  if judge(day, field) returns verdict
+      and verdict.starts().has(start)
+      and is_in_window(field.plan, start, hour) {
+    prove promise.may_light(day, field, start)
+    prove promise.breaks_are_wide_enough(day, field, hour)
+  }
 }
 
 // A wider range of wind only adds to the smoke.
