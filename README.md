@@ -97,7 +97,7 @@ example and your own fields. A new or reloaded tab opens on the one that was las
   window begins before the latest such hour plus the time to move, and a field that only this rules out
   says where the crew is, and until when. Lit fields head the schedule.
 - **Undo and Redo leave a mark alone, and the date that it leaves behind.** One that would remove a lit
-  field asks first, as removing it does. Once a day with a mark has ended, there's nothing to undo or redo.
+  field asks first, as removing it does. When a day with a mark ends, the steps so far are forgotten.
 - Only a mark or a typed date records a burn. Being scheduled doesn't.
 - Choices, leaving out and marks are blank on any other date.
 - The message and the printout give the schedule after the warning and the date. Every field follows,
