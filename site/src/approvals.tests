@@ -4,7 +4,7 @@ import ./rules/book { write_file }
 import ./rules/compass { Compass }
 import ./rules/example
 import ./rules/plan { Term }
-import ./visits { bluestem, creek, obstacles_of, open_own_at, open_plan, windows_of }
+import ./visits { bluestem, creek, obstacles_of, open_file, open_own_at, open_plan, windows_of }
 
 with test_tabs
 
@@ -78,8 +78,7 @@ test "a file's plans keep their dates" {
   land.fields[0].plan.set_limit(:water, 450)
   tab = open_own_at(7)
   tab.click("Fields and plans")
-  tab.add_file("ours.json", "application/json", write_file(land).bytes)
-  tab.type("Open a file", "ours.json")
+  open_file(tab, write_file(land))
   tab.click("Replace")
   tab.click("Bluestem Eighty")
   expect tab.value("Least water") == "450" and tab.value("Approved through") == "2027-05-15"

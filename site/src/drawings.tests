@@ -1,6 +1,6 @@
 // Reads back what's drawn, since a picture can be wrong while every sentence beside it is right.
 import test_tabs { BoundingBox, BrowserTab, css, open_tab }
-import ./visits { creek, go_to }
+import ./visits { creek, go_to, select }
 
 with test_tabs
 
@@ -79,8 +79,7 @@ test "a bar's height follows the headcount" {
 
 test "the plan's compass has north at the top and east on the right" {
   tab = open_tab("/")
-  tab.click("Fields and plans")
-  tab.click("Bluestem Eighty")
+  select(tab, "Bluestem Eighty")
   expect tab.texts(css(".rose [aria-pressed=true]")) == ["SE", "SSE", "S", "SSW", "SW"]
   expect tab.bounding_box("N").y < tab.bounding_box("S").y
   expect tab.bounding_box("W").x < tab.bounding_box("E").x

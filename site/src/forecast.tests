@@ -1,5 +1,7 @@
 import test_tabs { css, open_tab }
-import ./visits { bluestem, creek, go_to, key_in, obstacles_of, standing_of, windows_of }
+import ./visits {
+  bluestem, creek, go_to, key_in, obstacles_of, saved_text, standing_of, windows_of,
+}
 
 with test_tabs
 
@@ -112,9 +114,9 @@ test "in every column, a key that moves changes nothing, and what's typed next i
       ("9 AM", "enter", "10 AM"), ("4 PM", "down", "5 PM"), ("10 AM", "up", "9 AM"),
     ] {
       tab.click("{column} at {from}")
-      saved = tab.stored(:local, "burn-association")
+      saved = saved_text(tab)
       tab.press(key)
-      expect tab.stored(:local, "burn-association") == saved
+      expect saved_text(tab) == saved
       key_in(tab, text)
       expect tab.value("{column} at {reached}") == text
     }

@@ -3,7 +3,8 @@ import json
 import test_tabs { css, open_tab }
 import ./rules/example
 import ./visits {
-  bluestem, go_to, obstacles_of, open_plan, set_last_burned, standing_of, windows_of,
+  bluestem, go_to, last_burned_of, obstacles_of, open_plan, select, set_last_burned, set_saved_text,
+  standing_of, windows_of,
 }
 
 with test_tabs
@@ -65,24 +66,15 @@ test "an older save's example gains its dates just once, and one's own fields ge
     .replace(`,"last_burned":"2023-04-20"`, "")
   expect not older.contains("last_burned")
   tab = open_tab("/")
-  tab.store(
-    :local,
-    "burn-association",
-    `{"shows_example":true,"example":` + older + `,"own":` + older + "}",
-  )
+  set_saved_text(tab, `{"shows_example":true,"example":` + older + `,"own":` + older + "}")
   tab.reload()
-  tab.click("Fields and plans")
-  tab.click("Larkspur Hill")
+  select(tab, "Larkspur Hill")
   expect tab.value("Last burned") == "2023-04-20" and tab.value("Approved through") == "2027-05-15"
 
   set_last_burned(tab, "Bluestem Eighty", "")
   tab.reload()
-  tab.click("Fields and plans")
-  tab.click("Bluestem Eighty")
-  expect tab.value("Last burned") == ""
+  expect last_burned_of(tab, "Bluestem Eighty") == ""
 
   tab.click("Use my own fields")
-  tab.click("Fields and plans")
-  tab.click("Larkspur Hill")
-  expect tab.value("Last burned") == ""
+  expect last_burned_of(tab, "Larkspur Hill") == ""
 }

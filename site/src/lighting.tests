@@ -1,8 +1,9 @@
 // A field that's marked as lit is Burned, and keeps the crew until the hour on its mark.
 import test_tabs { BrowserTab, css, open_tab, wait }
 import ./visits {
-  bluestem, creek, east, go_to, middle, notes_of, obstacles_of, open_own_at, schedule_of,
-  standing_of, three_fields, west, windows_of,
+  bluestem, creek, east, go_to, last_burned_of, middle, notes_of, obstacles_of, open_file,
+  open_own_at, remove_field, save_to_file, schedule_of, select, standing_of, three_fields, west,
+  windows_of,
 }
 
 with test_tabs
@@ -12,22 +13,6 @@ fn open_with_west_lit(hour: Int) -> BrowserTab {
   go_to(tab, "Answer")
   tab.click("Mark as lit: West")
   tab
-}
-
-fn date_of(tab: BrowserTab, field: Str) -> Text {
-  tab.click("Fields and plans")
-  tab.click(field)
-  date = tab.value("Last burned")
-  tab.click("This morning")
-  date
-}
-
-fn remove_west(tab: BrowserTab) {
-  tab.click("Fields and plans")
-  tab.click("West")
-  tab.click("Remove from the sketch")
-  expect tab.has_text(css("dialog"), "It's marked as lit")
-  tab.click("Remove")
 }
 
 test "a lit field heads the schedule and holds up the rest, until it's unmarked" {
@@ -54,15 +39,14 @@ test "a lit field heads the schedule and holds up the rest, until it's unmarked"
   go_to(tab, "Answer")
   expect tab.value("The crew is done at West") == "15"
   tab.click(each("Unmark West", "Unmark West, in the schedule"))
-  expect date_of(tab, "West") == "2022-04-01"
+  expect last_burned_of(tab, "West") == "2022-04-01"
   expect schedule_of(tab) == ["West, 10 AM to 1 PM", "Middle, 2 PM to 5 PM"]
 }
 
 test "a mark outlasts an undo, and its date outlasts the night and a file" {
   set_time_limit(120s)
   tab = open_own_at(7, book: three_fields())
-  tab.click("Fields and plans")
-  tab.click("Middle")
+  select(tab, "Middle")
   tab.type("Name", "Center")
   tab.click("This morning")
   go_to(tab, "Answer")
@@ -71,7 +55,7 @@ test "a mark outlasts an undo, and its date outlasts the night and a file" {
   tab.click("Fields and plans")
   tab.click("Undo")
   expect tab.value("Name") == "Middle"
-  expect date_of(tab, "West") == "2027-03-01"
+  expect last_burned_of(tab, "West") == "2027-03-01"
   expect schedule_of(tab) == ["West, lit today", "Middle, 12 PM to 3 PM"]
 
   wait(24h)
@@ -87,13 +71,13 @@ test "a mark outlasts an undo, and its date outlasts the night and a file" {
   expect tab.texts(css(".field-card h3")) == ["Middle", "East"]
 
   tab.click("Fields and plans")
-  tab.click("Save to a file")
+  file = save_to_file(tab)
   other = open_tab("/", browser: "phone")
   other.click("Use my own fields")
-  other.add_file("ours.json", "application/json", tab.downloads()[0].text().bytes)
-  other.type("Open a file", "ours.json")
-  expect date_of(other, "West") == "2027-03-01"
-  expect date_of(other, "Middle") == "2023-04-01" and date_of(other, "East") == "2024-04-01"
+  open_file(other, file)
+  expect last_burned_of(other, "West") == "2027-03-01"
+  expect last_burned_of(other, "Middle") == "2023-04-01"
+    and last_burned_of(other, "East") == "2024-04-01"
   go_to(other, "Answer")
   expect other.value("Time to move between fields") == "2"
 }
@@ -112,16 +96,14 @@ test "a rejected field can be marked, and the field that's done last is the one 
 
 test "a lit field's date can't be typed over, and goes in a file that's saved that day" {
   tab = open_with_west_lit(7)
-  tab.click("Fields and plans")
-  tab.click("West")
+  select(tab, "West")
   expect tab.is_disabled("Last burned") and tab.value("Approved through") == "2027-05-15"
-  tab.click("Save to a file")
-  expect tab.downloads()[0].text().contains(`"last_burned":"2027-03-01"`)
+  expect save_to_file(tab).contains(`"last_burned":"2027-03-01"`)
 }
 
 test "a lit field that's removed holds nothing up, and comes back with its mark" {
   tab = open_with_west_lit(7)
-  remove_west(tab)
+  expect remove_field(tab, "West").contains("It's marked as lit")
   tab.click("This morning")
   expect windows_of(tab, east) == ["9 AM to 12 PM"]
   tab.click("Fields and plans")
@@ -132,7 +114,7 @@ test "a lit field that's removed holds nothing up, and comes back with its mark"
 
 test "no undo on the next morning brings back the date from before a mark" {
   tab = open_with_west_lit(23)
-  remove_west(tab)
+  expect remove_field(tab, "West").contains("It's marked as lit")
   if each(false, true) { tab.click("Undo") }
   wait(61m)
   expect tab.is_disabled("Undo") and tab.is_disabled("Redo")
@@ -140,8 +122,7 @@ test "no undo on the next morning brings back the date from before a mark" {
 
 test "a mark in one tab holds up another, and isn't lost to that tab's undo" {
   (tab, other) = (open_own_at(7, book: three_fields()), open_tab("/"))
-  other.click("Fields and plans")
-  other.click("West")
+  select(other, "West")
   other.type("Last burned", "2020-01-01")
   go_to(tab, "Answer")
   tab.click("Mark as lit: West")

@@ -6,20 +6,13 @@ import ./rules/book { write_file }
 import ./rules/burn_date { BurnDate }
 import ./rules/example
 import ./visits {
-  bluestem, go_to, key_in, obstacles_of, open_own_at, saved_example, schedule_of, standing_of,
-  windows_of,
+  bluestem, focus_last_burned, go_to, key_in, obstacles_of, open_file, open_own_at, saved_example,
+  schedule_of, standing_of, windows_of,
 }
 
 with test_tabs
 
 const unreadable = "The Last burned date can't be read."
-
-// The focus lands on the month.
-fn open_box(tab: BrowserTab) {
-  tab.click("Fields and plans")
-  tab.click("Bluestem Eighty")
-  tab.focus("Last burned")
-}
 
 fn empty_the_box(tab: BrowserTab) {
   for key in ["backspace", "tab", "backspace", "tab", "backspace"] { tab.press(key) }
@@ -40,12 +33,12 @@ fn expect_both_windows(tab: BrowserTab) {
 
 test "a year of two digits blocks the field, through a reload, until it's corrected" {
   tab = open_tab("/")
-  open_box(tab)
+  focus_last_burned(tab, "Bluestem Eighty")
   key_in(tab, "3/15/27")
   expect_blocked(tab)
   tab.reload()
   expect_blocked(tab)
-  open_box(tab)
+  focus_last_burned(tab, "Bluestem Eighty")
   expect is_red(tab) and tab.value("Last burned") == "0027-03-15"
   expect tab.value("Approved through") == "2027-05-15"
 
@@ -61,7 +54,7 @@ type Slip = impossible | too_early | month_rubbed_out | only_a_month
 test "a date that's impossible, too early or half typed blocks the field, until it's emptied" {
   set_time_limit(120s)
   tab = open_tab("/")
-  open_box(tab)
+  focus_last_burned(tab, "Bluestem Eighty")
   match each(Slip.impossible, Slip.too_early, Slip.month_rubbed_out, Slip.only_a_month) {
     :impossible => key_in(tab, "11/31/2026")
     :too_early => key_in(tab, "12/31/1899")
@@ -69,7 +62,7 @@ test "a date that's impossible, too early or half typed blocks the field, until 
     :only_a_month => {
       empty_the_box(tab)
       expect_both_windows(tab)
-      open_box(tab)
+      focus_last_burned(tab, "Bluestem Eighty")
       key_in(tab, "3")
     }
   }
@@ -77,7 +70,7 @@ test "a date that's impossible, too early or half typed blocks the field, until 
   expect_blocked(tab)
   tab.reload()
   expect_blocked(tab)
-  open_box(tab)
+  focus_last_burned(tab, "Bluestem Eighty")
   expect is_red(tab)
   empty_the_box(tab)
   expect not is_red(tab)
@@ -86,7 +79,7 @@ test "a date that's impossible, too early or half typed blocks the field, until 
 
 test "the first day of 1900 is a date" {
   tab = open_tab("/")
-  open_box(tab)
+  focus_last_burned(tab, "Bluestem Eighty")
   key_in(tab, "01/01/1900")
   expect tab.value("Last burned") == "1900-01-01" and not is_red(tab)
   expect_both_windows(tab)
@@ -97,8 +90,7 @@ test "a file opens though a date in it can't be read, and that field is blocked"
     .replace("2024-04-12", each("0027-03-15", "2026-11-31", "2027-03", ""))
   tab = open_tab("/")
   tab.click("Use my own fields")
-  tab.add_file("ours.json", "application/json", file.bytes)
-  tab.type("Open a file", "ours.json")
+  open_file(tab, file)
   expect tab.count(css(".thing")) == 11
   tab.click("This morning")
 
@@ -107,7 +99,7 @@ test "a file opens though a date in it can't be read, and that field is blocked"
 
 test "a slip isn't taken for never by passing through its box, and a button empties it" {
   tab = open_tab("/")
-  open_box(tab)
+  focus_last_burned(tab, "Bluestem Eighty")
   tab.press("backspace")
   tab.reload()
   go_to(tab, "Answer")
@@ -115,7 +107,7 @@ test "a slip isn't taken for never by passing through its box, and a button empt
   expect tab.is_focused("Last burned") and tab.has_text(css(".last-burned"), "four-digit year")
   for key in ["shift+tab", "tab", "tab", "tab", "tab", "tab"] { tab.press(key) }
   expect_blocked(tab)
-  open_box(tab)
+  focus_last_burned(tab, "Bluestem Eighty")
   tab.click("Empty the box")
   expect_both_windows(tab)
 }
@@ -123,9 +115,7 @@ test "a slip isn't taken for never by passing through its box, and a button empt
 test "half a date counts though the box is left with the key still down, and Undo wipes it" {
   tab = open_tab("/")
   tab.resize(390, 500)
-  tab.click("Fields and plans")
-  tab.click("Creek Bottom")
-  tab.focus("Last burned")
+  focus_last_burned(tab, "Creek Bottom")
   tab.key_down("3")
   tab.click("Name")
   tab.key_up("3")
@@ -139,7 +129,7 @@ test "half a date counts though the box is left with the key still down, and Und
 test "a slip outlasts the night and an unmarking, but a lit field is Burned" {
   set_time_limit(120s)
   tab = open_own_at(23)
-  open_box(tab)
+  focus_last_burned(tab, "Bluestem Eighty")
   tab.press("backspace")
   tab.click("This morning")
   go_to(tab, "Answer")
@@ -176,7 +166,7 @@ fn meaning_of(parts: [Text]) -> BurnDate? {
 test "what's saved is what the box shows, whatever is typed and rubbed out" {
   set_time_limit(120s)
   tab = open_tab("/")
-  open_box(tab)
+  focus_last_burned(tab, "Bluestem Eighty")
   var rng = random.new(each(1, 2)), parts: List<Text> = ["04", "12", "2024"]
 
   // Drawn keys seldom leave the box empty, so each run of them ends by rubbing it all out.

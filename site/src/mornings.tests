@@ -1,6 +1,6 @@
 import random
 import test_tabs { css, open_tab, wait }
-import ./visits { bluestem, go_to, obstacles_of, open_own_at, windows_of }
+import ./visits { bluestem, go_to, obstacles_of, open_own_at, select, set_saved_text, windows_of }
 
 with test_tabs
 
@@ -52,8 +52,7 @@ test "two tabs keep each other's answers" {
 
 test "a look at the example in another tab doesn't take a change to one's own plan" {
   (tab, other) = (open_own_at(7), open_tab("/"))
-  tab.click("Fields and plans")
-  tab.click("Bluestem Eighty")
+  select(tab, "Bluestem Eighty")
   other.click("See the example")
   tab.type("Strongest wind", "9")
   tab.type("Approved through", "2027-05-15")
@@ -95,6 +94,6 @@ test "a new tab opens on the association that was last worked in" {
 test "a damaged save is reported" {
   tab = open_tab("/")
   expect tab.count(css(".alert")) == 0
-  tab.store(:local, "burn-association", "\{oops")
+  set_saved_text(tab, "\{oops")
   expect tab.count(css(".alert")) == 1
 }

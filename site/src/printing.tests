@@ -1,5 +1,5 @@
 import test_tabs { BrowserTab, css, open_tab }
-import ./visits { go_to, open_own_at, three_fields }
+import ./visits { go_to, open_own_at, select, three_fields }
 
 with test_tabs
 
@@ -72,8 +72,7 @@ const any_warning = css(".permit, .colophon", showing: "This is advice, not a pe
 
 test "the middle sheet of a long answer says that it's not a permit" {
   tab = open_tab("/")
-  tab.click("Fields and plans")
-  tab.click("Prairie View School")
+  select(tab, "Prairie View School")
   tab.click("Remove from the sketch")
   tab.click("This morning")
   go_to(tab, "Water and breaks")

@@ -1,7 +1,7 @@
 // Undo doesn't outlast a reload, so nothing takes a field or its plan away without a yes.
 import test_tabs { BrowserTab, css, open_tab }
 import ./rules/plan { Term }
-import ./visits { go_to, open_plan, saved_example }
+import ./visits { go_to, open_plan, saved_example, saved_text, select, set_saved_text }
 
 with test_tabs
 
@@ -60,9 +60,8 @@ test "no one press of a button in the editor loses a field or its plan's numbers
   tab = open_plan("Add a field")
   tab.click("Start from the plan for Larkspur Hill")
   tab.reload()
-  (saved, drawn) = (tab.stored(:local, "burn-association"), saved_numbers(tab))
-  tab.click("Fields and plans")
-  tab.click("Unnamed field")
+  (saved, drawn) = (saved_text(tab), saved_numbers(tab))
+  select(tab, "Unnamed field")
   labels = tab.texts(css("button:enabled")).filter(label => not label.is_empty())
   expect drawn.size == 6 and labels.size > 30
 
@@ -72,10 +71,9 @@ test "no one press of a button in the editor loses a field or its plan's numbers
     left = saved_numbers(tab)
     if not drawn.all(field => left.has(field)) { harmful.push(label) }
 
-    tab.store(:local, "burn-association", saved)
+    set_saved_text(tab, saved)
     tab.reload()
-    tab.click("Fields and plans")
-    tab.click("Unnamed field")
+    select(tab, "Unnamed field")
   }
 
   expect harmful == []

@@ -8,14 +8,14 @@ import ./visits {
 
 with test_tabs
 
-const the_six = "Neighbor 1, Neighbor 2, Neighbor 3, Neighbor 4, Neighbor 5"
+const first_five = "Neighbor 1, Neighbor 2, Neighbor 3, Neighbor 4, Neighbor 5"
 const time_to_move = "Time to move between fields"
 
 test "the fields that have waited longest are scheduled, and the one that's left off says why" {
   tab = open_own_at(7, book: three_fields())
   expect schedule_of(tab) == ["West, 9 AM to 12 PM", "Middle, 1 PM to 4 PM"]
   expect tab.texts(css(".burn .crew"))
-    == ["Crew: {the_six}, Neighbor 6 and Gil.", "Crew: {the_six} and Neighbor 6."]
+    == ["Crew: {first_five}, Neighbor 6 and Gil.", "Crew: {first_five} and Neighbor 6."]
   expect standing_of(tab, east) == "Candidate"
   expect notes_of(tab) == ["East is left off for want of room."]
   expect tab.texts(css(".verdict .left-off")) == notes_of(tab)

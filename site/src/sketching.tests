@@ -1,5 +1,5 @@
 import test_tabs { BrowserTab, css, open_tab }
-import ./visits { bluestem, obstacles_of, schoolhouse, windows_of }
+import ./visits { bluestem, obstacles_of, remove_field, schoolhouse, windows_of }
 
 with test_tabs
 
@@ -128,9 +128,7 @@ test "a new association starts on an empty sketch, and a new field has no plan" 
 test "undo brings back a removed field, with its plan and its answers" {
   tab = open_editor()
   expect tab.is_disabled("Undo")
-  tab.click("Bluestem Eighty")
-  tab.click("Remove from the sketch")
-  tab.click("Remove")
+  remove_field(tab, "Bluestem Eighty")
   tab.click("Undo")
   tab.click("Redo")
   expect not tab.is_visible("Bluestem Eighty")

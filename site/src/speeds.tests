@@ -3,8 +3,8 @@ import json
 import test_tabs { css, open_tab }
 import ./rules/example
 import ./visits {
-  bluestem, go_to, north, north_in_any_wind, obstacles_of, open_winds, schedule_of, school,
-  standing_of, windows_of,
+  bluestem, go_to, north, north_in_any_wind, obstacles_of, open_winds, saved_text, schedule_of,
+  school, set_saved_text, standing_of, windows_of,
 }
 
 with test_tabs
@@ -125,9 +125,9 @@ const older_forecast = `[[9,{"temperature":52,"humidity":66,"wind":0,"gusts":10,
 test "a morning that was saved before there were ranges opens as it was" {
   tab = open_tab("/")
   tab.click("Reset the example")
-  saved = tab.stored(:local, "burn-association") else panic("a reset is saved")
+  saved = saved_text(tab) else panic("a reset is saved")
   older = saved.replace(json.encode(example.book().morning.forecast), older_forecast)
-  tab.store(:local, "burn-association", older)
+  set_saved_text(tab, older)
   tab.reload()
   expect ["9 AM", "11 AM", "1 PM"].map(hour => tab.value("Wind at {hour}")) == ["0", "9", "16"]
   expect windows_of(tab, bluestem) == ["10 AM to 1 PM"]

@@ -3,8 +3,8 @@ import random
 import test_tabs { BrowserTab, css, open_tab, wait }
 import ./rules/example
 import ./visits {
-  bluestem, go_to, obstacles_of, open_own_at, open_plan, saved_example, schedule_of,
-  set_last_burned, standing_of,
+  bluestem, go_to, obstacles_of, open_own_at, open_plan, remove_field, saved_example, saved_text,
+  schedule_of, set_last_burned, set_saved_text, standing_of,
 }
 
 with test_tabs
@@ -17,12 +17,6 @@ fn press_in_answer(tab: BrowserTab, button: Str) {
   tab.click("Fields and plans")
 }
 
-fn remove(tab: BrowserTab, field: Str) {
-  tab.click(field)
-  tab.click("Remove from the sketch")
-  tab.click("Remove")
-}
-
 fn schedule_from_editor(tab: BrowserTab) -> List<Text> {
   tab.click("This morning")
   burns = schedule_of(tab)
@@ -32,7 +26,7 @@ fn schedule_from_editor(tab: BrowserTab) -> List<Text> {
 
 test "a redo that would remove a lit field asks first" {
   tab = open_plan("Olson home")
-  remove(tab, "Creek Bottom")
+  remove_field(tab, "Creek Bottom")
   tab.click("Undo")
   press_in_answer(tab, "Mark as lit: Creek Bottom")
   tab.click("Redo")
@@ -89,7 +83,7 @@ fn make(tab: BrowserTab, change: Edit) -> Str {
   tab.click("Bluestem Eighty")
   match change {
     :add => {}
-    :remove => remove(tab, "Bluestem Eighty")
+    :remove => remove_field(tab, "Bluestem Eighty")
     :rename => tab.type("Name", "Bluestem Eighty ")
     :type_today => tab.type("Last burned", "2027-03-01")
     :type_older => tab.type("Last burned", "2020-01-01")
@@ -125,10 +119,10 @@ test "nor does one take away a mark, or its date, that this tab hasn't yet heard
   tab.click("Fields and plans")
   change = each(Edit.add, Edit.type_today)
   field = make(tab, change)
-  saved = tab.stored(:local, "burn-association") else panic("nothing's saved")
+  saved = saved_text(tab) else panic("nothing's saved")
   marked =
     saved.replace(`"lit":[]`, if change == :add { `"lit":[[19,24]]` } else { `"lit":[[1,24]]` })
-  tab.store(:local, "burn-association", marked, is_heard: false)
+  set_saved_text(tab, marked, is_heard: false)
   if change == :type_today { wait(61m) }
   tab.click("Undo")
   tab.click(field)
@@ -138,13 +132,8 @@ test "nor does one take away a mark, or its date, that this tab hasn't yet heard
 test "an edit in a tab that slept through a mark and its night doesn't make its date a step" {
   tab = open_own_at(23)
   tab.click("Fields and plans")
-  saved = tab.stored(:local, "burn-association") else panic("nothing's saved")
-  tab.store(
-    :local,
-    "burn-association",
-    saved.replace(`"lit":[]`, `"lit":[[1,24]]`),
-    is_heard: false,
-  )
+  saved = saved_text(tab) else panic("nothing's saved")
+  set_saved_text(tab, saved.replace(`"lit":[]`, `"lit":[[1,24]]`), is_heard: false)
   wait(61m)
   tab.click("Add a home")
   tab.click("Undo")
@@ -181,8 +170,7 @@ fn switch(tab: BrowserTab, button: Str) {
 
 test "a field of one's own comes back after the example has been edited and reset" {
   tab = open_own_at(7)
-  tab.click("Fields and plans")
-  remove(tab, "Bluestem Eighty")
+  remove_field(tab, "Bluestem Eighty")
   switch(tab, "See the example")
   tab.press_in("Move Olson home", "right")
   tab.click("Reset the example")

@@ -17,11 +17,25 @@ pub fn key_in(tab: BrowserTab, text: Str) {
   for key in text.chars { tab.press("{key}") }
 }
 
+// Goes to the editor, and selects a field or a place.
+pub fn select(tab: BrowserTab, name: Str) {
+  tab.click("Fields and plans")
+  tab.click(name)
+}
+
 pub fn open_plan(field: Str) -> BrowserTab {
   tab = open_tab("/")
-  tab.click("Fields and plans")
-  tab.click(field)
+  select(tab, field)
   tab
+}
+
+// Says yes to the question, and returns its words. It stays in the editor.
+pub fn remove_field(tab: BrowserTab, field: Str) -> ignorable Text {
+  select(tab, field)
+  tab.click("Remove from the sketch")
+  question = tab.texts(css("dialog")).join("")
+  tab.click("Remove")
+  question
 }
 
 // Each of these goes to the last step, and reads back what it says of one field.
@@ -40,12 +54,45 @@ pub fn standing_of(tab: BrowserTab, field_id: Int) -> Text {
   tab.texts(css(".verdict[data-field='{field_id}'] .standing")).join("")
 }
 
-// Enters a field's date in the editor, and comes back.
+// The focus lands on the month.
+pub fn focus_last_burned(tab: BrowserTab, field: Str) {
+  select(tab, field)
+  tab.focus("Last burned")
+}
+
+// These two go to a field's date in the editor, and come back.
 pub fn set_last_burned(tab: BrowserTab, field: Str, date: Str) {
-  tab.click("Fields and plans")
-  tab.click(field)
+  select(tab, field)
   tab.type("Last burned", date)
   tab.click("This morning")
+}
+
+pub fn last_burned_of(tab: BrowserTab, field: Str) -> Text {
+  select(tab, field)
+  date = tab.value("Last burned")
+  tab.click("This morning")
+  date
+}
+
+// These two begin in the editor, with one's own fields. Opening a file may leave a question up.
+pub fn save_to_file(tab: BrowserTab) -> Text {
+  tab.click("Save to a file")
+  tab.downloads().last()?.text() else panic("nothing was downloaded")
+}
+
+pub fn open_file(tab: BrowserTab, text: Str) {
+  tab.add_file("ours.json", "application/json", text.bytes)
+  tab.type("Open a file", "ours.json")
+}
+
+// It's spelled out here too, so that the tests notice if the page stops finding people's saves.
+const storage_key = "burn-association"
+
+pub fn saved_text(tab: BrowserTab) -> Text? { tab.stored(:local, storage_key) }
+
+// Saves as another tab would. A tab that's asleep doesn't hear of it.
+pub fn set_saved_text(tab: BrowserTab, text: Str?, is_heard: Bool = true) {
+  tab.store(:local, storage_key, text, is_heard: is_heard)
 }
 
 data Stored { example: Book }
@@ -53,7 +100,7 @@ Stored is Json
 
 // The example, as the browser has saved it.
 pub fn saved_example(tab: BrowserTab) -> Book {
-  text = tab.stored(:local, "burn-association") else return example.book()
+  text = saved_text(tab) else return example.book()
   json.decode<Stored>(text).example
 }
 
@@ -73,7 +120,7 @@ pub fn open_own_at(hour: Int, book: Book = example.book()) -> BrowserTab {
   tab.set_time_zone(if hour > 9 { "Etc/GMT-{hour - 9}" } else { "Etc/GMT+{9 - hour}" })
   tab.visit("/")
   saved = json.fill(`{"shows_example": false, "example": ?, "own": ?}`, example.book(), own)
-  tab.store(:local, "burn-association", saved)
+  set_saved_text(tab, saved)
   tab.reload()
   tab
 }
