@@ -1,14 +1,7 @@
 import test_tabs { BrowserTab, css, open_tab }
-import ./visits { bluestem, obstacles_of, remove_field, schoolhouse, windows_of }
+import ./visits { bluestem, obstacles_of, open_editor, schoolhouse, windows_of }
 
 with test_tabs
-
-fn open_editor() -> BrowserTab {
-  tab = open_tab("/")
-  tab.resize(1300, 900)
-  tab.click("Fields and plans")
-  tab
-}
 
 // Puts the pointer at a spot on the sketch, in yards.
 fn point_at(tab: BrowserTab, x: Int, y: Int) { tab.point_at(css(".sketch"), F64(x), F64(y)) }
@@ -123,74 +116,4 @@ test "a new association starts on an empty sketch, and a new field has no plan" 
   expect tab.texts(css(".thing")) == ["Back Forty", "Unnamed road"]
   tab.click("This morning")
   expect obstacles_of(tab, 1)[0] == "The plan has 14 numbers left blank."
-}
-
-test "undo brings back a removed field, with its plan and its answers" {
-  tab = open_editor()
-  expect tab.is_disabled("Undo")
-  remove_field(tab, "Bluestem Eighty")
-  tab.click("Undo")
-  tab.click("Redo")
-  expect not tab.is_visible("Bluestem Eighty")
-  tab.click("Undo")
-  expect tab.is_visible("Bluestem Eighty") and tab.is_disabled("Undo")
-  tab.click("This morning")
-  expect windows_of(tab, bluestem).size == 2
-}
-
-test "typing in one box is one step to undo" {
-  tab = open_editor()
-  tab.click("Bluestem Eighty")
-  for text in ["", "4", "45"] { tab.type("Least water", text) }
-  tab.type("Smallest crew", "9")
-  tab.click("Undo")
-  expect tab.value("Smallest crew") == "6" and tab.value("Least water") == "45"
-  tab.click("Undo")
-  expect tab.value("Least water") == "300"
-}
-
-test "undo never overwrites another tab's work, or the other association" {
-  (tab, other) = (open_editor(), open_editor())
-  tab.click("Add a home")
-  other.click("Add a road")
-  expect tab.is_disabled("Undo") and not other.is_disabled("Undo")
-
-  other.click("Use my own fields")
-  expect other.is_disabled("Undo")
-}
-
-// The reset takes back the new field's id, so the next thing to be added would share it.
-test "redo doesn't reach across a reset of the example, in this tab or another" {
-  (tab, other) = (open_editor(), open_editor())
-  tab.click("Add a field")
-  tab.click("Undo")
-  expect not tab.is_disabled("Redo")
-  if each(true, false) { tab.click("Reset the example") } else { other.click("Reset the example") }
-  expect tab.is_disabled("Redo")
-}
-
-test "undo doesn't bring the example's fields into one's own, though both sketches are empty" {
-  tab = open_editor()
-  for i, name in tab.texts(css(".thing")) {
-    tab.click(name)
-    tab.click("Remove from the sketch")
-
-    // The five fields come first, and only they are asked about.
-    if i < 5 { tab.click("Remove") }
-  }
-
-  expect not tab.is_disabled("Undo")
-  tab.click("Use my own fields")
-  expect tab.is_disabled("Undo")
-}
-
-test "a look at the example leaves one's own steps to undo" {
-  tab = open_tab("/")
-  for button in ["Use my own fields", "Add a field", "See the example", "Use my own fields"] {
-    tab.click(button)
-  }
-
-  tab.click("Fields and plans")
-  tab.click("Undo")
-  expect tab.count(css(".thing")) == 0
 }

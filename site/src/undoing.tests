@@ -1,13 +1,19 @@
-// Undo and Redo take away no burn without asking, and the example has its own steps.
+// Undo and Redo: what a step is, when the steps are lost, and that none takes away a burn unasked.
 import random
 import test_tabs { BrowserTab, css, open_tab, wait }
 import ./rules/example
 import ./visits {
-  bluestem, go_to, obstacles_of, open_own_at, open_plan, remove_field, saved_example, saved_text,
-  schedule_of, set_last_burned, set_saved_text, standing_of,
+  bluestem, go_to, obstacles_of, open_editor, open_own_at, open_plan, remove_field, saved_example,
+  saved_text, schedule_of, set_last_burned, set_saved_text, standing_of, windows_of,
 }
 
 with test_tabs
+
+// Changes books by the banner's button, and comes back to the editor.
+fn switch(tab: BrowserTab, button: Str) {
+  tab.click(button)
+  tab.click("Fields and plans")
+}
 
 // Presses a button in the Answer, and comes back to the editor.
 fn press_in_answer(tab: BrowserTab, button: Str) {
@@ -22,6 +28,76 @@ fn schedule_from_editor(tab: BrowserTab) -> List<Text> {
   burns = schedule_of(tab)
   tab.click("Fields and plans")
   burns
+}
+
+test "undo brings back a removed field, with its plan and its answers" {
+  tab = open_editor()
+  expect tab.is_disabled("Undo")
+  remove_field(tab, "Bluestem Eighty")
+  tab.click("Undo")
+  tab.click("Redo")
+  expect not tab.is_visible("Bluestem Eighty")
+  tab.click("Undo")
+  expect tab.is_visible("Bluestem Eighty") and tab.is_disabled("Undo")
+  tab.click("This morning")
+  expect windows_of(tab, bluestem).size == 2
+}
+
+test "typing in one box is one step to undo" {
+  tab = open_editor()
+  tab.click("Bluestem Eighty")
+  for text in ["", "4", "45"] { tab.type("Least water", text) }
+  tab.type("Smallest crew", "9")
+  tab.click("Undo")
+  expect tab.value("Smallest crew") == "6" and tab.value("Least water") == "45"
+  tab.click("Undo")
+  expect tab.value("Least water") == "300"
+}
+
+test "undo never overwrites another tab's work, or the other association" {
+  (tab, other) = (open_editor(), open_editor())
+  tab.click("Add a home")
+  other.click("Add a road")
+  expect tab.is_disabled("Undo") and not other.is_disabled("Undo")
+
+  other.click("Use my own fields")
+  expect other.is_disabled("Undo")
+}
+
+// The reset takes back the new field's id, so the next thing to be added would share it.
+test "redo doesn't reach across a reset of the example, in this tab or another" {
+  (tab, other) = (open_editor(), open_editor())
+  tab.click("Add a field")
+  tab.click("Undo")
+  expect not tab.is_disabled("Redo")
+  if each(true, false) { tab.click("Reset the example") } else { other.click("Reset the example") }
+  expect tab.is_disabled("Redo")
+}
+
+test "undo doesn't bring the example's fields into one's own, though both sketches are empty" {
+  tab = open_editor()
+  for i, name in tab.texts(css(".thing")) {
+    tab.click(name)
+    tab.click("Remove from the sketch")
+
+    // The five fields come first, and only they are asked about.
+    if i < 5 { tab.click("Remove") }
+  }
+
+  expect not tab.is_disabled("Undo")
+  tab.click("Use my own fields")
+  expect tab.is_disabled("Undo")
+}
+
+test "a look at the example leaves one's own steps to undo" {
+  tab = open_tab("/")
+  for button in ["Use my own fields", "Add a field", "See the example", "Use my own fields"] {
+    tab.click(button)
+  }
+
+  tab.click("Fields and plans")
+  tab.click("Undo")
+  expect tab.count(css(".thing")) == 0
 }
 
 test "a redo that would remove a lit field asks first" {
@@ -161,11 +237,6 @@ test "a night forgets the steps before it only if there was a mark, and never th
   _ = make(tab, :add)
   tab.click("Undo")
   expect tab.is_disabled("Undo") == is_lit and not tab.is_disabled("Redo")
-}
-
-fn switch(tab: BrowserTab, button: Str) {
-  tab.click(button)
-  tab.click("Fields and plans")
 }
 
 test "a field of one's own comes back after the example has been edited and reset" {

@@ -17,6 +17,13 @@ pub fn key_in(tab: BrowserTab, text: Str) {
   for key in text.chars { tab.press("{key}") }
 }
 
+pub fn open_editor() -> BrowserTab {
+  tab = open_tab("/")
+  tab.resize(1300, 900)
+  tab.click("Fields and plans")
+  tab
+}
+
 // Goes to the editor, and selects a field or a place.
 pub fn select(tab: BrowserTab, name: Str) {
   tab.click("Fields and plans")
