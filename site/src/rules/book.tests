@@ -24,6 +24,18 @@ fn answer_everything(edit book: Book) {
   }
 }
 
+// The page takes one step at a time, and each may remove one lit field, once that's agreed to.
+fn undo_to(edit book: Book, version: Land) {
+  while book.lit_field_missing_from(version)?.id is some(id) {
+    var without = copy book.land
+    drawing.remove(edit without, id)
+    expect not book.restore(without, none)
+    expect book.restore(without, id)
+  }
+
+  expect book.restore(version, none)
+}
+
 type Neighbor = ada | ben
 
 // The numbers choose among the ids that have been seen, or the versions of the land so far.
@@ -41,13 +53,13 @@ test "nothing new has an old id or an answer, whatever came before it" (steps: L
         id = seen[Int(choice) % seen.size]
         var edited = copy book.land
         drawing.remove(edit edited, id)
-        expect book.redraw(edited)
+        expect book.revise(edited)
         book.remove_member(id)
         expect ids_of(book.land) == kept.filter(it => it != id)
       }
       :undo_to(choice) => {
         version = versions[Int(choice) % versions.size]
-        expect book.redraw(version)
+        undo_to(edit book, version)
         kept += ids_of(version)
       }
       :open(choice) => {
@@ -70,7 +82,7 @@ test "nothing new has an old id or an answer, whatever came before it" (steps: L
 test "a sketch is refused if it shares an id, or has one that wasn't handed out" {
   var book = example.book(), sketch = example.book().land
   sketch.fields.push(new_field(each(1, 6, 12, 19)))
-  expect not book.redraw(sketch)
+  expect not book.revise(sketch) and not book.restore(sketch, none)
   expect book == example.book()
 }
 
@@ -103,7 +115,7 @@ test "an older file opens, and its fields have never been burned" {
 test "the time to move is kept by an edit, an undo and a file" {
   var book = example.book(), opened = Book(Morning { date: today })
   book.set_hours_to_move(3)
-  expect book.revise(Land {}) and book.redraw(example.book().land)
+  expect book.revise(Land {}) and book.restore(example.book().land, none)
   opened.replace_land(read_file(write_file(book.land)) else panic("a file reads back"))
   expect opened.land.hours_to_move == 3
   expect read_file(write_file(book.land).replace(`"hours_to_move":3`, `"hours_to_move":4`)) is none
