@@ -1,5 +1,5 @@
-import test_tabs { css, open_tab, wait }
-import ./visits { go_to }
+import test_tabs { BrowserTab, css, open_tab, wait }
+import ./visits { bluestem, go_to, open_plan, schedule_of, windows_of }
 
 with test_tabs
 
@@ -114,6 +114,10 @@ test "the message for the crew has the warning, the schedule, the windows and th
   )
 }
 
+fn next_move_of(tab: BrowserTab, field_id: Int) -> List<Text> {
+  tab.texts(css(".verdict[data-field='{field_id}'] .next-move button"))
+}
+
 test "each answer leads to its cause" {
   tab = open_tab("/")
   go_to(tab, "Answer")
@@ -122,6 +126,38 @@ test "each answer leads to its cause" {
   expect tab.texts(css(".caption h3")) == ["Creek Bottom, 3 PM to 4 PM"]
   tab.click("Answer now, for Larkspur Hill")
   expect tab.value("Water on hand at Larkspur Hill") == ""
+}
+
+test "too few hours lead to the forecast" {
+  tab = open_tab("/")
+  tab.type("Forecast until", "11 AM")
+  go_to(tab, "Answer")
+  expect next_move_of(tab, bluestem) == ["Change the hours"]
+  tab.click("Change the hours, for Bluestem Eighty")
+  expect tab.is_visible("What's the forecast?")
+}
+
+test "a plan that can't be used leads to its form, whichever field was selected" {
+  tab = open_plan("Bluestem Eighty")
+  tab.type("Approved through", "")
+  tab.click("Hansen Ridge")
+  tab.click("This morning")
+  go_to(tab, "Answer")
+  expect next_move_of(tab, bluestem) == ["Open the plan"]
+  tab.click("Open the plan for Bluestem Eighty")
+  expect tab.value("Name") == "Bluestem Eighty" and tab.value("Approved through") == ""
+}
+
+test "a crew that's at another fire leads to the hour when it's done" {
+  tab = open_tab("/")
+  go_to(tab, "Answer")
+  tab.click("Mark as lit: Creek Bottom")
+  expect next_move_of(tab, bluestem) == ["Change when the crew is done"]
+  tab.click("Change when the crew is done, for Bluestem Eighty")
+  expect tab.is_focused("The crew is done at Creek Bottom")
+  tab.type("The crew is done at Creek Bottom", "10 AM")
+  expect windows_of(tab, bluestem) == ["11 AM to 2 PM"]
+  expect schedule_of(tab) == ["Creek Bottom, lit today", "Bluestem Eighty, 11 AM to 2 PM"]
 }
 
 test "an association with no fields is sent to the sketch" {

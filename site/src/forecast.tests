@@ -1,4 +1,4 @@
-import test_tabs { css, open_tab }
+import test_tabs { BrowserTab, css, open_tab }
 import ./visits {
   bluestem, creek, go_to, key_in, obstacles_of, saved_text, standing_of, windows_of,
 }
@@ -120,5 +120,61 @@ test "in every column, a key that moves changes nothing, and what's typed next i
       key_in(tab, text)
       expect tab.value("{column} at {reached}") == text
     }
+  }
+}
+
+test "a wind and a direction are respelled once they're left, but a number stays as it was typed" {
+  tab = open_tab("/")
+  tab.type("Humidity at 11 AM", "049")
+  tab.type("Wind at 11 AM", "09")
+  tab.type("Direction at 11 AM", "s")
+  tab.click("Gusts at 11 AM")
+  expect ["Humidity", "Wind", "Direction"].map(it => tab.value("{it} at 11 AM"))
+    == ["049", "9", "S"]
+  expect windows_of(tab, bluestem) == ["10 AM to 1 PM", "11 AM to 2 PM"]
+}
+
+test "a phone is asked for its number pad only where that has every key that's needed" {
+  tab = open_tab("/")
+  expect ["Temperature", "Humidity", "Wind", "Gusts"].map(
+    it => tab.attribute("{it} at 11 AM", "inputmode") else ""
+  ) == ["text", "numeric", "text", "numeric"]
+  expect tab.attribute("Direction at 11 AM", "inputmode") is none
+  expect tab.attribute("Direction at 11 AM", "autocapitalize") == "characters"
+}
+
+test "each slip has its own hint, and is blank once the step has been left" {
+  tab = open_tab("/")
+  tab.type("Temperature at 9 AM", "131")
+  tab.type("Direction at 9 AM", "N-S")
+  tab.click("Gusts at 9 AM")
+  expect tab.value("Direction at 9 AM") == "N-S"
+  expect tab.texts(css(".advice"))
+    == ["Use a whole number, -40 to 130", "Use S, S-WSW, or VAR if wider than 135°"]
+  expect obstacles_of(tab, bluestem) == ["The forecast isn't complete for 9 AM to 10 AM."]
+  go_to(tab, "Forecast")
+  expect tab.value("Direction at 9 AM") == ""
+}
+
+fn row_at(tab: BrowserTab, hour: Str) -> List<Text> {
+  ["Temperature", "Humidity", "Wind", "Gusts", "Direction"].map(it => tab.value("{it} at {hour}"))
+}
+
+test "what's pasted past the last column or the last hour is dropped" {
+  tab = open_tab("/")
+  tab.paste("Gusts at 4 PM", "19\ts\t7\nx\tvrb\t8\n20\tN\t9\n")
+  expect row_at(tab, "4 PM") == ["68", "28", "14", "19", "S"]
+  expect row_at(tab, "5 PM") == ["65", "33", "11", "", "VAR"]
+  expect obstacles_of(tab, bluestem) == ["The forecast isn't complete for 5 PM to 6 PM."]
+  go_to(tab, "Forecast")
+  tab.type("Forecast until", "7 PM")
+  expect row_at(tab, "6 PM") == ["", "", "", "", ""]
+}
+
+test "the focus stays put at either end of a column" {
+  tab = open_tab("/")
+  for (cell, key) in [("Gusts at 5 PM", "enter"), ("Gusts at 9 AM", "up")] {
+    tab.press_in(cell, key)
+    expect tab.is_focused(cell)
   }
 }

@@ -19,6 +19,7 @@ test "fields that share a name are both blocked, until one is renamed" {
   copied = tab.copied() else panic("nothing was copied")
   expect copied.contains("North: Not today\n- {rename_one}\n\nnorth : Not today\n- {rename_one}\n")
 
+  expect tab.is_visible("Rename it: North")
   tab.click(css(".verdict[data-field='2'] button", text: "Rename it"))
   expect tab.is_focused("Name") and tab.texts(css(".flaw")) == [rename_one]
   tab.type("Name", "North Two")

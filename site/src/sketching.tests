@@ -1,4 +1,4 @@
-import test_tabs { BrowserTab, css, open_tab }
+import test_tabs { BrowserTab, css, open_tab, wait }
 import ./visits { bluestem, obstacles_of, open_editor, schoolhouse, windows_of }
 
 with test_tabs
@@ -32,10 +32,29 @@ test "a field follows the pointer, to scale, zoomed in or not" {
   expect tab.is_visible("About 41 acres. Edges in yards: A 450, B 440, C 450, D 440.")
 
   tab.click("Zoom in")
-  test_tabs.wait(1s)
+  wait(1s)
   pull(tab, (2950, 1600), (2750, 1500))
   tab.pointer_up()
   expect corners(tab) == "2750,1500 3400,1600 3400,2040 2950,2040"
+}
+
+test "a drag goes on past the side of the sketch, and ends where it's let go" {
+  tab = open_editor()
+  pull(tab, (3400, 1500), (3400, -300))
+  tab.pointer_up()
+  expect corners(tab) == "3250,0 3700,0 3700,440 3250,440" and not tab.is_disabled("Undo")
+}
+
+test "a sketch that's zoomed in holds still while the mouse drags a shape" {
+  tab = open_editor()
+  tab.click("Zoom in")
+  wait(1s)
+  view = tab.bounding_box(css(".sketch"))
+  pull(tab, (3400, 1500), (3100, 1700))
+  tab.pointer_up()
+  wait(1s)
+  expect corners(tab) == "2950,1600 3400,1600 3400,2040 2950,2040"
+  expect tab.bounding_box(css(".sketch")) == view
 }
 
 test "a finger drags a field down the sketch, in place of scrolling the page" {

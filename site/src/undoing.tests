@@ -3,8 +3,9 @@ import random
 import test_tabs { BrowserTab, css, open_tab, wait }
 import ./rules/example
 import ./visits {
-  bluestem, go_to, obstacles_of, open_editor, open_own_at, open_plan, remove_field, saved_example,
-  saved_text, schedule_of, set_last_burned, set_saved_text, standing_of, windows_of,
+  bluestem, go_to, last_burned_of, obstacles_of, open_editor, open_file, open_own_at, open_plan,
+  remove_field, save_to_file, saved_example, saved_text, schedule_of, select, set_last_burned,
+  set_saved_text, standing_of, windows_of,
 }
 
 with test_tabs
@@ -52,6 +53,44 @@ test "typing in one box is one step to undo" {
   expect tab.value("Smallest crew") == "6" and tab.value("Least water") == "45"
   tab.click("Undo")
   expect tab.value("Least water") == "300"
+}
+
+test "undo leaves the crew list and the time to move alone" {
+  tab = open_own_at(7)
+  select(tab, "Add a home")
+  tab.click("This morning")
+  go_to(tab, "Crew")
+  tab.type("Neighbor's name", "Ines")
+  tab.click("Add to the list")
+  go_to(tab, "Answer")
+  tab.type("Time to move between fields", "2 hours")
+  tab.click("Fields and plans")
+  expect tab.count(css(".thing")) == 12
+  tab.click("Undo")
+  expect tab.count(css(".thing")) == 11 and tab.is_disabled("Undo")
+  tab.click("This morning")
+  expect obstacles_of(tab, bluestem) == ["There's no reply from Ines."]
+  expect tab.value("Time to move between fields") == "2"
+}
+
+test "opening a file ends the steps, and drops any mark once it has said so" {
+  tab = open_own_at(7)
+  tab.click("Fields and plans")
+  file = save_to_file(tab)
+  tab.click("Add a home")
+  is_lit = each(true, false)
+  if is_lit { press_in_answer(tab, "Mark as lit: Creek Bottom") }
+  open_file(tab, file)
+  replaced =
+    "The sketch, the plans, the burn dates and the crew list will all be replaced by the file's."
+  expect tab.is_visible(
+    if is_lit { "{replaced} No field will be marked as lit." } else { replaced }
+  )
+
+  tab.click("Replace")
+  expect tab.is_visible("Opened 5 fields.")
+  expect tab.is_disabled("Undo") and tab.is_disabled("Redo")
+  expect last_burned_of(tab, "Creek Bottom") == "" and schedule_of(tab) == []
 }
 
 test "undo never overwrites another tab's work, or the other association" {
@@ -128,6 +167,21 @@ test "so does an undo of adding a field, if it's lit" {
   tab.click("Undo")
   expect tab.count(css("dialog"), showing: "Remove Unnamed field?") == if is_lit { 1 } else { 0 }
   expect tab.count(css(".thing")) == if is_lit { 12 } else { 11 }
+}
+
+test "that question says that Redo brings the field back, and it does, with its mark" {
+  tab = open_plan("Add a field")
+  press_in_answer(tab, "Mark as lit: Unnamed field")
+  tab.click("Undo")
+  expect tab.has_text(
+    css("dialog"),
+    "Redo brings both back, but not after a reload. Using this page in another tab can also lose Redo.",
+  )
+
+  tab.click("Remove")
+  expect tab.count(css(".thing")) == 11
+  tab.click("Redo")
+  expect schedule_from_editor(tab)[0] == "Unnamed field, lit today"
 }
 
 test "the next morning, no undo takes back a date that was typed and then marked" {
