@@ -3,44 +3,62 @@
 import extra/undo
 import ../rules/book { Book }
 import ../rules/land { Field, Land, PlaceKind }
-import ./association { PerBook }
+import ./association
+import ./store { Whose }
 
-live sketch = Land {
-  fields: association.unmarked_land.fields,
-  places: association.unmarked_land.places,
-}
+// What the steps are versions of. A lit field still has its old date here.
+live sketch = Land { fields: association.book.land.fields, places: association.book.land.places }
 
-// The steps only apply to the sketch as they left it. If another tab, a file or a reset has
-// replaced that, an undo would overwrite something that it never made.
+// One book's steps, and the sketch as they left it.
 data Trail {
   steps: undo.History<Land> = undo.History<Land>.new(max_steps: 200),
+  left_as: Land = Land {},
   last_typed_in: Text? = none,
-  left_as: Land? = none,
-  left_in: Int? = none,
 }
 
 // Each book has its own, so practicing in the example costs one's own fields nothing.
-var trails = PerBook { example: Trail {}, own: Trail {} }
+var trails = Map<Whose, Trail>()
 
-live is_current = @trails.of(association.is_example).left_as == @sketch
-  and @trails.of(association.is_example).left_in == association.edition
+// The open book's steps, if they still apply. They're only good for the sketch as they left it, and
+// not one that a file has put in its place. Nor do they outlast a day with a mark, since their
+// versions lack the date that the mark leaves behind.
+live trail: Trail? = match @trails.get(association.whose) {
+  some(it) if it.left_as == @sketch and not @has_old_marks => it
+  else => none
+}
 
-pub live can_undo = @is_current and @trails.of(association.is_example).steps.can_undo()
-pub live can_redo = @is_current and @trails.of(association.is_example).steps.can_redo()
+live has_old_marks = store.latest.book(association.whose).has_marks_before(association.today)
+
+// These three events end the steps too, but may leave no sign of that in the book. A change turns
+// old marks into plain dates.
+pub fn before_change() {
+  if @has_old_marks { forget(association.whose) }
+}
+
+// After a reset or another tab's save, the sketch may look the same, and yet an id that's in some
+// step may be handed out again.
+pub fn hear_reset() { forget(:example) }
+
+pub fn hear_another_tab() { @trails.clear() }
+
+fn forget(whose: Whose) { _ = @trails.swap_remove(whose) }
+
+pub live can_undo = @trail?.steps.can_undo() == true
+pub live can_redo = @trail?.steps.can_redo() == true
 
 // A run of keys that are typed in the same box is one step.
 fn record<R: Owned>(make_change: pure fn(edit Book) -> R, typed_in: Text?) -> R {
-  association.catch_up()
-  if not @is_current { @trails.of(association.is_example) = Trail {} }
+  store.catch_up()
+  if @trail is none { forget(association.whose) }
 
   before = copy @sketch
   made = association.change(make_change)
-  (after, edition) = (copy @sketch, association.edition)
-  edit trail = @trails.of(association.is_example)
-  (trail.left_as, trail.left_in) = (after, edition)
+  (whose, after) = (association.whose, copy @sketch)
   if after == before { return made }
-  if typed_in is none or typed_in != trail.last_typed_in { trail.steps.record(before) }
-  trail.last_typed_in = typed_in
+
+  edit kept = @trails.get_or_insert(whose, Trail {})
+  if typed_in is none or typed_in != kept.last_typed_in { kept.steps.record(before) }
+  (kept.left_as, kept.last_typed_in) = (after, typed_in)
   made
 }
 
@@ -64,9 +82,8 @@ pub table Way | opposite: Str {
 
 // Where a step would lead, and the steps as they'd be after it.
 fn try_step(way: Way) -> (Land, undo.History<Land>)? {
-  association.catch_up()
-  if not @is_current { return none }
-  var version = copy @sketch, after = copy @trails.of(association.is_example).steps
+  store.catch_up()
+  var version = copy @sketch, after = copy (try @trail).steps
   has_step = if way == :back { after.undo(edit version) } else { after.redo(edit version) }
   if has_step { (version, after) } else { none }
 }
@@ -81,6 +98,5 @@ pub fn lit_field_removed_by(way: Way) -> Field? {
 pub fn step(way: Way, agreed: Int?) {
   (version, after) = try_step(way) else return
   if not association.change(book => book.restore(version, agreed)) { return }
-  edit trail = @trails.of(association.is_example)
-  (trail.steps, trail.left_as, trail.last_typed_in) = (after, version, none)
+  @trails[association.whose] = Trail { steps: after, left_as: version }
 }

@@ -3,10 +3,11 @@ import locale
 import widgets/dialog
 import ../state/association
 import ../state/editor
+import ../state/store { Whose }
 
 // There's nothing to ask until there's a field, so an empty association opens on its sketch.
-fn switch_to(is_example: Bool) {
-  association.show_example(is_example)
+fn switch_to(whose: Whose) {
+  association.open(whose)
   editor.select(none)
   editor.set_open(association.land.fields.is_empty())
 }
@@ -14,7 +15,7 @@ fn switch_to(is_example: Bool) {
 action reset_example() {
   skip if running
 
-  if association.is_example_redrawn {
+  if store.is_example_redrawn {
     detail = "Your changes to its sketch and plans will be lost, and that can't be undone."
     if not await dialog.confirm(
       "Reset the example?",
@@ -26,11 +27,11 @@ action reset_example() {
     }
   }
 
-  association.reset_example()
+  store.reset_example()
 }
 
 pub view Banner() {
-  if association.is_unreadable {
+  if store.is_unreadable {
     <p class="alert danger" role="alert">
       "What was saved in this browser couldn't be read, so the page has started afresh."
     </p>
@@ -42,7 +43,7 @@ pub view Banner() {
         " at 7 AM on an April morning. Change any answer, and watch the smoke and the windows follow."
       </p>
       <button class="small ghost" on.click={reset_example()}>"Reset the example"</button>
-      <button class="small switch" on.click={switch_to(false)}>"Use my own fields"</button>
+      <button class="small switch" on.click={switch_to(:own)}>"Use my own fields"</button>
     </div>
   } else {
     <div class="banner">
@@ -50,7 +51,7 @@ pub view Banner() {
         <strong>{locale.date(association.today, :full)}</strong>
         ". The answers start blank each morning, and the fields and plans are kept."
       </p>
-      <button class="small ghost" on.click={switch_to(true)}>"See the example"</button>
+      <button class="small ghost" on.click={switch_to(:example)}>"See the example"</button>
     </div>
   }
 }
