@@ -9,10 +9,10 @@ import ./speed { Speed, steady }
 pub type Hour = Int where 0 <= it <= 24
 
 // The parts of a forecast that take one number each.
-pub table Measure | label: Str    | unit: Str | low: Int | high: Int {
-  temperature     | "Temperature" | "°F"      | -40      | 130
-  humidity        | "Humidity"    | "%"       | 0        | 100
-  gusts           | "Gusts"       | "mph"     | 0        | 99
+pub table Measure | low: Int | high: Int {
+  temperature     | -40      | 130
+  humidity        | 0        | 100
+  gusts           | 0        | 99
 }
 
 // The widest of those ranges. A saved forecast that's outside it isn't loaded.

@@ -1,111 +1,75 @@
-// Fields whose answer is none unless what's typed makes sense. So a slip blocks a field, where a
-// field that kept its last good value would be judged on a figure that's no longer on the screen.
-import ../rules/compass { WindRange, read_wind_range }
+// Boxes whose answer is none unless what's typed makes sense. So a slip blocks a field, where a
+// box that kept its last good value would be judged on a figure that's no longer on the screen.
+import ../rules/format { Format }
 import ../rules/morning { Picks, Span }
-import ../rules/speed { Speed, read_speed, top_speed }
+import ../rules/speed { top_speed }
 import ../rules/words { hour_name, read_number }
 
-pub view NumberEntry(number: Int?, low: Int, high: Int, on.answer: Int?, ...input) {
+// `answer` is in the page's own spelling, and `on.type` hears the text as it was typed.
+pub view Entry(format: Format, answer: Text?, on.type: Text, ...input) {
   var typed: Text? = none
 
   // What was typed stays only while it's still the answer, which a paste or an undo may replace.
-  live shown = if @typed is some(text) and read_number(text, low, high) == number {
+  live shown = if @typed is some(text) and format.respell(text) == answer {
     text
   } else {
-    number.map(it => "{it}") else ""
+    answer else ""
   }
 
-  live is_slip = number is none and not @shown.is_blank()
+  live is_slip = answer is none and not @shown.is_blank()
+  live is_number = format is :number(_, _)
 
   fn hear(text: Str) {
     @typed = text
-    on.answer(read_number(text, low, high))
+    on.type(text)
   }
 
-  // A phone's number pad has no minus sign.
+  // Once it's left, a speed or a direction is respelled as it was understood.
   <input
     class="entry"
     class.blank={@shown.is_blank()}
-    inputmode={if low < 0 { "text" } else { "numeric" }}
+    inputmode={keyboard_for(format)}
     autocomplete="off"
+    autocapitalize={if format == :direction { "characters" } else { none }}
+    spellcheck={if @is_number { none } else { "false" }}
     aria-invalid={@is_slip}
     value={@shown}
     on.input={hear(value)}
+    on.blur={if answer is not none and not @is_number { @typed = none }}
     ...
   />
-  if @is_slip {
-    <small class="advice">"Use a whole number, {low} to {high.with_commas()}"</small>
+  if @is_slip { <Advice format={format}/> }
+}
+
+// A phone's number pad has no minus sign, and no hyphen.
+fn keyboard_for(format: Format) -> Literal? {
+  match format {
+    :number(low, _) if low >= 0 => "numeric"
+    :number(_, _) | :speed => "text"
+    :direction => none
   }
 }
 
-pub view SpeedEntry(speed: Speed?, on.answer: Speed?, ...input) {
-  var typed: Text? = none
-
-  live shown = if @typed is some(text) and read_speed(text) == speed {
-    text
-  } else {
-    speed?.label() else ""
-  }
-
-  live is_slip = speed is none and not @shown.is_blank()
-
-  fn hear(text: Str) {
-    @typed = text
-    on.answer(read_speed(text))
-  }
-
-  // A phone's number pad has no hyphen. Once it's left, a speed is respelled as it was understood.
-  <input
-    class="entry"
-    class.blank={@shown.is_blank()}
-    inputmode="text"
-    autocomplete="off"
-    spellcheck="false"
-    aria-invalid={@is_slip}
-    value={@shown}
-    on.input={hear(value)}
-    on.blur={if speed is not none { @typed = none }}
-    ...
-  />
-  if @is_slip {
-    <small class="advice">
-      "Use a whole number, 0 to {top_speed}, or a range like " <span class="unbroken">"8-12"</span>
-    </small>
-  }
+view Advice(format: Format) {
+  <small class="advice">
+    match format {
+      :number(low, high) => "Use a whole number, {low} to {high.with_commas()}"
+      :speed => {
+        "Use a whole number, 0 to {top_speed}, or a range like "
+        <span class="unbroken">"8-12"</span>
+      }
+      :direction => "Use S, S-WSW, or VAR if wider than 135°"
+    }
+  </small>
 }
 
-pub view DirectionEntry(range: WindRange?, on.answer: WindRange?, ...input) {
-  var typed: Text? = none
-
-  live shown = if @typed is some(text) and read_wind_range(text) == range {
-    text
-  } else {
-    range?.label() else ""
-  }
-
-  live is_slip = range is none and not @shown.is_blank()
-
-  fn hear(text: Str) {
-    @typed = text
-    on.answer(read_wind_range(text))
-  }
-
-  // Once it's left, a range is respelled as it was understood.
-  <input
-    class="entry"
-    class.blank={@shown.is_blank()}
-    autocomplete="off"
-    autocapitalize="characters"
-    spellcheck="false"
-    aria-invalid={@is_slip}
-    value={@shown}
-    on.input={hear(value)}
-    on.blur={if range is not none { @typed = none }}
+pub view NumberEntry(number: Int?, low: Int, high: Int, on.answer: Int?, ...Entry) {
+  <Entry
+    format={:number(low, high)}
+    answer={number.map(it => "{it}")}
+    on.type={on.answer(read_number(value, low, high))}
     ...
   />
-  if @is_slip {
-    <small class="advice">"Use S, S-WSW, or VAR if wider than 135°"</small>
-  }
 }
 
 const earliest_hour = 5

@@ -4,39 +4,32 @@ import fields
 import icons { Icon }
 import extra/data_table
 import extra/data_table/clipboard_text
-import ../rules/morning { Measure, Reading }
-import ../rules/pasting { column_of, direction_column, paste_cells, wind_column }
-import ../rules/plan { Term }
+import ../rules/columns { Column }
+import ../rules/morning { Reading }
+import ../rules/pasting { paste_cells }
 import ../rules/words { hour_name }
 import ../state/association
 import ../state/spotlight
-import ./entries { DirectionEntry, NumberEntry, SpanEntry, SpeedEntry }
+import ./entries { Entry, SpanEntry }
 
 // A row is only its hour. Its cells read the morning's answers themselves.
 data Row { hour: Int }
 Row is fields.Fields
 
-fn column(name: Str, label: Str) -> data_table.Column {
+fn heading(name: Str, label: Str) -> data_table.Column {
   data_table.column(name, label, sortable: false, has_data: name == "hour")
 }
 
 live rows = association.day.hours().map(hour => Row { hour })
 
-live columns = [
-  column("hour", "Hour"), column("temperature", "Temp °F"), column("humidity", "RH %"),
-  column("wind", "Wind mph"), column("gusts", "Gusts mph"), column("direction", "Wind from"),
-  column("repeat", "Ditto"),
-]
+live headings = [heading("hour", "Hour")]
+  + Column.all.map(it => heading(it.name, it.heading))
+  + [heading("ditto", "Ditto")]
 
-table measure_of(term: Term) -> Measure? {
-  :min_temperature or :max_temperature => :temperature
-  :min_humidity or :max_humidity       => :humidity
-  :max_gusts                           => :gusts
-  else                                 => none
-}
-
-fn change_reading(hour: Int, change: pure fn(edit Reading)) {
-  association.answer(morning => change(edit morning.forecast.get_or_insert(hour, Reading {})))
+fn fill(hour: Int, column: Column, text: Str) {
+  association.answer(
+    morning => column.fill(edit morning.forecast.get_or_insert(hour, Reading {}), text)
+  )
 }
 
 fn repeat_hour_before(hour: Int) {
@@ -44,7 +37,7 @@ fn repeat_hour_before(hour: Int) {
 }
 
 // A single value is left for the field to paste as usual.
-fn paste(event: TextEvent, hour: Int, column: Int) {
+fn paste(event: TextEvent, hour: Int, column: Column) {
   cells = clipboard_text.read(event.text)
   if cells.sum(row => row.size) < 2 { return }
   event.prevent_default()
@@ -52,7 +45,7 @@ fn paste(event: TextEvent, hour: Int, column: Int) {
 }
 
 pub view Forecast() {
-  live table = data_table.table(@rows, row => "{row.hour}", @columns)
+  live table = data_table.table(@rows, row => "{row.hour}", @headings)
 
   <hgroup>
     <h2>"What's the forecast?"</h2>
@@ -75,7 +68,13 @@ pub view Forecast() {
     class="forecast"
     empty="Those hours are over. Choose later ones, or come back tomorrow."
   >
-    view cell(row, field) { <Cell hour={row.hour} field={field}/> }
+    view cell(row, name) {
+      match Column.from_name(name) {
+        some(column) => <Cell hour={row.hour} column={column}/>
+        none if name == "hour" => <HourName hour={row.hour}/>
+        none => <Ditto hour={row.hour}/>
+      }
+    }
   </data_table.Table>
   if spotlight.verdict is some(shown) {
     <p class="key">"What's "<u>"underlined"</u>" rules out that hour for {shown.field.title()}."</p>
@@ -90,48 +89,30 @@ pub view Forecast() {
   }
 }
 
-view Cell(hour: Int, field: Str) {
-  live reading = association.morning.reading(hour)
+fn cell_id(hour: Int, column: Column) -> HtmlName { "cell-{column.name}-{hour}" }
+
+view Cell(hour: Int, column: Column) {
   live problems = spotlight.verdict?.checks.first_where(it => it.hour == hour)?.problems else []
 
-  if Measure.from_name(field) is some(measure) {
-    <NumberEntry
-      number={@reading.get(measure)}
-      low={measure.low}
-      high={measure.high}
-      data-outside={@problems.any(it => it is :outside(term, _) and measure_of(term) == measure)}
-      id="cell-{field}-{hour}"
-      aria-label="{measure.label} at {hour_name(hour)}"
-      on.answer={change_reading(hour, it => it.set(measure, value))}
-      on.focus={spotlight.show_hour(hour)}
-      on.paste={paste(event, hour, column_of(measure))}
-      on.keydown={move_by_key(event, field, hour)}
-    />
-  } else if field == "wind" {
-    <SpeedEntry
-      speed={@reading.wind}
-      data-outside={@problems.any(it => it is :outside(:min_wind, _) | :outside(:max_wind, _))}
-      id="cell-{field}-{hour}"
-      aria-label="Wind at {hour_name(hour)}"
-      on.answer={change_reading(hour, it => it.wind = value)}
-      on.focus={spotlight.show_hour(hour)}
-      on.paste={paste(event, hour, wind_column)}
-      on.keydown={move_by_key(event, field, hour)}
-    />
-  } else if field == "direction" {
-    <DirectionEntry
-      range={@reading.direction}
-      data-outside={@problems.any(it => it is :wind_from(_) | :smoke_on(_))}
-      id="cell-{field}-{hour}"
-      aria-label="Direction at {hour_name(hour)}"
-      on.answer={change_reading(hour, it => it.direction = value)}
-      on.focus={spotlight.show_hour(hour)}
-      on.paste={paste(event, hour, direction_column)}
-      on.keydown={move_by_key(event, field, hour)}
-    />
-  } else if field == "hour" {
-    <span class="hour" class.shown={spotlight.hour == hour}>{hour_name(hour)}</span>
-  } else if hour > association.day.first_hour() {
+  <Entry
+    format={column.format()}
+    answer={column.answer_in(association.morning.reading(hour))}
+    data-outside={@problems.any(it => column.causes(it))}
+    id={cell_id(hour, column)}
+    aria-label="{column.label} at {hour_name(hour)}"
+    on.type={fill(hour, column, value)}
+    on.focus={spotlight.show_hour(hour)}
+    on.paste={paste(event, hour, column)}
+    on.keydown={move_by_key(event, hour, column)}
+  />
+}
+
+view HourName(hour: Int) {
+  <span class="hour" class.shown={spotlight.hour == hour}>{hour_name(hour)}</span>
+}
+
+view Ditto(hour: Int) {
+  if hour > association.day.first_hour() {
     <button
       class="ghost icon small"
       aria-label="Copy {hour_name(hour - 1)} to {hour_name(hour)}"
@@ -146,7 +127,7 @@ view Cell(hour: Int, field: Str) {
 
 // A forecast is usually copied one measure at a time, so Enter goes down a column. As with Tab, the
 // text that it reaches is selected, or SW typed over S would read SSW.
-fn move_by_key(event: KeyEvent, field: Str, hour: Int) {
+fn move_by_key(event: KeyEvent, hour: Int, column: Column) {
   next = match event.key {
     "Enter" | "ArrowDown" => hour + 1
     "ArrowUp" => hour - 1
@@ -154,7 +135,7 @@ fn move_by_key(event: KeyEvent, field: Str, hour: Int) {
   }
 
   event.prevent_default()
-  cell = document.get_element_by_id("cell-{field}-{next}")?.as<HTMLInputElement>() else return
+  cell = document.get_element_by_id(cell_id(next, column))?.as<HTMLInputElement>() else return
   cell.focus()
   cell.select()
 }
