@@ -7,38 +7,46 @@ import ./history { change }
 // A press that moves less than this many pixels only selects.
 const wobble = 4.0
 
-data Drag {
-  id: Int,
-  grip: Grip,
-  pointer: Int,
-  from: (F64, F64),
-  moved: (Int, Int)? = none,
-  selected_before: (Int?, Int?),
+// A field or a place, and perhaps one of its corners.
+data Selection { id: Int? = none, corner: Int? = none }
+
+// A pointer's hold on a shape. `from` is where it was pressed, in the window's pixels.
+data Hold { id: Int, grip: Grip, pointer: Int, from: (F64, F64), selection_before: Selection }
+
+// A press on a shape holds it, and a move past the wobble begins to drag it. Letting go ends either
+// one, and so does Escape. A second finger turns any gesture into a pinch, in which nothing can be
+// held. That lasts until the next press that isn't a second finger's.
+type Gesture = idle | holding(Hold) | dragging(Hold, east: Int, south: Int) | pinching
+
+fn Gesture.hold(self) -> Hold? {
+  match self {
+    :holding(hold) | :dragging(hold, _, _) => hold
+    :idle | :pinching => none
+  }
 }
 
 pub var is_open = false
-pub var selected: Int? = none
-pub var corner: Int? = none
 
-var drag: Drag? = none
-var is_pinching = false
+var selection = Selection {}
+var gesture = Gesture.idle
 
-pub live land = previewed(association.land, @drag)
+pub live selected = @selection.id
+pub live corner = @selection.corner
+pub live land = previewed(association.land, @gesture)
 
-fn previewed(take saved: Land, held: Drag?) -> Land {
+fn previewed(take saved: Land, during: Gesture) -> Land {
   var shown = saved
-  if held is some(it) and it.moved is some((east, south)) {
-    _ = drawing.move(edit shown, it.id, it.grip, east, south)
+  if during is :dragging(hold, east, south) {
+    _ = drawing.move(edit shown, hold.id, hold.grip, east, south)
   }
 
   shown
 }
 
-pub fn set_open(is_wanted: Bool) { (@is_open, @drag) = (is_wanted, none) }
+pub fn set_open(is_wanted: Bool) { (@is_open, @gesture) = (is_wanted, :idle) }
 
 pub fn select(id: Int?, grip: Grip = :whole) {
-  @selected = id
-  @corner = if grip is :corner(at) { at } else { none }
+  @selection = Selection { id, corner: if grip is :corner(at) { at } else { none } }
 }
 
 // With no kind, it's a field.
@@ -60,47 +68,50 @@ pub fn move(id: Int, grip: Grip, east: Int, south: Int) {
   select(id, grip: if grip is :middle(side) { :corner(side + 1) } else { grip })
 }
 
-// This hears each press before any shape does. A second finger takes back all that the first began.
-pub fn note_press(is_only_finger: Bool) {
-  @is_pinching = not is_only_finger
-  if @is_pinching and replace(edit @drag, none) is some(held) {
-    (@selected, @corner) = held.selected_before
-  }
+// The page's presses come here before any shape hears them, so it's known whether one may be held.
+pub fn press_first_pointer() {
+  if @gesture is :pinching { @gesture = :idle }
+}
+
+// This takes back all that the first finger began.
+pub fn press_second_finger() {
+  if @gesture.hold() is some(hold) { @selection = hold.selection_before }
+  @gesture = :pinching
 }
 
 pub fn grab(id: Int, grip: Grip, event: PointerEvent) {
-  if event.button != 0 or @is_pinching { return }
+  if event.button != 0 or @gesture is :pinching { return }
   from = (event.client_x, event.client_y)
-  @drag = Drag { id, grip, pointer: event.id, from, selected_before: (@selected, @corner) }
+  @gesture = :holding(Hold { id, grip, pointer: event.id, from, selection_before: @selection })
   select(id, grip: grip)
 }
 
-pub fn is_dragged_by(event: PointerEvent) -> Bool { @drag?.pointer == event.id }
+pub fn is_held_by(event: PointerEvent) -> Bool { @gesture.hold()?.pointer == event.id }
 
 // A corner that's pulled across its own field waits at the last spot that it could be in.
 pub fn pull(event: PointerEvent, yards_per_pixel: F64) {
-  held = @drag else return
-  (dx, dy) = (event.client_x - held.from.0, event.client_y - held.from.1)
-  if event.id != held.pointer or (held.moved is none and dx.hypot(dy) < wobble) { return }
+  hold = @gesture.hold() else return
+  (dx, dy) = (event.client_x - hold.from.0, event.client_y - hold.from.1)
+  if event.id != hold.pointer or (@gesture is :holding(_) and dx.hypot(dy) < wobble) { return }
 
   (east, south) = (to_yards(dx * yards_per_pixel), to_yards(dy * yards_per_pixel))
   var trial = copy association.land
-  if drawing.move(edit trial, held.id, held.grip, east, south) {
-    @drag = Drag { ..held, moved: (east, south) }
+  if drawing.move(edit trial, hold.id, hold.grip, east, south) {
+    @gesture = :dragging(hold, east, south)
   }
 }
 
 // A sketch is rough, so things move in steps of ten yards.
 fn to_yards(distance: F64) -> Int { (distance / 10.0).round().to_int_clamped(-1000, 1000) * 10 }
 
+// A + adds its corner even if it wasn't dragged.
 pub fn let_go(event: PointerEvent) {
-  if not is_dragged_by(event) { return }
-  held = replace(edit @drag, none) else return
-  if held.moved is some((east, south)) {
-    move(held.id, held.grip, east, south)
-  } else if held.grip is :middle(_) {
-    move(held.id, held.grip, 0, 0)
+  if not is_held_by(event) { return }
+  match replace(edit @gesture, :idle) {
+    :dragging(hold, east, south) => move(hold.id, hold.grip, east, south)
+    :holding(hold) if hold.grip is :middle(_) => move(hold.id, hold.grip, 0, 0)
+    else => {}
   }
 }
 
-pub fn cancel_drag() { @drag = none }
+pub fn cancel_gesture() { @gesture = :idle }

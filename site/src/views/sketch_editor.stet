@@ -10,60 +10,81 @@ import ./sketch { EdgeLetters, FieldLabel, Ground, PlaceMark, points_text }
 
 const nudge_yards = 20
 
-// The other finger of a pinch may land anywhere on the page.
-fn hear_every_press() {
-  document.on_pointerdown(press => editor.note_press(press.is_primary), capture: true)
+pub view SketchEditor() {
+  <GestureFrame>
+    <Ground/>
+    for field in editor.land.fields {
+      <Handle id={field.id} grip={:whole} label="Move {field.title()}">
+        <polygon class="field" points={points_text(field.outline.corners)}/>
+      </Handle>
+    }
+    for place in editor.land.places {
+      <Handle id={place.id} grip={:whole} label="Move {place.title()}">
+        if place.kind == :road {
+          <polyline class="verge" points={points_text(place.points)}/>
+        }
+        <PlaceMark place={place}/>
+      </Handle>
+    }
+    for field in editor.land.fields { <FieldLabel field={field}/> }
+    if editor.selected is some(id) { <Corners id={id}/> }
+  </GestureFrame>
 }
 
-pub view SketchEditor() {
-  var zoom = Zoom.new()
-  var zoom_at_press = Zoom.new()
-  var yards_per_pixel = 0.0
+// The second finger of a pinch may land anywhere on the page.
+fn watch_for_second_finger() {
+  document.on_pointerdown(
+    press => if press.is_primary {
+      editor.press_first_pointer()
+    } else {
+      editor.press_second_finger()
+    },
+    capture: true,
+  )
+}
 
-  // The frame follows every finger, since any may turn out to be half of a pinch. So what it makes
-  // of one that's dragging a shape is taken back.
-  fn hold_still(event: PointerEvent) {
-    if event.touch and editor.is_dragged_by(event) { @zoom = @zoom_at_press }
+// How the sketch stood in its frame when it was last pressed.
+data Framing { zoom: Zoom = Zoom.new(), yards_per_pixel: F64 = 0.0 }
+
+// Shares the pointers between the editor's gesture, which drags shapes, and the Zoomable, which
+// pans and zooms by any pointer that it hears pressed. A press goes to the document first, then to
+// any Handle that's under it, then to the <svg>, and last to the Zoomable.
+view GestureFrame(children: view()) {
+  var zoom = Zoom.new()
+  var at_press = Framing {}
+
+  // A mouse or a pen that holds a shape is kept from the Zoomable, which would pan by it. A finger
+  // can't be, since it may turn out to be the first of a pinch.
+  fn press(event: PointerEvent) {
+    @at_press = Framing { zoom: @zoom, yards_per_pixel: F64(sketch_width) / event.width }
+    if not event.touch and editor.is_held_by(event) { event.stop_propagation() }
+  }
+
+  // So for as long as a finger holds a shape, what the Zoomable makes of it is taken back.
+  fn take_back_pan(event: PointerEvent) {
+    if event.touch and editor.is_held_by(event) { @zoom = @at_press.zoom }
   }
 
   <div
     class="map"
-    on.mount={hear_every_press()}
+    on.mount={watch_for_second_finger()}
     on.pointermove={
-      hold_still(event)
-      editor.pull(event, @yards_per_pixel)
+      take_back_pan(event)
+      editor.pull(event, @at_press.yards_per_pixel)
     }
     on.pointerup={
-      hold_still(event)
+      take_back_pan(event)
       editor.let_go(event)
     }
-    on.pointercancel={editor.cancel_drag()}
+    on.pointercancel={editor.cancel_gesture()}
   >
     <Zoomable label="Sketch to edit" zoom={edit @zoom}>
       <svg
         class="sketch"
         viewBox="0 0 {sketch_width} {sketch_height}"
-        on.pointerdown={
-          (@zoom_at_press, @yards_per_pixel) = (@zoom, F64(sketch_width) / event.width)
-          if not event.touch and editor.is_dragged_by(event) { event.stop_propagation() }
-        }
+        on.pointerdown={press(event)}
       >
-        <Ground/>
-        for field in editor.land.fields {
-          <Handle id={field.id} grip={:whole} label="Move {field.title()}">
-            <polygon class="field" points={points_text(field.outline.corners)}/>
-          </Handle>
-        }
-        for place in editor.land.places {
-          <Handle id={place.id} grip={:whole} label="Move {place.title()}">
-            if place.kind == :road {
-              <polyline class="verge" points={points_text(place.points)}/>
-            }
-            <PlaceMark place={place}/>
-          </Handle>
-        }
-        for field in editor.land.fields { <FieldLabel field={field}/> }
-        if editor.selected is some(id) { <Corners id={id}/> }
+        children()
       </svg>
     </Zoomable>
   </div>
@@ -102,7 +123,7 @@ view Handle(id: Int, grip: Grip, label: Str, children: view()) {
         editor.select(id, grip: grip)
         editor.remove_corner()
       }
-      "Escape" => editor.cancel_drag()
+      "Escape" => editor.cancel_gesture()
       else => return
     }
 
@@ -110,6 +131,8 @@ view Handle(id: Int, grip: Grip, label: Str, children: view()) {
     event.stop_propagation()
   }
 
+  // An element that hears both presses and moves captures the pointer. So the empty handler keeps a
+  // drag going past the side of the sketch, and its moves bubble up to the GestureFrame.
   <g
     class="handle"
     class.selected={grip == :whole and editor.selected == id}
