@@ -128,10 +128,23 @@ pub fn is_in_a_window(verdict: Verdict, hour: Hour) -> Bool {
   verdict.starts().any(start => start <= hour and start > hour - length)
 }
 
-const nothing_drawn = "The sketch has no roads or homes, so smoke was checked against nothing."
-const smoke_beyond = "Smoke may run off the sketch, and nothing out there was checked."
+// Smoke is only checked against what's drawn, so a caution says when that may not be enough. It's
+// for those hours from `from` until `until` in which there's fire.
+fn caution_for(day: Day, field: Field, from: Int, until: Int, has_fire: fn(Int) -> Bool) -> Str? {
+  if day.places.is_empty() {
+    return "The sketch has no roads or homes, so smoke was checked against nothing."
+  }
 
-// Smoke is only checked against what's drawn, so a window says when that may not be enough.
+  for hour in from..until {
+    if has_fire(hour) and smoke_runs_off(day, field, hour) {
+      return "Smoke may run off the sketch, and nothing out there was checked."
+    }
+  }
+
+  none
+}
+
+// The caution for all of a field's windows together.
 pub fn smoke_caution(day: Day, verdict: Verdict) -> Str? {
   claim (result is not none)
     == (not verdict.starts().is_empty()
@@ -140,28 +153,20 @@ pub fn smoke_caution(day: Day, verdict: Verdict) -> Str? {
       }))
 
   if verdict.starts().is_empty() { return none }
-  if day.places.is_empty() { return nothing_drawn }
-
-  for hour in day.first_hour()..day.end_hour() {
-    if is_in_a_window(verdict, hour) and smoke_runs_off(day, verdict.field, hour) {
-      return smoke_beyond
-    }
-  }
-
-  none
+  caution_for(
+    day,
+    verdict.field,
+    day.first_hour(),
+    day.end_hour(),
+    hour => is_in_a_window(verdict, hour),
+  )
 }
 
-// The same caution, for one window by itself.
 pub fn Window.caution(self, day: Day, field: Field) -> Str? {
   claim (result is not none)
     == (day.places.is_empty() or any hour in @start..@end { smoke_runs_off(day, field, hour) })
 
-  if day.places.is_empty() { return nothing_drawn }
-  for hour in @start..@end {
-    if smoke_runs_off(day, field, hour) { return smoke_beyond }
-  }
-
-  none
+  caution_for(day, field, @start, @end, _ => true)
 }
 
 // The hours that the forecast hasn't ruled out.

@@ -74,6 +74,15 @@ pub fn change(make_change: pure fn(edit Land), typed_in: Text? = none) {
   }, typed_in)
 }
 
+pub fn change_field(id: Int, make_change: pure fn(edit Field), typed_in: Text? = none) {
+  change(
+    land => for edit field in land.fields {
+      if field.id == id { make_change(edit field) }
+    },
+    typed_in: typed_in,
+  )
+}
+
 // `opposite` is the button that takes the step back.
 pub table Way | opposite: Str {
   back        | "Redo"

@@ -3,7 +3,7 @@ import icons { Icon }
 import widgets/toasts
 import ../rules/agenda { why_left_off }
 import ../rules/briefing { headline, ranked, smoke_caution, standing }
-import ../rules/day { round_of }
+import ../rules/day { Gap, round_of }
 import ../rules/land { rest_days }
 import ../rules/message { message }
 import ../rules/obstacles { obstacles }
@@ -40,6 +40,14 @@ fn open_plan(field_id: Int) {
 fn open_box(field_id: Int, box_id: Str) {
   open_plan(field_id)
   Window.focus(box_id)
+}
+
+fn open_date(field_id: Int) { open_box(field_id, "last-burned") }
+
+fn ask_about(gap: Gap) { steps.go_to(step_for(round_of(gap))) }
+
+fn focus_last_fire() {
+  if association.day.fires().last() is some(fire) { Window.focus("done-{fire.field_id}") }
 }
 
 pub view Answer() {
@@ -127,70 +135,33 @@ view NextMove(verdict: Verdict) {
       :ruled_out(run) => {
         first_bad = run.first_where(check => not check.problems.is_empty()) else return
         "It came closest from {span_name(run[0].hour, run[0].hour + run.size)}. "
-        <button
-          class="link"
-          aria-label="See why, for {@name}"
-          on.click={show_on_sketch(@id, first_bad.hour)}
-        >
-          "See why"
-        </button>
+        <Link words="See why" field={@name} on.click={show_on_sketch(@id, first_bad.hour)}/>
       }
-      :waiting(gaps) => <button
-        class="link"
-        aria-label="Answer now, for {@name}"
-        on.click={steps.go_to(step_for(round_of(gaps[0])))}
-      >
-        "Answer now"
-      </button>
-      :unusable_plan(_) => <button
-        class="link"
-        aria-label="Open the plan for {@name}"
-        on.click={open_plan(@id)}
-      >
-        "Open the plan"
-      </button>
-      :shared_name => <button
-        class="link"
-        aria-label="Rename it: {@name}"
-        on.click={open_box(@id, "name")}
-      >
-        "Rename it"
-      </button>
+      :waiting(gaps) => <Link words="Answer now" field={@name} on.click={ask_about(gaps[0])}/>
+      :unusable_plan(_) => {
+        <Link words="Open the plan" joiner=" for " field={@name} on.click={open_plan(@id)}/>
+      }
+      :shared_name => {
+        <Link words="Rename it" joiner=": " field={@name} on.click={open_box(@id, "name")}/>
+      }
       :burned(_) if association.morning.lit.has(@id) => "It's marked as lit today."
       :burned(_) => {
         "A field rests for {rest_days} days. "
-        <button
-          class="link"
-          aria-label="Change the date, for {@name}"
-          on.click={open_box(@id, "last-burned")}
-        >
-          "Change the date"
-        </button>
+        <Link words="Change the date" field={@name} on.click={open_date(@id)}/>
       }
-      :unreadable_date => <button
-        class="link"
-        aria-label="Correct the date, for {@name}"
-        on.click={open_box(@id, "last-burned")}
-      >
-        "Correct the date"
-      </button>
-      :too_few_hours(_) => <button
-        class="link"
-        aria-label="Change the hours, for {@name}"
-        on.click={steps.go_to(:forecast)}
-      >
-        "Change the hours"
-      </button>
-      :crew_away => <button
-        class="link"
-        aria-label="Change when the crew is done, for {@name}"
-        on.click={
-          if association.day.fires().last() is some(fire) { Window.focus("done-{fire.field_id}") }
-        }
-      >
-        "Change when the crew is done"
-      </button>
+      :unreadable_date => <Link words="Correct the date" field={@name} on.click={open_date(@id)}/>
+      :too_few_hours(_) => {
+        <Link words="Change the hours" field={@name} on.click={steps.go_to(:forecast)}/>
+      }
+      :crew_away => {
+        <Link words="Change when the crew is done" field={@name} on.click={focus_last_fire()}/>
+      }
       :windows(_) => {}
     }
   </p>
+}
+
+// Several cards may have the same words, so a screen reader is given the field's name after them.
+view Link(words: Str, field: Str, joiner: Str = ", for ", ...button) {
+  <button class="link" aria-label="{words}{joiner}{field}" ...>{words}</button>
 }

@@ -6,12 +6,7 @@ import ../state/association
 import ../state/history
 
 fn set_last_burned(id: Int, date: BurnDate?) {
-  history.change(
-    land => for edit field in land.fields {
-      if field.id == id { field.last_burned = date }
-    },
-    typed_in: "last burned {id}",
-  )
+  history.change_field(id, field => field.last_burned = date, typed_in: "last burned {id}")
 }
 
 fn date_box() -> HTMLInputElement? {

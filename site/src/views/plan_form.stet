@@ -12,12 +12,7 @@ import ../state/history
 import ./entries { NumberEntry }
 
 fn change_plan(id: Int, change: pure fn(edit Plan), typed_in: Text? = none) {
-  history.change(
-    land => for edit field in land.fields {
-      if field.id == id { change(edit field.plan) }
-    },
-    typed_in: typed_in,
-  )
+  history.change_field(id, field => change(edit field.plan), typed_in: typed_in)
 }
 
 // An approval is for one field, so that isn't copied.
