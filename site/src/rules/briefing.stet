@@ -33,7 +33,7 @@ pub proof fn a_candidate_has_a_window(day: Day, field: Field) {
   }
 }
 
-pub fn ranked(verdicts: [Verdict]) -> List<Verdict> {
+pub fn by_standing(verdicts: [Verdict]) -> List<Verdict> {
   claim is_permutation(result, verdicts)
 
   verdicts.sorted_by(verdict => Int(standing(verdict.outcome)))

@@ -1,6 +1,6 @@
 // The morning's answer as plain text, to send to the crew.
 import ./agenda { items, no_burn, notes }
-import ./briefing { before_lighting, not_a_permit, ranked, smoke_caution, standing, windows }
+import ./briefing { before_lighting, by_standing, not_a_permit, smoke_caution, standing, windows }
 import ./day { Day }
 import ./obstacles { obstacles }
 import ./schedule { schedule }
@@ -49,7 +49,7 @@ fn paragraph(day: Day, verdict: Verdict) -> Text {
 pub fn message(title: Str, day: Day, verdicts: [Verdict]) -> Text {
   claim result.starts_with("This is advice, not a permit.")
 
-  paragraphs =
-    [schedule_paragraph(day, verdicts)] + ranked(verdicts).map(verdict => paragraph(day, verdict))
+  paragraphs = [schedule_paragraph(day, verdicts)]
+    + by_standing(verdicts).map(verdict => paragraph(day, verdict))
   "{not_a_permit}\n{title}\n\n{paragraphs.join("\n")}\n{before_lighting}"
 }

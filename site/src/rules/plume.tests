@@ -1,11 +1,11 @@
 import ./helpers { ell, outline, square, wind }
 import ./smoke { leaves_sketch, smoke_reaches }
 
-fn covers(pieces: [List<Spot>], spot: Spot) -> Bool {
+fn covers(pieces: [List<Vertex>], vertex: Vertex) -> Bool {
   pieces.any(piece => {
     var is_inside = true
     for i, corner in piece {
-      if turns_clockwise(piece[(i + 1) % piece.size], corner, spot) { is_inside = false }
+      if turns_clockwise(piece[(i + 1) % piece.size], corner, vertex) { is_inside = false }
     }
 
     is_inside

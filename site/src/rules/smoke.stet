@@ -14,7 +14,6 @@ pub type SliceNumber = Int where 0 <= it < 3 * slice_count
 const slices_per_point = slice_count / compass_points
 
 // Smoke fans out by 30 degrees on each side of the wind, which is four slices.
-pub const spread_degrees = 30
 const spread_slices = 4
 
 // A ray stands for one yard of travel, in ten-thousandths of a yard. It's a little long, so that

@@ -83,29 +83,29 @@ pub fn change_field(id: Int, make_change: pure fn(edit Field), typed_in: Text? =
   )
 }
 
-// `opposite` is the button that takes the step back.
-pub table Way | opposite: Str {
-  back        | "Redo"
-  forward     | "Undo"
+// The two buttons. `opposite` is the one that takes the step back.
+pub table Command | opposite: Str {
+  undo            | "Redo"
+  redo            | "Undo"
 }
 
 // Where a step would lead, and the steps as they'd be after it.
-fn try_step(way: Way) -> (Land, undo.History<Land>)? {
+fn try_step(command: Command) -> (Land, undo.History<Land>)? {
   store.catch_up()
   var version = copy @sketch, after = copy (try @trail).steps
-  has_step = if way == :back { after.undo(edit version) } else { after.redo(edit version) }
+  has_step = if command == :undo { after.undo(edit version) } else { after.redo(edit version) }
   if has_step { (version, after) } else { none }
 }
 
 // A step removes one field at most.
-pub fn lit_field_removed_by(way: Way) -> Field? {
-  (version, _) = try try_step(way)
+pub fn lit_field_removed_by(command: Command) -> Field? {
+  (version, _) = try try_step(command)
   association.book.lit_field_missing_from(version)
 }
 
 // It does nothing if it would remove any lit field but the one that's been agreed to.
-pub fn step(way: Way, agreed: Int?) {
-  (version, after) = try_step(way) else return
+pub fn step(command: Command, agreed: Int?) {
+  (version, after) = try_step(command) else return
   if not association.change(book => book.restore(version, agreed)) { return }
   @trails[association.whose] = Trail { steps: after, left_as: version }
 }

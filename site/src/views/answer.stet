@@ -2,7 +2,7 @@
 import icons { Icon }
 import widgets/toasts
 import ../rules/agenda { why_left_off }
-import ../rules/briefing { headline, ranked, smoke_caution, standing }
+import ../rules/briefing { by_standing, headline, smoke_caution, standing }
 import ../rules/day { Gap, round_of }
 import ../rules/land { rest_days }
 import ../rules/message { message }
@@ -62,7 +62,7 @@ pub view Answer() {
       "A window is listed only if every hour of it, cleanup included, meets that field's plan. Windows are alternatives, and may need the same crew."
     </p>
   </hgroup>
-  for verdict in ranked(association.verdicts) key verdict.field.id {
+  for verdict in by_standing(association.verdicts) key verdict.field.id {
     <FieldAnswer verdict={verdict}/>
   }
   <div class="row">

@@ -7,7 +7,7 @@ import ../rules/obstacles { rename_one }
 import ../rules/words { edge_letter }
 import ../state/association
 import ../state/editor
-import ../state/history { Way }
+import ../state/history { Command }
 import ./backups { Backups }
 import ./last_burned { LastBurned }
 import ./plan_form { PlanForm }
@@ -44,12 +44,12 @@ action remove(id: Int) {
   editor.remove(id)
 }
 
-action step(way: Way) {
+action step(command: Command) {
   skip if running
 
-  lit = history.lit_field_removed_by(way)
-  if lit is some(field) and not await agrees_to_remove(field, way.opposite) { return }
-  history.step(way, lit?.id)
+  lit = history.lit_field_removed_by(command)
+  if lit is some(field) and not await agrees_to_remove(field, command.opposite) { return }
+  history.step(command, lit?.id)
 }
 
 fn can_lose_corner(take land: Land, id: Int, at: Int) -> Bool {
@@ -90,10 +90,10 @@ pub view LandEditor() {
   </section>
   <section class="pane outlook" aria-label="Sketch">
     <div class="row">
-      <button class="small" disabled={not history.can_undo} on.click={step(:back)}>
+      <button class="small" disabled={not history.can_undo} on.click={step(:undo)}>
         <Icon name={icons.undo_2}/>"Undo"
       </button>
-      <button class="small" disabled={not history.can_redo} on.click={step(:forward)}>
+      <button class="small" disabled={not history.can_redo} on.click={step(:redo)}>
         <Icon name={icons.redo_2}/>"Redo"
       </button>
       if not association.is_example { <Backups/> }
