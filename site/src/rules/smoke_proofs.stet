@@ -167,28 +167,8 @@ proof fn a_clear_place_gets_no_smoke(
   prove every course: Course {
     not course.is_possible(wind) or smoky_slices(wind).has(course.slice)
   } by {
-    every_course_is_checked(wind, course)
-  }
-}
-
-proof fn every_course_is_checked(wind: WindRange, course: Course) {
-  claim if course.is_possible(wind) { smoky_slices(wind).has(course.slice) }
-
-  spec slices = smoky_slices(wind)
-  prove if course.is_possible(wind) { slices[course.slice - slices[0]] == course.slice }
-}
-
-proof fn a_miss_is_for_every_puff(drift: Drift, stretch: Segment) {
-  about no_puff_lands
-  claim if drift.misses(stretch) { no_puff_lands(drift, stretch) }
-
-  if drift.misses(stretch) {
-    prove every puff: Puff {
-      if puff.first + puff.second <= drift.reach * puff.parts {
-        not (arrives(puff, drift, stretch, east) and arrives(puff, drift, stretch, south))
-      }
-    } by {
-      a_miss_leaves_no_smoke(drift, stretch, puff)
+    if course.is_possible(wind) {
+      every_direction_is_checked(wind, course.comes_from, course.stray)
     }
   }
 }
@@ -205,6 +185,21 @@ pub proof fn every_direction_is_checked(wind: WindRange, comes_from: Int, stray:
   spec slices = smoky_slices(wind)
   spec found = slices[min(bearing / 750 - slices[0], slices.size - 1)]
   prove found * 750 <= bearing <= (found + 1) * 750
+}
+
+proof fn a_miss_is_for_every_puff(drift: Drift, stretch: Segment) {
+  about no_puff_lands
+  claim if drift.misses(stretch) { no_puff_lands(drift, stretch) }
+
+  if drift.misses(stretch) {
+    prove every puff: Puff {
+      if puff.first + puff.second <= drift.reach * puff.parts {
+        not (arrives(puff, drift, stretch, east) and arrives(puff, drift, stretch, south))
+      }
+    } by {
+      a_miss_leaves_no_smoke(drift, stretch, puff)
+    }
+  }
 }
 
 // One puff of smoke. Every length is cut into `parts`, which can be as fine as you like. The puff
