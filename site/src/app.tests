@@ -1,5 +1,5 @@
 import test_tabs { BrowserTab, css, open_tab, wait }
-import ./visits { bluestem, go_to, open_plan, schedule_of, windows_of }
+import ./visits { bluestem, go_to, notes_of, open_plan, schedule_of, windows_of }
 
 with test_tabs
 
@@ -27,6 +27,33 @@ test "the example's fields each get their own answer, best first" {
   ]
   expect tab.is_visible("3 PM to 4 PM, during cleanup")
   expect tab.is_visible("This is advice, not a permit.")
+}
+
+test "the README's first morning runs as it's shown" {
+  tab = open_tab("/")
+  tab.type("Wind at 11 AM", "8-12")
+  tab.click("On to the crew")
+  tab.type("Neighbor's name", "Ines")
+  tab.click("Add to the list")
+  tab.click("Ines can't come")
+  tab.click("On to water and breaks")
+  tab.type("Water on hand at Larkspur Hill", "300")
+  tab.click("See the answer")
+  expect tab.is_visible("2 fields have a candidate window")
+  expect schedule_of(tab) == ["Larkspur Hill, 10 AM to 1 PM"]
+  expect notes_of(tab) == ["Bluestem Eighty is left off for want of room."]
+  expect tab.texts(css(".verdict h3, .standing, .windows strong, .obstacles span")).join("|")
+    == [
+      "Bluestem Eighty|Candidate|10 AM to 1 PM|11 AM to 2 PM",
+      "Larkspur Hill|Candidate|10 AM to 1 PM|11 AM to 2 PM|12 PM to 3 PM",
+      "Schoolhouse Forty|Not today|Smoke may reach Prairie View School.",
+      "Creek Bottom|Not today|Humidity falls to 27%, and the plan needs at least 30%.",
+      "Hansen Ridge|Not today|Edge B (northeast) lies downwind and is mowed 15 ft wide. The plan needs 30 ft.",
+    ].join("|")
+
+  tab.click("Choose 11 AM to 2 PM for Bluestem Eighty")
+  expect schedule_of(tab) == ["Bluestem Eighty, 11 AM to 2 PM"]
+  expect notes_of(tab) == ["Larkspur Hill is left off for want of room."]
 }
 
 test "the sketch shows the smoke of the field that's chosen" {
